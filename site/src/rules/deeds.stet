@@ -1,0 +1,42 @@
+// What the residents do about the player's notes, and to whom.
+import ./board { Pinned }
+import ./messages { Reaction, Response, response, temper }
+import ./people { Person, Resident }
+import ./week { Week }
+
+pub data Deed { note: Size, doer: Resident, door: Person, response: Response }
+
+// Each reader does one thing about each of the player's notes. Other notes are only guessed at.
+pub fn deeds_over(week: Week, pinned: Pinned) -> List<Deed> {
+  require pinned.id < week.origins.size
+
+  // A deed goes to the door of whoever is blamed, which needn't be the author's.
+  claim if week.origins[pinned.id] is :yours(message) {
+    result.size == pinned.readings.size and every at, reading in pinned.readings {
+      result[at].doer == reading.reader
+        and result[at].door == reading.guess.suspect
+        and result[at].response.reaction() == temper(reading.reader, message.tone)
+    }
+  } else {
+    result.is_empty()
+  }
+
+  :yours(message) = week.origins[pinned.id] else return []
+  pinned.readings.map(reading => Deed {
+    note: pinned.id,
+    doer: reading.reader,
+    door: reading.guess.suspect,
+    response: response(reading.reader, message),
+  })
+}
+
+pub fn all_deeds(week: Week) -> List<Deed> {
+  week.board.notes.flat_map(pinned => deeds_over(week, pinned))
+}
+
+// Who has left a cake, or a prank, at one door. A resident is listed once for each that they left.
+pub fn left_at(deeds: [Deed], door: Person, reaction: Reaction) -> List<Resident> {
+  deeds
+    .filter(deed => deed.door == door and deed.response.reaction() == reaction)
+    .map(deed => deed.doer)
+}
