@@ -1,0 +1,59 @@
+// The residents' meeting votes on whose kettle it is, going by nothing but the board.
+import ./board { Board, Pinned }
+import ./people { Person, Resident, everyone }
+
+// The notes that take the kettle's side, and that a reader blames on one person.
+pub fn case_against(board: Board, reader: Resident, accused: Person) -> List<Pinned> {
+  board.notes.filter(pinned => pinned.note.sympathy > 0 and pinned.blamed_by(reader) == accused)
+}
+
+pub fn suspicion(board: Board, reader: Resident, accused: Person) -> Int {
+  case_against(board, reader, accused).sum(pinned => Int(pinned.note.sympathy))
+}
+
+// A resident votes against whoever else they suspect most. In a tie, the latest note decides.
+pub fn vote(board: Board, voter: Resident) -> Person? {
+  claim if result is some(accused) {
+    accused != :neighbor(voter) and suspicion(board, voter, accused) > 0
+  }
+
+  claim every other in everyone {
+    other == :neighbor(voter)
+      or suspicion(board, voter, other) <= match result {
+        some(accused) => suspicion(board, voter, accused)
+        none => 0
+      }
+  }
+
+  everyone
+    .filter(person => person != :neighbor(voter) and suspicion(board, voter, person) > 0)
+    .max_by(
+      person => (
+        suspicion(board, voter, person),
+        case_against(board, voter, person).last()?.id else 0,
+      )
+    )
+}
+
+// The player's accusation counts as one vote, like anybody else's.
+pub fn ballots(board: Board, accusation: Person) -> List<Person> {
+  Resident.all.filter_map(voter => vote(board, voter)) + [accusation]
+}
+
+pub fn votes_for(cast: [Person], person: Person) -> Int { cast.count(ballot => ballot == person) }
+
+// Whoever has more votes than anyone else is found guilty. A tie convicts nobody.
+pub fn verdict(cast: [Person]) -> Person? {
+  everyone.first_where(
+    person => everyone.all(
+      other => other == person or votes_for(cast, other) < votes_for(cast, person)
+    )
+  )
+}
+
+// The readers who put the wrong name to a note. An author only pretends to guess, so isn't counted.
+pub fn fooled_by(pinned: Pinned, author: Person) -> List<Resident> {
+  pinned.readings
+    .filter(reading => :neighbor(reading.reader) != author and reading.guess.suspect != author)
+    .map(reading => reading.reader)
+}
