@@ -1,0 +1,21 @@
+import ../rules/kettle { Kettle }
+import ../rules/week { Move, Week }
+import ../rules/wording
+
+test "every word of every note is on its paper, in order, and large enough to read" (
+  kettle: Kettle,
+  moves: List<Move>,
+) {
+  var week = Week(kettle)
+  for move in moves {
+    week.play(move) catch _ { continue }
+  }
+
+  for pinned in week.board.notes {
+    letter = wording.write(pinned.note)
+    words = lay_out(letter, pinned.note.style.pen)
+    expect words.map(word => word.text).join(" ") == letter.text()
+    expect words.all(word => word.x >= 27.9 and word.x + word.width <= 272.1 and word.y <= 230.0)
+    expect words[0].scale > 0.6
+  }
+}

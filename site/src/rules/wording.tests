@@ -1,0 +1,31 @@
+import ./messages { Message }
+import ./notices { notices }
+import ./people { Resident, phantom_style, your_style }
+import ./style { Style, Trait }
+import ./week { Move }
+
+fn complaint(style: Style) -> Text {
+  write(Move { message: Message.complain, style, landing: :lobby }.note(1)).text()
+}
+
+test "one message reads differently in each style" {
+  expect complaint(your_style)
+    == "Hi all, Sorry to be a bother, but the kettle sang Tosca until four. It has to stop, if that's okay. Signed, a Neighbor"
+  expect complaint(Resident.grimsby.style())
+    == "To all residents: Let the record show that the kettle sang Tosca until four; it has to stop, per Bylaw 9. Signed, a Neighbor"
+  expect complaint(Resident.dex.style())
+    == "yo okay so basically the kettle sang tosca until four it has to stop no joke signed a neighbor"
+  expect complaint(phantom_style)
+    == "GREETINGS, MORTALS. AS THE PIGEONS FORETOLD, THE KETTLE SANG TOSCA UNTIL FOUR. IT HAS TO STOP, SO IT IS WRITTEN. SIGNED, A NEIGHBOR"
+}
+
+test "a signed note shows its name" {
+  expect write(notices[1]).sign_off == "Mrs. Pym, Flat 2"
+  expect write(notices[2]).sign_off == "The new one in Flat 3"
+}
+
+test "every habit of language shows in the text" (style: Style, model: Style) {
+  feature = each(Trait.greeting, Trait.phrasing, Trait.punctuation)
+  looks_the_same = complaint(style.borrowing(feature, model)) == complaint(style)
+  expect looks_the_same == style.shares(model, feature)
+}
