@@ -1,0 +1,20 @@
+.sheet { display: block; width: 100%; height: auto; filter: drop-shadow(0 2px 3px rgb(40 20 0 / 0.35)) }
+
+.ink path { fill: none; stroke-linecap: round; stroke-linejoin: round }
+.ink-ballpoint { stroke: #23449e; stroke-width: 1.6 }
+.ink-fountain { stroke: #5b2a86; stroke-width: 1 }
+.ink-marker { stroke: #1d1a1a; stroke-width: 2.9 }
+.ink-pencil { stroke: #45484d; stroke-width: 1.4 }
+.ink-lipstick { stroke: #bd1238; stroke-width: 2.8 }
+.ink-quill { stroke: #14603f; stroke-width: 1.1 }
+.ink .second { transform: translate(0.75px, -0.55px) }
+.ink-lipstick .second { stroke: #f0728c; stroke-width: 0.8; stroke-dasharray: 3 4 7 2 }
+.ink-typewriter { fill: #1e1c1a; font-family: "Courier New", Courier, monospace; font-weight: bold }
+
+.ink-cuttings { font-weight: bold; font-family: Georgia, serif }
+.ink-cuttings rect { stroke: rgb(0 0 0 / 0.25); stroke-width: 0.6 }
+.clipping-0 { fill: #181818; rect { fill: #fffdf4 } }
+.clipping-1 { fill: #fff; font-family: Arial, sans-serif; rect { fill: #242226 } }
+.clipping-2 { fill: #181818; font-style: italic; rect { fill: #f7d957 } }
+.clipping-3 { fill: #fff; rect { fill: #bd3428 } }
+.clipping-4 { fill: #16304f; font-family: Arial, sans-serif; rect { fill: #c8e2ee } }

@@ -1,0 +1,70 @@
+// A note as it looks on the wall.
+import ../rules/board { Note }
+import ../rules/style { Pen }
+import ../rules/wording
+import ./handwriting { jitter, strokes }
+import ./layout { Word, lay_out, sheet_height, sheet_width }
+import ./paper { Stationery }
+
+pub view Sheet(note: Note) {
+  live letter = wording.write(note)
+
+  <svg
+    class="sheet"
+    viewBox="0 0 {sheet_width} {sheet_height}"
+    role="img"
+    aria-label="{note.style.paper.label}, {note.style.pen.label}: {@letter.text()}"
+  >
+    <Stationery paper={note.style.paper}/>
+    <Writing words={lay_out(@letter, note.style.pen)} pen={note.style.pen}/>
+  </svg>
+}
+
+pub view Writing(words: [Word], pen: Pen) {
+  <g class="ink ink-{pen.name}">
+    match pen {
+      :typewriter => for index, word in words key index { <TypedWord word={word}/> }
+      :cuttings => for index, word in words key index { <Cutting word={word} index={index}/> }
+      else => <Handwriting words={words} pen={pen}/>
+    }
+  </g>
+}
+
+// The style sheet shifts the second path a little, which gives a nib its thick and thin strokes.
+view Handwriting(words: [Word], pen: Pen) {
+  live path = words.map(word => strokes(word.text, pen, word.x, word.y, word.scale)).join("")
+
+  <path d={@path}/>
+  if pen is :fountain | :quill | :lipstick {
+    <path class="second" d={@path}/>
+  }
+}
+
+view TypedWord(word: Word) {
+  <text
+    x={word.x}
+    y={word.y + jitter(word.x) * 0.5}
+    font-size={17.0 * word.scale}
+    textLength={word.width}
+    opacity={0.88 + jitter(word.x + word.y) * 0.12}
+  >
+    {word.text}
+  </text>
+}
+
+view Cutting(word: Word, index: Int) {
+  <g
+    class="clipping-{index * 3 % 5}"
+    transform="translate({word.x} {word.y}) rotate({jitter(word.x + word.y) * 3.0}) scale({word.scale})"
+  >
+    <rect y="-18" width={word.width / word.scale} height="24"/>
+    <text
+      x="3"
+      font-size="17"
+      textLength={word.width / word.scale - 6.0}
+      lengthAdjust="spacingAndGlyphs"
+    >
+      {word.text}
+    </text>
+  </g>
+}
