@@ -22,3 +22,26 @@
 [data-person="rao"] { --tint: #bfe3d4 }
 [data-person="valeska"] { --tint: #f6c9a8 }
 [data-person="tenant"] { --tint: #cfc8e6 }
+
+body { background: var(--night) }
+
+.page {
+  display: grid;
+  grid-template-columns: minmax(290px, 370px) minmax(0, 900px);
+  align-content: start;
+  justify-content: center;
+  gap: 0 1.25rem;
+  min-height: 100dvh;
+  padding: 0.75rem 1.25rem 1rem;
+  background: var(--night);
+  color: var(--ink);
+}
+
+.masthead h1 { margin: 0 }
+.masthead .lettering { display: block; width: 100%; max-width: 330px }
+.masthead .ink.ink-fountain { stroke: var(--gold) }
+
+.panel { container: panel / inline-size; padding: 1rem 1.25rem; border-radius: 12px; background: var(--cream) }
+.panel h2 { margin: 0 0 0.3rem; font-size: 1.6rem; letter-spacing: 0 }
+.panel p { margin: 0 }
+.brief p { color: var(--faded); font-size: 0.95rem; line-height: 1.45 }

@@ -1,18 +1,20 @@
-import ./art/faces { Portrait }
 import ./art/lettering { Lettering }
-import ./art/sheet { Sheet }
-import ./rules/notices { notices }
+import ./game
+import ./views/desk { Desk }
 
 view Page() {
-  <main class="flow">
-    <h1 aria-label="Signed, a Neighbor"><Lettering text="Signed, a Neighbor" pen={:fountain}/></h1>
-    <div class="columns">
-      for index, note in notices key index {
-        <div>
-          <Sheet note={note}/>
-          if note.signature is some(person) { <Portrait person={person}/> }
-        </div>
+  <div class="page light">
+    <header class="masthead">
+      <h1 aria-label="Signed, a Neighbor">
+        <Lettering text="Signed, a Neighbor" pen={:fountain}/>
+      </h1>
+    </header>
+    <main class="panel">
+      if game.stage == :night {
+        <Desk/>
+      } else {
+        <button on.click={game.end_morning()}>"Wait for nightfall"</button>
       }
-    </div>
-  </main>
+    </main>
+  </div>
 }

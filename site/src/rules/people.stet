@@ -8,12 +8,13 @@ pub table Landing | label: Str       | place: Str {
 }
 
 // A resident is a neighbor who reads the notes and guesses who wrote them.
-pub table Resident | title: Str       | flat: Int | home: Landing | keen_on: Trait | blind_to: Trait {
-  grimsby          | "Mr. Grimsby"    | 1         | :lobby        | :punctuation   | :paper
-  pym              | "Mrs. Pym"       | 2         | :lobby        | :greeting      | :punctuation
-  dex              | "Dex"            | 4         | :middle       | :pen           | :greeting
-  rao              | "Dr. Rao"        | 5         | :top          | :paper         | :phrasing
-  valeska          | "Madame Valeska" | 6         | :top          | :phrasing      | :pen
+pub table Resident | title: Str | short: Str | flat: Int | home: Landing | keen_on: Trait
+    | blind_to: Trait {
+  grimsby | "Mr. Grimsby"    | "Grimsby" | 1 | :lobby  | :punctuation | :paper
+  pym     | "Mrs. Pym"       | "Pym"     | 2 | :lobby  | :greeting    | :punctuation
+  dex     | "Dex"            | "Dex"     | 4 | :middle | :pen         | :greeting
+  rao     | "Dr. Rao"        | "Rao"     | 5 | :top    | :paper       | :phrasing
+  valeska | "Madame Valeska" | "Valeska" | 6 | :top    | :phrasing    | :pen
 }
 
 // Nobody climbs higher than their own front door.

@@ -1,0 +1,28 @@
+// The note that the player is writing. Its style carries over from one night to the next.
+import ./game
+import ./rules/messages { Message }
+import ./rules/people { Landing, your_style }
+import ./rules/style { Style, Trait }
+import ./rules/week { Move }
+
+var chosen_message = Message.complain
+var style = your_style
+var landing = Landing.lobby
+
+// Once a message has been used, the first that hasn't takes its place.
+live message = if game.week.said.has(@chosen_message) {
+  Message.all.first_where(it => not game.week.said.has(it))
+    else panic("there are more messages than nights")
+} else {
+  @chosen_message
+}
+
+pub live move = Move { message: @message, style: @style, landing: @landing }
+
+pub fn choose_message(choice: Message) { @chosen_message = choice }
+
+pub fn choose_landing(choice: Landing) { @landing = choice }
+
+pub fn borrow(feature: Trait, model: Style) { @style = @style.borrowing(feature, model) }
+
+pub fn imitate(model: Style) { @style = model }

@@ -1,0 +1,25 @@
+// The game in progress.
+import ./rules/kettle { Kettle }
+import ./rules/people { Resident }
+import ./rules/progress { Progress }
+import ./rules/style { Trait }
+import ./rules/week { Move }
+
+fn random_kettle() -> Kettle {
+  Kettle {
+    owner: Resident.all[Random.below(Resident.all.size)],
+    tell: Trait.all[Random.below(Trait.all.size)],
+  }
+}
+
+var progress = Progress { kettle: random_kettle() }
+
+pub live week = @progress.week()
+pub live stage = @progress.stage()
+
+// A morning belongs to the night before it.
+pub live night = if @stage == :night { @week.said.size + 1 } else { @week.said.size }
+
+pub fn pin(move: Move) { @progress.pin(move) }
+
+pub fn end_morning() { @progress.is_morning = false }

@@ -1,0 +1,24 @@
+.desk { display: grid; grid-template-columns: minmax(0, 1fr) 290px; gap: 0.7rem 1.5rem; max-width: none }
+.preview { grid-area: 1 / 2 / 3; rotate: 1.5deg }
+.style, .send { grid-column: 1 / -1 }
+
+.messages, .landings { display: grid; grid-template-columns: 5.2rem repeat(3, minmax(0, 1fr)); gap: 5px }
+.messages { align-self: end; grid-auto-rows: minmax(2.15rem, auto) }
+.tone { align-self: center; color: var(--faded); font-size: 0.8rem; font-weight: 700 }
+
+.send { display: grid; grid-template-columns: subgrid; padding-top: 0.7rem; border-top: 1px solid var(--rule) }
+.send button { width: 100%; height: auto; min-height: 3rem; font-size: 1.1rem }
+.landings .landing { flex-direction: column; gap: 3px }
+.readers { --portrait: 1.35rem; display: flex; gap: 1px }
+
+@container panel (width < 720px) {
+  .desk, .send { display: flex; flex-direction: column; gap: 0.9rem }
+  .messages { align-self: stretch; grid-template-columns: 4.2rem repeat(3, minmax(0, 1fr)); grid-auto-rows: minmax(2.7rem, auto) }
+  .landings { grid-template-columns: repeat(3, minmax(0, 1fr)) }
+  .landings .tone { grid-column: 1 / -1 }
+  .readers { --portrait: 1.1rem }
+
+  /* The note stays in view while its habits scroll by. */
+  .preview { position: sticky; top: 0; z-index: 2; margin-inline: -0.5rem; padding: 0.5rem; rotate: none; background: var(--cream) }
+  .preview :global(.sheet) { width: min(240px, 30vh); margin: auto }
+}
