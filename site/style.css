@@ -42,6 +42,13 @@ body { background: var(--night) }
 .masthead .ink.ink-fountain { stroke: var(--gold) }
 
 .panel { container: panel / inline-size; padding: 1rem 1.25rem; border-radius: 12px; background: var(--cream) }
-.panel h2 { margin: 0 0 0.3rem; font-size: 1.6rem; letter-spacing: 0 }
+h2, h3 { font-family: var(--font-heading) }
+.panel h2 { margin: 0 0 0.3rem; font-size: 1.7rem; letter-spacing: 0 }
 .panel p { margin: 0 }
 .brief p { color: var(--faded); font-size: 0.95rem; line-height: 1.45 }
+
+@keyframes arrive { from { opacity: 0; translate: 0 8px } }
+
+@media (prefers-reduced-motion: reduce) {
+  .page *, dialog * { animation: none !important; transition: none !important }
+}

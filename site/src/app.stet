@@ -1,6 +1,7 @@
 import ./art/lettering { Lettering }
 import ./game
 import ./views/desk { Desk }
+import ./views/morning { Morning }
 
 view Page() {
   <div class="page light">
@@ -13,7 +14,7 @@ view Page() {
       if game.stage == :night {
         <Desk/>
       } else {
-        <button on.click={game.end_morning()}>"Wait for nightfall"</button>
+        <Morning/>
       }
     </main>
   </div>

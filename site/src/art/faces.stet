@@ -1,7 +1,14 @@
 // Everyone's head and shoulders, each drawn in a square of 100.
+import ../rules/messages { Reaction }
 import ../rules/people { Person }
 
 pub type Mood = calm | pleased | cross | puzzled
+
+pub table mood_for(reaction: Reaction) -> Mood {
+  :answer => :puzzled
+  :prank  => :cross
+  :cake   => :pleased
+}
 
 // A name is always written beside a portrait, so screen readers skip the picture.
 pub view Portrait(person: Person, mood: Mood = :calm) {

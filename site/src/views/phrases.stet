@@ -1,7 +1,44 @@
 // Wording that several views share.
+import ../rules/people { Person, Resident }
+import ./cast { character }
+
 const days: List<Text> = [
   "Monday", "Tuesday", "Wednesday", "Thursday", "Friday", "Saturday", "Sunday",
 ]
 
 // The first night is a Monday.
 pub fn day(night: Int) -> Text { days[(night - 1).floor_mod(days.size)] }
+
+// A person's name as it goes in the middle of a sentence.
+pub fn name_of(person: Person) -> Text {
+  match person {
+    :you => "you"
+    :neighbor(resident) => resident.title
+    :tenant => "the attic tenant"
+  }
+}
+
+pub fn door_of(person: Person) -> Text {
+  match person {
+    :you => "your door"
+    :neighbor(resident) => "{resident.title}'s door"
+    :tenant => "the attic door"
+  }
+}
+
+// This is the same whether or not a resident who sees their own hand really wrote the note.
+pub fn conclusion(reader: Resident, suspect: Person, is_yours: Bool) -> Text {
+  if suspect != :neighbor(reader) { return "{reader.title} thinks it's from {name_of(suspect)}" }
+  who = character(reader)
+  if is_yours {
+    "{reader.title} fears {who.they} wrote it in {who.their} sleep"
+  } else {
+    "{reader.title} sees {who.their} own hand, and admits nothing"
+  }
+}
+
+// Joins names as in "a, b and c".
+pub fn listed(names: [Text]) -> Text {
+  last = names.last() else return ""
+  if names.size == 1 { last } else { "{names[..names.size - 1].join(", ")} and {last}" }
+}

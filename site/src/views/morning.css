@@ -1,0 +1,35 @@
+.morning { display: grid; grid-template-columns: 240px minmax(0, 1fr); gap: 0.8rem 1.4rem }
+header, .new-notes { grid-column: 1 / -1 }
+header { display: flex; flex-wrap: wrap; align-items: center; justify-content: space-between; gap: 0.6rem }
+.yours { rotate: -2deg; align-self: start; margin-top: 0.4rem }
+
+.reactions { margin: 0; padding: 0; list-style: none }
+.reaction {
+  --portrait: 3.1rem;
+  display: grid;
+  grid-template-columns: auto minmax(0, 1fr) auto auto;
+  align-items: center;
+  gap: 0.2rem 0.7rem;
+  min-height: 3.9rem;
+  margin: 0;
+  padding: 0.3rem 0;
+  border-top: 1px solid var(--rule);
+  animation: arrive 0.35s backwards;
+}
+.account { display: grid; font-size: 0.84rem; line-height: 1.3 }
+.account strong { font-size: 0.93rem }
+.account q { color: var(--faded); font: italic 0.92rem/1.25 var(--font-heading) }
+.delivery { --portrait: 2rem; display: flex; align-items: center }
+.delivery :global(.gift-icon) { width: 2.4rem }
+
+.new-notes { display: flex; flex-wrap: wrap; justify-content: center; gap: 1rem 1.6rem; padding: 0.9rem 0.9rem 0.5rem; border-radius: 8px; background: var(--parchment) }
+figure { width: 215px; margin: 0 }
+figcaption { margin-top: 0.35rem; color: var(--faded); font-size: 0.8rem; text-align: center }
+.clue { color: var(--red); font-weight: 700 }
+
+@container panel (width < 720px) {
+  .morning { grid-template-columns: minmax(0, 1fr) }
+  .yours { width: 240px; justify-self: center }
+  .reaction { grid-template-columns: auto minmax(0, 1fr) auto }
+  .reaction > :global(.portrait), .account { grid-row: span 2 }
+}

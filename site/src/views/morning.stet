@@ -1,0 +1,89 @@
+// The morning after: who read the night's note, whom they blamed, and what they did about it.
+import icons { Icon }
+import ../art/faces { Portrait, mood_for }
+import ../art/gifts { GiftIcon }
+import ../art/sheet { Sheet }
+import ../game
+import ../rules/board { Pinned }
+import ../rules/deeds { Deed, deeds_over }
+import ../rules/people { Landing, Resident }
+import ./cast { character }
+import ./phrases { conclusion, day, door_of, listed }
+import ./pips { Pips }
+
+pub view Morning() {
+  // The player's note is always the night's first.
+  live notes = game.week.board.notes.filter(pinned => pinned.note.night == game.night)
+
+  yours = @notes.first() else return
+
+  <div class="morning">
+    <header>
+      <div class="brief">
+        <h2>"{day(game.night + 1)} morning"</h2>
+        <p>{who_read(yours.note.landing)}</p>
+      </div>
+      <button class="primary" on.click={game.end_morning()}>
+        if game.week.is_over() { "Go to the meeting" } else { "Wait for nightfall" }
+        <Icon name={icons.arrow_right}/>
+      </button>
+    </header>
+    <div class="yours"><Sheet note={yours.note}/></div>
+    <ul class="reactions">
+      for index, deed in deeds_over(game.week, yours) key deed.doer {
+        <Reaction pinned={yours} deed={deed} order={index}/>
+      }
+    </ul>
+    if @notes.size > 1 { <NewNotes notes={@notes[1..]}/> }
+  </div>
+}
+
+fn who_read(landing: Landing) -> Text {
+  missed = Resident.all.filter(it => not it.passes(landing)).map(it => Text(it.title))
+  if missed.is_empty() {
+    return "Your note was {landing.place}, where everyone read it."
+  }
+
+  "Your note was {landing.place}, so {listed(missed)} never saw it."
+}
+
+view Reaction(pinned: Pinned, deed: Deed, order: Int) {
+  <li class="reaction" style.animation-delay="{order * 220}ms">
+    <Portrait person={:neighbor(deed.doer)} mood={mood_for(deed.response.reaction())}/>
+    <div class="account">
+      <strong>{conclusion(deed.doer, deed.door, true)}</strong>
+      <span class="deed">{describe(deed)}</span>
+      if deed.response is :cake(remark) | :prank(remark) { <q>{remark}</q> }
+    </div>
+    <span class="delivery">
+      <GiftIcon doer={deed.doer} reaction={deed.response.reaction()}/>
+      <Portrait person={deed.door}/>
+    </span>
+    <Pips score={pinned.guess_by(deed.doer)?.closest?.score else 0}/>
+  </li>
+}
+
+fn describe(deed: Deed) -> Text {
+  who = character(deed.doer)
+  door = if deed.door == :neighbor(deed.doer) { "{who.their} own door" } else { door_of(deed.door) }
+  match deed.response {
+    :cake(_) => "Leaves {who.cake} at {door}."
+    :prank(_) => "Retaliates with {who.prank} at {door}."
+    :answer(_) => "Pins up an answer."
+  }
+}
+
+view NewNotes(notes: [Pinned]) {
+  <section class="new-notes" aria-label="New on the stairs">
+    for pinned in notes {
+      <figure>
+        <Sheet note={pinned.note}/>
+        if game.week.origins[pinned.id] is :answer(writer) {
+          <figcaption>"{writer.title}'s answer"</figcaption>
+        } else {
+          <figcaption class="clue">"From the kettle's owner, in disguise"</figcaption>
+        }
+      </figure>
+    }
+  </section>
+}
