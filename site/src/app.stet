@@ -1,6 +1,7 @@
 import ./art/lettering { Lettering }
 import ./game
 import ./views/desk { Desk }
+import ./views/magnifier { Magnifier }
 import ./views/morning { Morning }
 
 view Page() {
@@ -17,5 +18,6 @@ view Page() {
         <Morning/>
       }
     </main>
+    <Magnifier/>
   </div>
 }

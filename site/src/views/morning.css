@@ -21,6 +21,7 @@ header { display: flex; flex-wrap: wrap; align-items: center; justify-content: s
 .account q { color: var(--faded); font: italic 0.92rem/1.25 var(--font-heading) }
 .delivery { --portrait: 2rem; display: flex; align-items: center }
 .delivery :global(.gift-icon) { width: 2.4rem }
+.why { flex-direction: column; gap: 3px; height: auto; padding: 0.4rem 0.5rem 0.25rem; font-size: 0.8rem }
 
 .new-notes { display: flex; flex-wrap: wrap; justify-content: center; gap: 1rem 1.6rem; padding: 0.9rem 0.9rem 0.5rem; border-radius: 8px; background: var(--parchment) }
 figure { width: 215px; margin: 0 }

@@ -2,12 +2,12 @@
 import icons { Icon }
 import ../art/faces { Portrait, mood_for }
 import ../art/gifts { GiftIcon }
-import ../art/sheet { Sheet }
 import ../game
 import ../rules/board { Pinned }
 import ../rules/deeds { Deed, deeds_over }
 import ../rules/people { Landing, Resident }
 import ./cast { character }
+import ./magnifier { NoteButton, inspect_guess }
 import ./phrases { conclusion, day, door_of, listed }
 import ./pips { Pips }
 
@@ -28,7 +28,7 @@ pub view Morning() {
         <Icon name={icons.arrow_right}/>
       </button>
     </header>
-    <div class="yours"><Sheet note={yours.note}/></div>
+    <div class="yours"><NoteButton pinned={yours}/></div>
     <ul class="reactions">
       for index, deed in deeds_over(game.week, yours) key deed.doer {
         <Reaction pinned={yours} deed={deed} order={index}/>
@@ -59,7 +59,14 @@ view Reaction(pinned: Pinned, deed: Deed, order: Int) {
       <GiftIcon doer={deed.doer} reaction={deed.response.reaction()}/>
       <Portrait person={deed.door}/>
     </span>
-    <Pips score={pinned.guess_by(deed.doer)?.closest?.score else 0}/>
+    <button
+      class="why"
+      aria-label="Why does {deed.doer.title} think so?"
+      on.click={inspect_guess(pinned.id, deed.doer)}
+    >
+      <Pips score={pinned.guess_by(deed.doer)?.closest?.score else 0}/>
+      "Why?"
+    </button>
   </li>
 }
 
@@ -77,7 +84,7 @@ view NewNotes(notes: [Pinned]) {
   <section class="new-notes" aria-label="New on the stairs">
     for pinned in notes {
       <figure>
-        <Sheet note={pinned.note}/>
+        <NoteButton pinned={pinned}/>
         if game.week.origins[pinned.id] is :answer(writer) {
           <figcaption>"{writer.title}'s answer"</figcaption>
         } else {

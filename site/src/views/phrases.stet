@@ -1,4 +1,5 @@
 // Wording that several views share.
+import ../rules/board { Note }
 import ../rules/people { Person, Resident }
 import ./cast { character }
 
@@ -8,6 +9,11 @@ const days: List<Text> = [
 
 // The first night is a Monday.
 pub fn day(night: Int) -> Text { days[(night - 1).floor_mod(days.size)] }
+
+pub fn title_of(note: Note) -> Text {
+  if note.signature is some(name) { return "A signed note from {name_of(name)}" }
+  "A note from {day(note.night)}, {note.landing.place}"
+}
 
 // A person's name as it goes in the middle of a sentence.
 pub fn name_of(person: Person) -> Text {
