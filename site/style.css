@@ -35,11 +35,17 @@ body { background: var(--night) }
   padding: 0.75rem 1.25rem 1rem;
   background: var(--night);
   color: var(--ink);
+  transition: background 0.8s;
+  --window: var(--night);
+  --title: var(--gold);
 }
 
+.page.daylight { background: #a9d3ea; --window: #a9d3ea; --title: var(--night) }
+
+.masthead { position: sticky; top: 0.75rem; align-self: start }
 .masthead h1 { margin: 0 }
-.masthead .lettering { display: block; width: 100%; max-width: 330px }
-.masthead .ink.ink-fountain { stroke: var(--gold) }
+.masthead .lettering { display: block; width: 100%; max-width: 330px; margin: 0 auto 0.5rem }
+.masthead .ink.ink-fountain { stroke: var(--title) }
 
 .panel { container: panel / inline-size; padding: 1rem 1.25rem; border-radius: 12px; background: var(--cream) }
 h2, h3 { font-family: var(--font-heading) }

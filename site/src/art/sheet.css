@@ -1,4 +1,4 @@
-.sheet { display: block; width: 100%; height: auto; filter: drop-shadow(0 2px 3px rgb(40 20 0 / 0.35)) }
+.sheet { display: block; width: 100%; height: auto; overflow: visible }
 
 .ink path { fill: none; stroke-linecap: round; stroke-linejoin: round }
 .ink-ballpoint { stroke: #23449e; stroke-width: 1.6 }

@@ -15,6 +15,7 @@ pub view Sheet(note: Note) {
     role="img"
     aria-label="{note.style.paper.label}, {note.style.pen.label}: {@letter.text()}"
   >
+    <rect x="4" y="5" width="299" height="259" rx="10" fill="#3a2208" opacity="0.22"/>
     <Stationery paper={note.style.paper}/>
     <Writing words={lay_out(@letter, note.style.pen)} pen={note.style.pen}/>
   </svg>

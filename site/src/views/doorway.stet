@@ -1,0 +1,71 @@
+// One front door in the picture of the building, with its occupant and whatever has been left
+// there.
+import ../art/faces { Bust, Mood, slug }
+import ../art/gifts { Cake, Prank }
+import ../rules/people { Person, Resident }
+
+// It's drawn around the middle of its threshold. `side` is 1 if the stairs are to its right, or -1.
+pub view Doorway(
+  person: Person,
+  sign: Str,
+  side: Int,
+  children: view(),
+  cakes: [Resident],
+  pranks: [Resident],
+) {
+  <g class="doorway" data-person={slug(person)}>
+    <path d="M-29 0v-86h58V0z" fill="#fbf5e6"/>
+    <path d="M-25 0v-82h50V0z" fill="var(--tint)"/>
+    children()
+    <rect x="-33" y="-101" width="66" height="14" rx="3" fill="#4a2c1c"/>
+    <text y="-90.5">{sign}</text>
+
+    // However many there are, the cakes stay under the ceiling and the pranks stay by the door.
+    for index, baker in cakes key index {
+      height = F64(index) * min(15.0, 100.0 / F64(cakes.size))
+      <g transform="translate({side * (50 + index % 2 * 2)} {-height})">
+        <g class="cake"><Cake baker={baker}/></g>
+      </g>
+    }
+    for index, prankster in pranks key index {
+      along = F64(index) * min(17.0, 62.0 / F64(pranks.size))
+      <g transform="translate({F64(side) * (24.0 - along)} {2 + index % 2 * 3})">
+        <g class="prank"><Prank prankster={prankster}/></g>
+      </g>
+    }
+  </g>
+}
+
+pub view ShutDoor() {
+  <path d="M-25 0v-82h50V0z" fill="#7c5136"/>
+  <path d="M-17 -74h34v28h-34zM-17 -34h34v26h-34z" fill="#6a432b"/>
+  <circle cx="19" cy="-40" r="2.6" fill="#f2c14e"/>
+}
+
+pub view Occupant(person: Person, mood: Mood) {
+  <g class="occupant">
+    <path
+      d="M-8 -18v16h-4M8 -18v16h4"
+      fill="none"
+      stroke="#3d3440"
+      stroke-width="7"
+      stroke-linejoin="round"
+    />
+    <g transform="translate(-34 -83) scale(0.68)"><Bust person={person} mood={mood}/></g>
+  </g>
+}
+
+// A thought bubble with the face of the person who's suspected.
+pub view Thought(suspect: Person, side: Int) {
+  <g class="thought" data-person={slug(suspect)}>
+    <circle cx={side * 27} cy="-72" r="2.5"/>
+    <circle cx={side * 37} cy="-82" r="4.5"/>
+    <g transform="translate({side * 52} -110)">
+      <circle r="22"/>
+      <g clip-path="url(#thought-edge)">
+        <rect x="-20" y="-20" width="40" height="40" fill="var(--tint)"/>
+        <g transform="translate(-23 -22) scale(0.46)"><Bust person={suspect} mood={:calm}/></g>
+      </g>
+    </g>
+  </g>
+}
