@@ -47,7 +47,7 @@ body { background: var(--night) }
 .masthead .lettering { display: block; width: 100%; max-width: 330px; margin: 0 auto 0.5rem }
 .masthead .ink.ink-fountain { stroke: var(--title) }
 
-.panel { container: panel / inline-size; padding: 1rem 1.25rem; border-radius: 12px; background: var(--cream) }
+.panel { container: panel / inline-size; padding: 0.4rem 1.25rem 1rem; border-radius: 12px; background: var(--cream) }
 h2, h3 { font-family: var(--font-heading) }
 .panel h2 { margin: 0 0 0.3rem; font-size: 1.7rem; letter-spacing: 0 }
 .panel p { margin: 0 }
@@ -57,4 +57,26 @@ h2, h3 { font-family: var(--font-heading) }
 
 @media (prefers-reduced-motion: reduce) {
   .page *, dialog * { animation: none !important; transition: none !important }
+}
+
+.panel { outline: none; scroll-margin-top: 0.75rem }
+.panel [role="tablist"] { border-color: var(--rule) }
+.panel [role="tab"] { font-size: 0.95rem }
+
+.cork {
+  border: 9px solid #7c5136;
+  border-radius: 6px;
+  background:
+    radial-gradient(#a97743 1px, transparent 1.4px) 0 0 / 11px 13px,
+    radial-gradient(#d8ab77 1px, transparent 1.4px) 4px 6px / 7px 17px,
+    #c1905a;
+  box-shadow: inset 0 0 14px rgb(60 30 0 / 0.4);
+}
+
+@media (width < 860px) {
+  .page { grid-template-columns: minmax(0, 1fr); padding-inline: 0.4rem }
+  .masthead { position: static }
+  .panel { padding-inline: 0.75rem }
+  .panel [role="tablist"] { justify-content: space-between; gap: 0 }
+  .panel [role="tab"] { padding-inline: 0.2rem; font-size: 0.8rem }
 }

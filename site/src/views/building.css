@@ -5,3 +5,7 @@
 
 @keyframes sway { from { rotate: -7deg } to { rotate: 5deg } }
 @keyframes bob { to { translate: 0 -9px } }
+
+@media (width < 860px) {
+  .building { max-height: 58dvh; min-height: 20rem }
+}
