@@ -62,6 +62,7 @@ h2, h3 { font-family: var(--font-heading) }
 .panel { outline: none; scroll-margin-top: 0.75rem }
 .panel [role="tablist"] { border-color: var(--rule) }
 .panel [role="tab"] { font-size: 0.95rem }
+.panel [role="tabpanel"] { padding-top: 0.7rem }
 
 .cork {
   border: 9px solid #7c5136;

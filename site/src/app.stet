@@ -6,9 +6,10 @@ import ./views/building { Building }
 import ./views/desk { Desk }
 import ./views/magnifier { Magnifier }
 import ./views/morning { Morning }
+import ./views/neighbors { Neighbors }
 import ./views/noticeboard { Noticeboard }
 
-type Section = story | noticeboard
+type Section = story | noticeboard | neighbors
 
 var section = Section.story
 
@@ -34,6 +35,7 @@ view Page() {
         match @section {
           :story => <Story/>
           :noticeboard => <Noticeboard/>
+          :neighbors => <Neighbors/>
         }
       </tabs.Panel>
     </main>
@@ -49,6 +51,7 @@ fn title(item: Section) -> Text {
       "Night {game.night} of {nights}"
     }
     :noticeboard => "Noticeboard"
+    :neighbors => "Neighbors"
   }
 }
 

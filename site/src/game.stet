@@ -23,3 +23,7 @@ pub live night = if @stage == :night { @week.said.size + 1 } else { @week.said.s
 pub fn pin(move: Move) { @progress.pin(move) }
 
 pub fn end_morning() { @progress.is_morning = false }
+
+pub live tenant_name = @progress.tenant_name
+
+pub fn name_tenant(name: Str) { @progress.tenant_name = name }

@@ -8,6 +8,7 @@ import ../rules/deeds { Deed, all_deeds, left_at }
 import ../rules/people { Landing, Person, Resident }
 import ../rules/tenant { believers }
 import ./doorway { Doorway, Occupant, ShutDoor, Thought }
+import ./phrases { name_on_bell }
 
 live deeds = all_deeds(game.week)
 
@@ -153,9 +154,10 @@ fn latest_deed(resident: Resident) -> Deed? {
 // The tenant grows more solid with each believer.
 view Attic() {
   live belief = believers(game.week.board).size
+  live notice: Text = if @belief == 0 { "To let" } else { "Occupied?" }
 
   <g transform="translate(150 {attic_floor})">
-    <Doorstep person={:tenant} sign={if @belief == 0 { "To let" } else { "Occupied?" }} side={1}>
+    <Doorstep person={:tenant} sign={name_on_bell() else @notice} side={1}>
       if @belief == 0 {
         <ShutDoor/>
       } else {

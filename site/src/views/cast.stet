@@ -1,7 +1,7 @@
 // How the page speaks of each resident.
 import ../rules/people { Resident }
 
-pub data Character { they: Text, their: Text, cake: Text, prank: Text }
+pub data Character { they: Text, their: Text, cake: Text, prank: Text, sketch: Text }
 
 pub fn character(resident: Resident) -> Character {
   match resident {
@@ -10,30 +10,35 @@ pub fn character(resident: Resident) -> Character {
       their: "his",
       cake: "a regulation fruitcake",
       prank: "a traffic cone",
+      sketch: "Retired proofreader. Chairs the Association, and is most of it.",
     }
     :pym => Character {
       they: "she",
       their: "her",
       cake: "a Victoria sponge",
       prank: "Gerald the gnome",
+      sketch: "Has lived here since the war, and won't say which. Minds manners.",
     }
     :dex => Character {
       they: "they",
       their: "their",
       cake: "an experimental brownie",
       prank: "a ripe bin bag",
+      sketch: "Art student, year seven. Skips to the middle of everything.",
     }
     :rao => Character {
       they: "she",
       their: "her",
       cake: "a carrot cake",
       prank: "an armed alarm clock",
+      sketch: "Works nights. Reads the label on the packet, never the prose.",
     }
     :valeska => Character {
       they: "she",
       their: "her",
       cake: "a red velvet cake",
       prank: "three dead roses",
+      sketch: "Soprano, resting. Has every note read aloud to her.",
     }
   }
 }

@@ -13,11 +13,13 @@ pub view Doorway(
   cakes: [Resident],
   pranks: [Resident],
 ) {
+  live plate_width = max(66, sign.char_count() * 6)
+
   <g class="doorway" data-person={slug(person)}>
     <path d="M-29 0v-86h58V0z" fill="#fbf5e6"/>
     <path d="M-25 0v-82h50V0z" fill="var(--tint)"/>
     children()
-    <rect x="-33" y="-101" width="66" height="14" rx="3" fill="#4a2c1c"/>
+    <rect x={-@plate_width / 2} y="-101" width={@plate_width} height="14" rx="3" fill="#4a2c1c"/>
     <text y="-90.5">{sign}</text>
 
     // However many there are, the cakes stay under the ceiling and the pranks stay by the door.

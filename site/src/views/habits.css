@@ -1,6 +1,7 @@
 .habits { display: grid; gap: 5px }
 .habit-row { display: grid; grid-template-columns: 5.2rem repeat(8, minmax(0, 1fr)); gap: 5px }
 .row-name { align-self: center; color: var(--faded); font-size: 0.8rem; font-weight: 700 }
+.row-name small { display: block; font-size: 0.66rem; font-weight: 400; line-height: 1.05 }
 
 .model {
   --portrait: 2.3rem;
@@ -29,6 +30,7 @@
   .habits { gap: 0.7rem }
   .habit-row { grid-template-columns: repeat(4, minmax(0, 1fr)); gap: 7px }
   .row-name { grid-column: 1 / -1 }
+  .row-name small { display: inline; margin-left: 0.5rem; font-size: 0.75rem }
   .habit-row .habit { min-height: 2.9rem }
   .owner { display: flex }
 }

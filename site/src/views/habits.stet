@@ -39,7 +39,12 @@ pub view Habits() {
 
 view HabitRow(feature: Trait) {
   <div class="habit-row" role="radiogroup" aria-label={feature.label}>
-    <span class="row-name">{feature.label}</span>
+    <span class="row-name">
+      {feature.label}
+      if Resident.all.first_where(it => it.keen_on == feature) is some(expert) {
+        <small>"{expert.short} looks here"</small>
+      }
+    </span>
     for model in models {
       <Choice
         class="habit"

@@ -1,4 +1,6 @@
 // Wording that several views share.
+import unicode
+import ../game
 import ../rules/board { Note }
 import ../rules/people { Person, Resident }
 import ./cast { character }
@@ -20,8 +22,14 @@ pub fn name_of(person: Person) -> Text {
   match person {
     :you => "you"
     :neighbor(resident) => resident.title
-    :tenant => "the attic tenant"
+    :tenant => name_on_bell() else "the attic tenant"
   }
+}
+
+// The name that the player has given the tenant, if any.
+pub fn name_on_bell() -> Text? {
+  name = unicode.trim(game.tenant_name)
+  if name.is_empty() { none } else { Text(name) }
 }
 
 pub fn door_of(person: Person) -> Text {
