@@ -1,15 +1,20 @@
 import widgets/tabs
+import widgets/tooltips
 import ./art/lettering { Lettering }
 import ./game
+import ./rules/mischief { Mischief }
 import ./rules/week { nights }
 import ./views/building { Building }
 import ./views/desk { Desk }
 import ./views/magnifier { Magnifier }
+import ./views/meeting { Meeting }
 import ./views/morning { Morning }
 import ./views/neighbors { Neighbors }
 import ./views/noticeboard { Noticeboard }
+import ./views/reveal { Reveal }
+import ./views/stamps { MischiefList }
 
-type Section = story | noticeboard | neighbors
+type Section = story | noticeboard | neighbors | mischief
 
 var section = Section.story
 
@@ -36,10 +41,12 @@ view Page() {
           :story => <Story/>
           :noticeboard => <Noticeboard/>
           :neighbors => <Neighbors/>
+          :mischief => <MischiefList/>
         }
       </tabs.Panel>
     </main>
     <Magnifier/>
+    <tooltips.Tooltips/>
   </div>
 }
 
@@ -52,11 +59,17 @@ fn title(item: Section) -> Text {
     }
     :noticeboard => "Noticeboard"
     :neighbors => "Neighbors"
+    :mischief => "Mischief {game.mischief.size}/{Mischief.all.size}"
   }
 }
 
 view Story() {
-  if game.stage == :night { <Desk/> } else { <Morning/> }
+  match game.stage {
+    :night => <Desk/>
+    :morning => <Morning/>
+    :meeting => <Meeting/>
+    :reveal => if game.accusation is some(person) { <Reveal accusation={person}/> }
+  }
 }
 
 var stage_on_show = game.stage

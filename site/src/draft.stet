@@ -1,13 +1,14 @@
-// The note that the player is writing. Its style carries over from one night to the next.
+// What the player has chosen but not yet acted on. A note's style carries over to the next night.
 import ./game
 import ./rules/messages { Message }
-import ./rules/people { Landing, your_style }
+import ./rules/people { Landing, Person, your_style }
 import ./rules/style { Style, Trait }
 import ./rules/week { Move }
 
 var chosen_message = Message.complain
 var style = your_style
 var landing = Landing.lobby
+pub var accused: Person? = none
 
 // Once a message has been used, the first that hasn't takes its place.
 live message = if game.week.said.has(@chosen_message) {
@@ -26,3 +27,5 @@ pub fn choose_landing(choice: Landing) { @landing = choice }
 pub fn borrow(feature: Trait, model: Style) { @style = @style.borrowing(feature, model) }
 
 pub fn imitate(model: Style) { @style = model }
+
+pub fn choose_accused(choice: Person) { @accused = choice }

@@ -1,6 +1,7 @@
 // The game in progress.
 import ./rules/kettle { Kettle }
-import ./rules/people { Resident }
+import ./rules/mischief { managed }
+import ./rules/people { Person, Resident }
 import ./rules/progress { Progress }
 import ./rules/style { Trait }
 import ./rules/week { Move }
@@ -16,6 +17,8 @@ var progress = Progress { kettle: random_kettle() }
 
 pub live week = @progress.week()
 pub live stage = @progress.stage()
+pub live mischief = managed(@week, @accusation)
+pub live new_mischief = @progress.new_mischief()
 
 // A morning belongs to the night before it.
 pub live night = if @stage == :night { @week.said.size + 1 } else { @week.said.size }
@@ -27,3 +30,7 @@ pub fn end_morning() { @progress.is_morning = false }
 pub live tenant_name = @progress.tenant_name
 
 pub fn name_tenant(name: Str) { @progress.tenant_name = name }
+
+pub live accusation = @progress.accusation
+
+pub fn accuse(person: Person) { @progress.accuse(person) }

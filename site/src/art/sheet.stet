@@ -7,18 +7,21 @@ import ./layout { Word, lay_out, sheet_height, sheet_width }
 import ./paper { Stationery }
 
 pub view Sheet(note: Note) {
-  live letter = wording.write(note)
-
   <svg
     class="sheet"
     viewBox="0 0 {sheet_width} {sheet_height}"
     role="img"
-    aria-label="{note.style.paper.label}, {note.style.pen.label}: {@letter.text()}"
+    aria-label="{note.style.paper.label}, {note.style.pen.label}: {wording.write(note).text()}"
   >
-    <rect x="4" y="5" width="299" height="259" rx="10" fill="#3a2208" opacity="0.22"/>
-    <Stationery paper={note.style.paper}/>
-    <Writing words={lay_out(@letter, note.style.pen)} pen={note.style.pen}/>
+    <SheetArt note={note}/>
   </svg>
+}
+
+// The drawing alone, to go in a larger picture.
+pub view SheetArt(note: Note) {
+  <rect x="4" y="5" width="299" height="259" rx="10" fill="#3a2208" opacity="0.22"/>
+  <Stationery paper={note.style.paper}/>
+  <Writing words={lay_out(wording.write(note), note.style.pen)} pen={note.style.pen}/>
 }
 
 pub view Writing(words: [Word], pen: Pen) {

@@ -1,5 +1,6 @@
 // How far a game has got. It holds only the player's choices, and the week is replayed from them.
 import ./kettle { Kettle }
+import ./mischief { Mischief, managed }
 import ./people { Person }
 import ./week { Move, Week }
 
@@ -40,4 +41,11 @@ pub fn Progress.pin(edit self, move: Move) {
 // An accusation is final, since the answer is revealed as soon as it's made.
 pub fn Progress.accuse(edit self, person: Person) {
   if @stage() == :meeting { @accusation = person }
+}
+
+// The mischief that the latest note brought about.
+pub fn Progress.new_mischief(self) -> List<Mischief> {
+  earlier = Progress { kettle: @kettle, moves: @moves[..max(0, @moves.size - 1)] }
+  before = managed(earlier.week(), none)
+  managed(@week(), none).filter(mischief => not before.has(mischief))
 }

@@ -22,7 +22,12 @@ pub fn inspect_guess(note: Size, reader: Resident) {
 
 // A note that opens in the magnifier when it's pressed.
 pub view NoteButton(pinned: Pinned) {
-  <button class="plain note-button" data-note={pinned.id} on.click={inspect(pinned.id)}>
+  <button
+    type="button"
+    class="plain note-button"
+    data-note={pinned.id}
+    on.click={inspect(pinned.id)}
+  >
     <Sheet note={pinned.note}/>
   </button>
 }

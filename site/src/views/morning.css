@@ -1,7 +1,7 @@
 .morning { display: grid; grid-template-columns: 240px minmax(0, 1fr); gap: 0.8rem 1.4rem }
 header, .new-notes { grid-column: 1 / -1 }
 header { display: flex; flex-wrap: wrap; align-items: center; justify-content: space-between; gap: 0.6rem }
-.yours { rotate: -2deg; align-self: start; margin-top: 0.4rem }
+.yours { display: grid; gap: 1rem; rotate: -2deg; align-self: start; margin-top: 0.4rem }
 
 .reactions { margin: 0; padding: 0; list-style: none }
 .reaction {

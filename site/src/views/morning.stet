@@ -8,6 +8,7 @@ import ../rules/deeds { Deed, deeds_over }
 import ../rules/people { Landing, Resident }
 import ./cast { character }
 import ./magnifier { NoteButton, inspect_guess }
+import ./stamps { Stamps }
 import ./phrases { conclusion, day, door_of, listed }
 import ./pips { Pips }
 
@@ -28,7 +29,7 @@ pub view Morning() {
         <Icon name={icons.arrow_right}/>
       </button>
     </header>
-    <div class="yours"><NoteButton pinned={yours}/></div>
+    <div class="yours"><NoteButton pinned={yours}/><Stamps earned={game.new_mischief}/></div>
     <ul class="reactions">
       for index, deed in deeds_over(game.week, yours) key deed.doer {
         <Reaction pinned={yours} deed={deed} order={index}/>

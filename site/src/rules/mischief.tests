@@ -1,0 +1,40 @@
+import ./kettle { Kettle }
+import ./messages { Message }
+import ./people { Landing, phantom_style, seafarer_style, your_style }
+import ./style { Style }
+import ./week { Move }
+
+// Plays a move, and returns the mischief that it adds.
+fn gains(
+  edit week: Week,
+  message: Message,
+  style: Style,
+  landing: Landing = :lobby,
+) -> List<Mischief> {
+  before = managed(week, none)
+  week.play(Move { message, style, landing })
+  managed(week, none).filter(mischief => not before.has(mischief))
+}
+
+const patchwork = Style { ..seafarer_style, paper: :floral, pen: :marker, punctuation: :semicolons }
+
+test "all the mischief can be managed in one week, whoever owns the kettle" {
+  kettle = Kettle { owner: Resident.all[each(0..5)], tell: Trait.all[each(0..5)] }
+  var week = Week(kettle)
+  expect gains(edit week, :complain, patchwork) == [:confusion]
+  expect gains(edit week, :comfort, seafarer_style) == [:whispers]
+  expect gains(edit week, :threaten, Resident.valeska.style()) == [:forgery]
+  expect gains(edit week, :insinuate, Resident.pym.style()) == [:feud]
+  expect gains(edit week, :praise, Resident.grimsby.style()) == [:romance]
+  expect gains(edit week, :invite, your_style, landing: :top) == [:just_desserts, :quiet_word]
+  expect gains(edit week, :confess, phantom_style) == [:lodger]
+  expect managed(week, :neighbor(kettle.owner)) == Mischief.all
+}
+
+test "near misses earn nothing" (kettle: Kettle) {
+  // Three readers aren't five, and retaliating against yourself isn't a feud.
+  var week = Week(kettle)
+  expect gains(edit week, :complain, Resident.valeska.style(), landing: :middle).is_empty()
+  expect gains(edit week, :praise, phantom_style, landing: :middle).is_empty()
+  expect not managed(week, :you).has(:detective)
+}

@@ -1,0 +1,16 @@
+.hall { margin: 0.8rem 0 }
+svg { display: block; width: 100% }
+g { transition: opacity 0.25s }
+.faded { opacity: 0.5 }
+.string { fill: none; stroke: #5d3a2b; stroke-width: 0.8; opacity: 0.4; stroke-dasharray: 1; animation: unspool 1.4s ease-out }
+.taut { stroke: #d21f14; stroke-width: 2.2; opacity: 1 }
+
+.seats { --portrait: 3.4rem; display: grid; grid-template-columns: repeat(7, minmax(0, 1fr)); gap: 5px }
+.seats .seat { flex-direction: column; justify-content: start; font-weight: 700; overflow-wrap: anywhere }
+
+@keyframes unspool { from { stroke-dashoffset: 1 } }
+
+@container panel (width < 720px) {
+  .seats { --portrait: 2.2rem; gap: 3px }
+  .seats .seat { padding-inline: 0; font-size: 0.62rem; font-weight: 400 }
+}

@@ -1,0 +1,33 @@
+h2 { overflow-wrap: anywhere }
+h3 { margin: 0; font-size: 1.3rem }
+.findings { display: grid; grid-template-columns: repeat(auto-fit, minmax(min(300px, 100%), 1fr)); gap: 1rem; margin: 0.8rem 0 1rem }
+
+.truth {
+  --portrait: 4.2rem;
+  display: grid;
+  place-content: center;
+  gap: 0.3rem;
+  padding: 0.8rem 1rem;
+  border-radius: 10px;
+  background: var(--night);
+  color: var(--cream);
+  text-align: center;
+  animation: arrive 0.6s 0.5s backwards;
+}
+.truth h3 { color: var(--gold) }
+.truth q { font: italic 1.02rem/1.3 var(--font-heading) }
+.tell { font-size: 0.85rem }
+.culprit { display: flex; align-items: end; justify-content: center; gap: 0.5rem }
+.culprit > svg { width: 4.2rem }
+
+.votes { --portrait: 1.8rem; display: grid; align-content: center; gap: 0.3rem; margin: 0; padding: 0; font-size: 0.88rem }
+.votes li { display: flex; align-items: center; gap: 0.5rem; margin: 0 }
+.votes span { flex: 1; overflow-wrap: anywhere }
+.votes button { font-size: 0.78rem }
+
+.credit { font-weight: 700 }
+.works { display: grid; grid-template-columns: repeat(auto-fill, minmax(min(170px, 44%), 1fr)); gap: 0.9rem; margin-top: 0.7rem }
+figure { margin: 0 }
+figcaption { margin-top: 0.3rem; color: var(--faded); font-size: 0.8rem; text-align: center }
+
+.summary { display: grid; justify-items: center; gap: 1rem; margin-top: 1.2rem; padding: 1.2rem; border-radius: 10px; background: var(--parchment); text-align: center }

@@ -1,0 +1,126 @@
+// The end: how the meeting voted, whose kettle it really is, and who wrote every note.
+import ../art/faces { Portrait }
+import ../art/house { SingingKettle }
+import ../game
+import ../rules/board { Pinned }
+import ../rules/meeting { ballots, case_against, fooled_by, verdict, vote, votes_for }
+import ../rules/mischief { Mischief }
+import ../rules/people { Person, Resident }
+import ../rules/wording { capitalized }
+import ./cast { character }
+import ./hall { Hall }
+import ./magnifier { NoteButton, inspect_guess }
+import ./stamps { Stamps }
+import ./phrases { day, name_of }
+
+pub view Reveal(accusation: Person) {
+  var author = Person.you
+  live cast = ballots(game.week.board, accusation)
+  live guilty = verdict(@cast)
+
+  <div class="reveal">
+    <div class="brief">
+      if @guilty is some(person) {
+        <h2>"The meeting blames {name_of(person)}"</h2>
+        <p class="outcome">
+          "With {votes_for(@cast, person)} of the {@cast.size} votes. {sentence(person)}"
+        </p>
+      } else {
+        <h2>"The vote is tied"</h2>
+        <p class="outcome">"The meeting resolves to pursue the matter by note."</p>
+      }
+    </div>
+    <div class="findings">
+      <Truth accusation={accusation}/>
+      <ul class="votes">
+        for voter in Resident.all { <Vote voter={voter}/> }
+        <li><Portrait person={:you}/><span>"You accused {accused_name(accusation)}"</span></li>
+      </ul>
+    </div>
+    <h3>"Who really wrote what"</h3>
+    <Hall purpose="Whose notes to show" chosen={@author} on.choose={@author = value}/>
+    <Works author={@author}/>
+    <div class="summary">
+      <h3>"You managed {game.mischief.size} of the {Mischief.all.size} kinds of mischief"</h3>
+      <Stamps earned={game.mischief}/>
+    </div>
+  </div>
+}
+
+fn accused_name(accusation: Person) -> Text {
+  if accusation == :you { "yourself" } else { name_of(accusation) }
+}
+
+fn sentence(guilty: Person) -> Text {
+  match guilty {
+    :you => "You are ordered to descale a kettle that you do not own."
+    :tenant => "An eviction notice is slid under the attic door, and is taken remarkably well."
+    :neighbor(resident) if resident == game.week.kettle.owner =>
+      "For the first time in its history, the Association is right."
+    :neighbor(_) => "It's a grave injustice, and is entered in the minutes."
+  }
+}
+
+view Truth(accusation: Person) {
+  (owner, tell) = (game.week.kettle.owner, game.week.kettle.tell)
+
+  <div class="truth" data-person={owner.name}>
+    <div class="culprit">
+      <Portrait person={:neighbor(owner)} mood={:pleased}/>
+      <svg viewBox="-26 -50 66 54" aria-hidden="true"><SingingKettle/></svg>
+    </div>
+    <h3>"The kettle is {owner.title}'s"</h3>
+    <q>{character(owner).confession}</q>
+    <p class="tell">
+      if accusation == :neighbor(owner) { "You were right. " }
+      "The giveaway was the {tell.name}: {owner.style().describe(tell)}."
+    </p>
+  </div>
+}
+
+view Vote(voter: Resident) {
+  <li>
+    <Portrait person={:neighbor(voter)}/>
+    if vote(game.week.board, voter) is some(accused) {
+      <span>"{voter.title} accused {name_of(accused)}"</span>
+      for pinned in case_against(game.week.board, voter, accused) {
+        <button
+          class="link"
+          aria-label="{voter.title}'s evidence: {pinned.note.words.first}"
+          on.click={inspect_guess(pinned.id, voter)}
+        >
+          {day(pinned.note.night).first_chars(3)}
+        </button>
+      }
+    } else {
+      <span>"{voter.title} suspected nobody else, and abstained"</span>
+    }
+  </li>
+}
+
+view Works(author: Person) {
+  live notes = game.week.written_by(author)
+  live name = capitalized(name_of(author))
+
+  <p class="credit" role="status">
+    if @notes.is_empty() {
+      "{@name} wrote nothing at all. The attic has been empty for years."
+    } else {
+      "{@name} wrote {@notes.size.with_noun("note", "notes")}, which drew {@notes.sum(it => fooled_by(it, author).size).with_noun("wrong guess", "wrong guesses")}."
+    }
+  </p>
+  <div class="works">
+    for pinned in @notes {
+      <figure>
+        <NoteButton pinned={pinned}/>
+        <figcaption>{reception(pinned, author)}</figcaption>
+      </figure>
+    }
+  </div>
+}
+
+fn reception(pinned: Pinned, author: Person) -> Text {
+  if pinned.note.signature is not none { return "Signed" }
+  others = pinned.readings.count(reading => :neighbor(reading.reader) != author)
+  "{day(pinned.note.night)}: fooled {fooled_by(pinned, author).size} of {others}"
+}
