@@ -60,7 +60,8 @@ h2, h3 { font-family: var(--font-heading) }
 }
 
 .panel { outline: none; scroll-margin-top: 0.75rem }
-.panel [role="tablist"] { border-color: var(--rule) }
+.toolbar { display: flex; align-items: center; border-bottom: 1px solid var(--rule) }
+.panel [role="tablist"] { flex: 1; min-width: 0; border: 0; box-shadow: none }
 .panel [role="tab"] { font-size: 0.95rem }
 .panel [role="tabpanel"] { padding-top: 0.7rem }
 

@@ -1,3 +1,4 @@
+import widgets/dialog
 import widgets/tabs
 import widgets/tooltips
 import ./art/lettering { Lettering }
@@ -6,11 +7,12 @@ import ./rules/mischief { Mischief }
 import ./rules/week { nights }
 import ./views/building { Building }
 import ./views/desk { Desk }
-import ./views/magnifier { Magnifier }
+import ./views/magnifier { Magnifier, put_away }
 import ./views/meeting { Meeting }
 import ./views/morning { Morning }
 import ./views/neighbors { Neighbors }
 import ./views/noticeboard { Noticeboard }
+import ./views/restart { RestartButton }
 import ./views/reveal { Reveal }
 import ./views/stamps { MischiefList }
 
@@ -27,15 +29,18 @@ view Page() {
       <Building/>
     </header>
     <main class="panel" id="panel" tabindex="-1">
-      <tabs.Tabs
-        id="sections"
-        aria-label="Sections"
-        items={Section.all}
-        selected={@section}
-        on.select={@section = value}
-      >
-        view label(item) { {title(item)} }
-      </tabs.Tabs>
+      <div class="toolbar">
+        <tabs.Tabs
+          id="sections"
+          aria-label="Sections"
+          items={Section.all}
+          selected={@section}
+          on.select={@section = value}
+        >
+          view label(item) { {title(item)} }
+        </tabs.Tabs>
+        <RestartButton/>
+      </div>
       <tabs.Panel id="sections">
         match @section {
           :story => <Story/>
@@ -46,6 +51,7 @@ view Page() {
       </tabs.Panel>
     </main>
     <Magnifier/>
+    <dialog.ConfirmDialog/>
     <tooltips.Tooltips/>
   </div>
 }
@@ -72,15 +78,18 @@ view Story() {
   }
 }
 
-var stage_on_show = game.stage
+live scene = (game.night, game.stage)
+var scene_on_show = @scene
 
-// Each stage replaces the button that led to it, so the reader is taken to the top of the new one.
+// Each scene replaces the button that led to it, so the player is taken to the top of the new one.
+// Another tab can change the scene too, even while a note is open here.
 task turn_the_page {
-  restart on game.stage
+  restart on @scene
 
-  if @stage_on_show == game.stage { return }
-  @stage_on_show = game.stage
+  if @scene_on_show == @scene { return }
+  @scene_on_show = @scene
   @section = :story
+  put_away()
   Window.focus("panel")
   Window.scroll_to("panel")
 }

@@ -1,4 +1,5 @@
-import test_tabs { css, open_tab }
+import test_tabs { css, open_tab, role, wait }
+import ./helpers { play_week, spend_night, write }
 
 with test_tabs
 
@@ -21,4 +22,77 @@ test "a message is used up, and the style carries over to the next night" {
   expect tab.is_visible("Tuesday night, 3 a.m.")
   expect tab.is_disabled("Complain") and tab.is_checked("Threaten")
   expect tab.is_checked("Pen: Marker")
+}
+
+test "a reload comes back to the same morning" {
+  tab = open_tab("/")
+  spend_night(tab, ["Write like Dex"])
+  write(tab, ["Confess", "Write like A seafarer"])
+  before =
+    (tab.texts(css(".reaction")), tab.attribute(css("figure:last-child .sheet"), "aria-label"))
+  tab.reload()
+  expect tab.is_visible("Wednesday morning")
+  expect (tab.texts(css(".reaction")), tab.attribute(css("figure:last-child .sheet"), "aria-label"))
+    == before
+}
+
+test "two tabs play one game" {
+  (first, second) = (open_tab("/"), open_tab("/"))
+  second.click("Confess")
+  spend_night(first, ["Confess"])
+  wait(1s)
+  expect second.is_visible("Tuesday night, 3 a.m.")
+  expect second.is_disabled("Confess") and second.is_checked("Complain")
+
+  // The other tab takes down the note that this one is looking at.
+  write(second, [])
+  second.click("Why does Dex think so?")
+  first.click("Start over")
+  first.click("Take them down")
+  wait(1s)
+  expect second.is_visible("Monday night, 3 a.m.") and second.count(css(".evidence")) == 0
+  write(second, [])
+  second.click("Wait for nightfall")
+  write(second, [])
+  expect second.count(css(".evidence")) == 0
+}
+
+test "starting over asks first, and clears the desk" {
+  tab = open_tab("/")
+  expect tab.is_disabled("Start over")
+  spend_night(tab, ["Write like Dex"])
+  tab.click("Start over")
+  tab.press("escape")
+  expect tab.is_visible("Tuesday night, 3 a.m.")
+  tab.click(role(:tab, "Neighbors"))
+  tab.click("Start over")
+  tab.click("Take them down")
+  expect tab.is_visible("Monday night, 3 a.m.")
+  expect tab.is_checked("Complain") and tab.is_checked("Pen: Ballpoint")
+}
+
+test "another week can be played after the reveal" {
+  set_time_limit(120s)
+  tab = open_tab("/")
+  play_week(tab)
+  tab.click(role(:radio, "Dex"))
+  tab.click("Accuse Dex")
+  tab.click("Play another week")
+  expect tab.is_visible("Monday night, 3 a.m.") and tab.is_visible("Mischief 0/10")
+}
+
+test "the game goes on when nothing can be saved, or the save is nonsense" {
+  tab = open_tab("/")
+  tab.store(:local, "game", `{"moves": 3}`)
+  tab.reload()
+  tab.set_storage_full(true)
+  spend_night(tab, [])
+  expect tab.is_visible("Tuesday night, 3 a.m.")
+}
+
+test "pressing things at random breaks nothing" {
+  set_time_limit(120s)
+  tab = open_tab("/")
+  spend_night(tab, [])
+  tab.run_random_steps(80)
 }

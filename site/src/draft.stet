@@ -29,3 +29,7 @@ pub fn borrow(feature: Trait, model: Style) { @style = @style.borrowing(feature,
 pub fn imitate(model: Style) { @style = model }
 
 pub fn choose_accused(choice: Person) { @accused = choice }
+
+pub fn clear() {
+  (@chosen_message, @style, @landing, @accused) = (:complain, your_style, :lobby, none)
+}

@@ -1,4 +1,5 @@
-// The game in progress.
+// The game in progress, which is kept in the browser and shared by its tabs.
+import storage
 import ./rules/kettle { Kettle }
 import ./rules/mischief { managed }
 import ./rules/people { Person, Resident }
@@ -6,31 +7,31 @@ import ./rules/progress { Progress }
 import ./rules/style { Trait }
 import ./rules/week { Move }
 
-fn random_kettle() -> Kettle {
-  Kettle {
-    owner: Resident.all[Random.below(Resident.all.size)],
-    tell: Trait.all[Random.below(Trait.all.size)],
-  }
+fn new_game() -> Progress {
+  owner = Resident.all[Random.below(Resident.all.size)]
+  tell = Trait.all[Random.below(Trait.all.size)]
+  Progress { kettle: Kettle { owner, tell } }
 }
 
-var progress = Progress { kettle: random_kettle() }
+var first_game = new_game()
+live saved = storage.slot("game", @first_game)
 
-pub live week = @progress.week()
-pub live stage = @progress.stage()
+pub live week = @saved.value.week()
+pub live stage = @saved.value.stage()
+pub live accusation = @saved.value.accusation
+pub live tenant_name = @saved.value.tenant_name
 pub live mischief = managed(@week, @accusation)
-pub live new_mischief = @progress.new_mischief()
+pub live new_mischief = @saved.value.new_mischief()
 
 // A morning belongs to the night before it.
 pub live night = if @stage == :night { @week.said.size + 1 } else { @week.said.size }
 
-pub fn pin(move: Move) { @progress.pin(move) }
+pub fn pin(move: Move) { @saved.change(it => it.pin(move)) }
 
-pub fn end_morning() { @progress.is_morning = false }
+pub fn end_morning() { @saved.change(it => it.is_morning = false) }
 
-pub live tenant_name = @progress.tenant_name
+pub fn name_tenant(name: Str) { @saved.change(it => it.tenant_name = name) }
 
-pub fn name_tenant(name: Str) { @progress.tenant_name = name }
+pub fn accuse(person: Person) { @saved.change(it => it.accuse(person)) }
 
-pub live accusation = @progress.accusation
-
-pub fn accuse(person: Person) { @progress.accuse(person) }
+pub fn start_over() { @saved.set(new_game()) }

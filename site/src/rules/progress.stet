@@ -1,4 +1,5 @@
 // How far a game has got. It holds only the player's choices, and the week is replayed from them.
+import json { Json }
 import ./kettle { Kettle }
 import ./mischief { Mischief, managed }
 import ./people { Person }
@@ -14,6 +15,8 @@ pub data Progress {
   accusation: Person? = none,
   tenant_name: Text = "",
 }
+
+pub Progress is Json
 
 // A move that the rules refuse has no effect.
 pub fn Progress.week(self) -> Week {

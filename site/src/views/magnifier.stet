@@ -15,6 +15,8 @@ var chosen_reader = Resident.grimsby
 
 pub fn inspect(note: Size) { @open_note = note }
 
+pub fn put_away() { @open_note = none }
+
 pub fn inspect_guess(note: Size, reader: Resident) {
   @open_note = note
   @chosen_reader = reader
@@ -36,10 +38,10 @@ pub view Magnifier() {
   id = @open_note else return
   pinned = game.week.board.notes.get(id) else return
 
-  <dialog.Dialog class="magnifier" aria-label={title_of(pinned.note)} on.close={@open_note = none}>
+  <dialog.Dialog class="magnifier" aria-label={title_of(pinned.note)} on.close={put_away()}>
     <header>
       <h2>{title_of(pinned.note)}</h2>
-      <button class="ghost icon" aria-label="Close" on.click={@open_note = none}>
+      <button class="ghost icon" aria-label="Close" on.click={put_away()}>
         <Icon name={icons.x}/>
       </button>
     </header>

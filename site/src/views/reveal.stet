@@ -10,6 +10,7 @@ import ../rules/wording { capitalized }
 import ./cast { character }
 import ./hall { Hall }
 import ./magnifier { NoteButton, inspect_guess }
+import ./restart { start_over }
 import ./stamps { Stamps }
 import ./phrases { day, name_of }
 
@@ -43,6 +44,7 @@ pub view Reveal(accusation: Person) {
     <div class="summary">
       <h3>"You managed {game.mischief.size} of the {Mischief.all.size} kinds of mischief"</h3>
       <Stamps earned={game.mischief}/>
+      <button class="primary" on.click={start_over()}>"Play another week"</button>
     </div>
   </div>
 }

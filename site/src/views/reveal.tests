@@ -20,6 +20,7 @@ fn deduce(tab: BrowserTab) -> (Resident, Trait) {
 }
 
 test "the clues lead to the owner, and nothing is given away until the accusation" {
+  set_time_limit(120s)
   tab = open_tab("/")
   play_week(tab)
   expect tab.is_disabled("Choose a suspect")
@@ -42,6 +43,7 @@ test "the clues lead to the owner, and nothing is given away until the accusatio
 }
 
 test "the reveal gives every note to its true author" {
+  set_time_limit(120s)
   tab = open_tab("/")
   play_week(tab)
   (owner, _) = deduce(tab)

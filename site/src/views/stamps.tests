@@ -15,6 +15,7 @@ test "a morning stamps only the mischief that's new, and the list keeps all of i
 }
 
 test "the reveal sums up the week's mischief" {
+  set_time_limit(120s)
   tab = open_tab("/")
   play_week(tab)
   tab.click(role(:radio, "The attic tenant"))

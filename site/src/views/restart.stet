@@ -1,0 +1,31 @@
+import icons { Icon }
+import widgets/dialog
+import ../draft
+import ../game
+
+pub fn start_over() {
+  game.start_over()
+  draft.clear()
+}
+
+// It asks first, unless the week is already over.
+pub view RestartButton() {
+  <button
+    class="ghost small"
+    aria-label="Start over"
+    disabled={game.week.said.is_empty()}
+    on.click={if game.stage == :reveal or await is_sure() { start_over() }}
+  >
+    <Icon name={icons.rotate_ccw}/>
+    <span class="wide-only">"Start over"</span>
+  </button>
+}
+
+fn is_sure() -> Bool {
+  await dialog.confirm(
+    "Start the week again?",
+    detail: "Every note comes down, and the kettle may change hands.",
+    accept: "Take them down",
+    is_destructive: true,
+  )
+}
