@@ -96,3 +96,11 @@ test "pressing things at random breaks nothing" {
   spend_night(tab, [])
   tab.run_random_steps(80)
 }
+
+test "listening to the kettle doesn't pin up the note" {
+  tab = open_tab("/")
+  tab.click("Listen")
+  expect tab.is_disabled("Singing…")
+  wait(6s)
+  expect tab.is_enabled("Listen") and tab.is_visible("Monday night, 3 a.m.")
+}

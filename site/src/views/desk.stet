@@ -6,6 +6,7 @@ import ../draft
 import ../game
 import ../rules/messages { Message, Tone }
 import ../rules/people { Landing, readers_of }
+import ./aria { ListenButton }
 import ./choice { Choice }
 import ./habits { Habits }
 import ./phrases { day }
@@ -13,7 +14,9 @@ import ./phrases { day }
 pub view Desk() {
   <form class="desk" on.submit={game.pin(draft.move)}>
     <div class="brief">
-      <h2>"{day(game.night)} night, 3 a.m."</h2>
+      <div class="row">
+        <h2>"{day(game.night)} night, 3 a.m."</h2><ListenButton night={game.night}/>
+      </div>
       <p>{advice(game.night)}</p>
     </div>
     <div class="preview"><Sheet note={draft.move.note(game.night)}/></div>
