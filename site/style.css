@@ -27,7 +27,7 @@ body { background: var(--night) }
 
 .page {
   display: grid;
-  grid-template-columns: minmax(290px, 370px) minmax(0, 900px);
+  grid-template-columns: clamp(240px, 100vw - 850px, 370px) minmax(0, 900px);
   align-content: start;
   justify-content: center;
   gap: 0 1.25rem;
@@ -47,7 +47,7 @@ body { background: var(--night) }
 .masthead .lettering { display: block; width: 100%; max-width: 330px; margin: 0 auto 0.5rem }
 .masthead .ink.ink-fountain { stroke: var(--title) }
 
-.panel { container: panel / inline-size; padding: 0.4rem 1.25rem 1rem; border-radius: 12px; background: var(--cream) }
+.panel { container: panel / inline-size; padding: 0.4rem 1.25rem 1rem; border-radius: 12px; background: var(--cream); outline: none; scroll-margin-top: 0.75rem }
 h2, h3 { font-family: var(--font-heading) }
 .panel h2 { margin: 0 0 0.3rem; font-size: 1.7rem; letter-spacing: 0 }
 .panel p { margin: 0 }
@@ -59,7 +59,6 @@ h2, h3 { font-family: var(--font-heading) }
   .page *, dialog * { animation: none !important; transition: none !important }
 }
 
-.panel { outline: none; scroll-margin-top: 0.75rem }
 .toolbar { display: flex; align-items: center; border-bottom: 1px solid var(--rule) }
 .panel [role="tablist"] { flex: 1; min-width: 0; border: 0; box-shadow: none }
 .panel [role="tab"] { font-size: 0.95rem }
@@ -79,6 +78,7 @@ h2, h3 { font-family: var(--font-heading) }
   .page { grid-template-columns: minmax(0, 1fr); padding-inline: 0.4rem }
   .masthead { position: static }
   .panel { padding-inline: 0.75rem }
+  .panel h2 { font-size: 1.35rem }
   .panel [role="tablist"] { justify-content: space-between; gap: 0 }
   .panel [role="tab"] { padding-inline: 0.2rem; font-size: 0.8rem }
 }

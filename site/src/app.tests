@@ -1,4 +1,4 @@
-import test_tabs { css, open_tab, role, wait }
+import test_tabs { browser_only, css, open_tab, role, wait }
 import ./helpers { play_week, spend_night, write }
 
 with test_tabs
@@ -103,4 +103,30 @@ test "listening to the kettle doesn't pin up the note" {
   expect tab.is_disabled("Singing…")
   wait(6s)
   expect tab.is_enabled("Listen") and tab.is_visible("Monday night, 3 a.m.")
+}
+
+test "the desk suggests mischief that hasn't been managed yet" {
+  tab = open_tab("/")
+  expect tab.texts(css(".idea")) == ["Some mischief to try. Get a cake left at your own door."]
+  spend_night(tab, [])
+  expect tab.has_text(css(".idea"), "on the same real neighbor")
+}
+
+test "a double click pins one note, and doesn't skip its morning" {
+  browser_only()
+  tab = open_tab("/")
+  tab.double_click("Pin it up")
+  expect tab.is_visible("Tuesday morning")
+}
+
+test "every section fits a phone" {
+  set_time_limit(120s)
+  tab = open_tab("/")
+  tab.resize(360, 740)
+  expect not tab.overflows_horizontally(css("html"))
+  write(tab, ["Write like A phantom"])
+  for section in ["Neighbors", "Noticeboard", "Mischief 1/10", "Night 1 of 7"] {
+    tab.click(role(:tab, section))
+    expect not tab.overflows_horizontally(css("html"))
+  }
 }

@@ -1,6 +1,6 @@
 .desk { display: grid; grid-template-columns: minmax(0, 1fr) 290px; gap: 0.7rem 1.5rem; max-width: none }
 .preview { grid-area: 1 / 2 / 3; rotate: 1.5deg }
-.style, .send { grid-column: 1 / -1 }
+.style, .send, .idea { grid-column: 1 / -1 }
 
 .messages, .landings { display: grid; grid-template-columns: 5.2rem repeat(3, minmax(0, 1fr)); gap: 5px }
 .messages { align-self: end; grid-auto-rows: minmax(2.15rem, auto) }
@@ -10,8 +10,9 @@
 .send button { width: 100%; height: auto; min-height: 3rem; font-size: 1.1rem }
 .landings .landing { flex-direction: column; gap: 3px }
 .readers { --portrait: 1.35rem; display: flex; gap: 1px }
+.idea { display: flex; align-items: center; gap: 0.5rem; padding: 0.5rem 0.7rem; border-radius: 7px; background: var(--parchment); font-size: 0.88rem }
 
-@container panel (width < 720px) {
+@container panel (width < 680px) {
   .desk, .send { display: flex; flex-direction: column; gap: 0.9rem }
   .messages { align-self: stretch; grid-template-columns: 4.2rem repeat(3, minmax(0, 1fr)); grid-auto-rows: minmax(2.7rem, auto) }
   .landings { grid-template-columns: repeat(3, minmax(0, 1fr)) }

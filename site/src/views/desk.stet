@@ -5,6 +5,7 @@ import ../art/sheet { Sheet }
 import ../draft
 import ../game
 import ../rules/messages { Message, Tone }
+import ../rules/mischief { Mischief }
 import ../rules/people { Landing, readers_of }
 import ./aria { ListenButton }
 import ./choice { Choice }
@@ -26,11 +27,16 @@ pub view Desk() {
       <Landings/>
       <button class="primary"><Icon name={icons.pin}/>"Pin it up"</button>
     </div>
+    if Mischief.all.first_where(it => not game.mischief.has(it)) is some(next) {
+      <p class="idea">
+        <Icon name={icons.lightbulb}/><span><b>"Some mischief to try. "</b>{next.goal}</span>
+      </p>
+    }
   </form>
 }
 
 table advice(night: Int) -> Str {
-  1    => "Somebody's kettle is singing opera, and nobody here talks face to face. Leave a note. Your neighbors will blame whoever it looks like, so be yourself, be one of them, or be someone who doesn't exist."
+  1    => "Somebody's kettle is singing opera, and nobody here talks face to face. Leave a note. Your neighbors will blame whoever it looks like, so be yourself, be one of them, or be someone who doesn't exist. The residents meet in seven nights."
   2    => "It has moved on to Bizet. Try mixing two people's habits: each neighbor has an eye for something different, so they needn't agree on who wrote it."
   3    => "Mozart, with all the high notes. The attic is empty, but a note that looks like nobody's has to have come from somewhere."
   4    => "Bizet again, but louder. Your neighbors remember every note under the name that they gave it, so one wrong guess can lead to another."

@@ -17,7 +17,7 @@ figcaption { margin-top: 0.3rem; color: var(--faded); font-size: 0.85rem; text-a
   font-size: 0.82rem;
   line-height: 1.3;
 }
-.comparison .shared { background: #ffe29a; color: var(--ink) }
+.comparison .scored { background: #ffe29a; color: var(--ink) }
 .habit { grid-column: 1 / -1 }
 small { color: var(--faded); font-size: 0.75rem; font-style: italic; line-height: 1 }
 

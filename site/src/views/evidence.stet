@@ -55,7 +55,7 @@ view Comparison(reader: Resident, style: Style, remembered: Style) {
   <ul class="comparison">
     for feature in Trait.all {
       is_shared = style.shares(remembered, feature)
-      <li class.shared={is_shared}>
+      <li class.scored={is_shared and feature != reader.blind_to}>
         <b>{feature.label}</b>
         if feature == reader.blind_to {
           <small>"never notices"</small>

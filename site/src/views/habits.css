@@ -26,7 +26,7 @@
 .owner { --portrait: 1.15rem; display: none; position: absolute; top: -4px; left: -3px }
 
 /* The columns can't line up on a narrow screen, so each tile shows whose habit it is. */
-@container panel (width < 720px) {
+@container panel (width < 680px) {
   .habits { gap: 0.7rem }
   .habit-row { grid-template-columns: repeat(4, minmax(0, 1fr)); gap: 7px }
   .row-name { grid-column: 1 / -1 }

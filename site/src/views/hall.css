@@ -10,7 +10,7 @@ g { transition: opacity 0.25s }
 
 @keyframes unspool { from { stroke-dashoffset: 1 } }
 
-@container panel (width < 720px) {
+@container panel (width < 680px) {
   .seats { --portrait: 2.2rem; gap: 3px }
   .seats .seat { padding-inline: 0; font-size: 0.62rem; font-weight: 400 }
 }

@@ -28,8 +28,10 @@ figure { width: 215px; margin: 0 }
 figcaption { margin-top: 0.35rem; color: var(--faded); font-size: 0.8rem; text-align: center }
 .clue { color: var(--red); font-weight: 700 }
 
-@container panel (width < 720px) {
+@container panel (width < 680px) {
   .morning { grid-template-columns: minmax(0, 1fr) }
+  header { display: contents }
+  header button { order: 1; width: 100%; min-height: 3rem }
   .yours { width: 240px; justify-self: center }
   .reaction { grid-template-columns: auto minmax(0, 1fr) auto }
   .reaction > :global(.portrait), .account { grid-row: span 2 }
