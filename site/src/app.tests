@@ -1,4 +1,4 @@
-import test_tabs { browser_only, css, open_tab, role, wait }
+import test_tabs { css, open_tab, role, wait }
 import ./helpers { play_week, spend_night, write }
 
 with test_tabs
@@ -113,8 +113,10 @@ test "the desk suggests mischief that hasn't been managed yet" {
 }
 
 test "a double click pins one note, and doesn't skip its morning" {
-  browser_only()
   tab = open_tab("/")
+
+  // Asking about layout runs this in Chromium, where the second click lands on whatever is there.
+  expect not tab.overflows_horizontally(css("html"))
   tab.double_click("Pin it up")
   expect tab.is_visible("Tuesday morning")
 }

@@ -9,7 +9,7 @@
 .send { display: grid; grid-template-columns: subgrid; padding-top: 0.7rem; border-top: 1px solid var(--rule) }
 .send button { width: 100%; height: auto; min-height: 3rem; font-size: 1.1rem }
 .landings .landing { flex-direction: column; gap: 3px }
-.readers { --portrait: 1.35rem; display: flex; gap: 1px }
+.readers { --portrait: clamp(0.9rem, 7cqw - 2.1rem, 1.35rem); display: flex; gap: 1px }
 .idea { display: flex; align-items: center; gap: 0.5rem; padding: 0.5rem 0.7rem; border-radius: 7px; background: var(--parchment); font-size: 0.88rem }
 
 @container panel (width < 680px) {

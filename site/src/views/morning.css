@@ -24,7 +24,7 @@ header { display: flex; flex-wrap: wrap; align-items: center; justify-content: s
 .why { flex-direction: column; gap: 3px; height: auto; padding: 0.4rem 0.5rem 0.25rem; font-size: 0.8rem }
 
 .new-notes { display: flex; flex-wrap: wrap; justify-content: center; gap: 1rem 1.6rem; padding: 0.9rem 0.9rem 0.5rem; border-radius: 8px; background: var(--parchment) }
-figure { width: 215px; margin: 0 }
+figure { width: 232px; margin: 0 }
 figcaption { margin-top: 0.35rem; color: var(--faded); font-size: 0.8rem; text-align: center }
 .clue { color: var(--red); font-weight: 700 }
 
