@@ -1,5 +1,5 @@
 // One game: the board that the residents see, and beside it the record of who really wrote what.
-import ./board { Board, Note, Pinned, Words }
+import ./board { Board, Note, Pinned, Reading, Words, evidence_is_best }
 import ./kettle { Kettle, Taunt }
 import ./messages { Message, response }
 import ./notices { notices }
@@ -38,6 +38,9 @@ pub type Week {
   pub readonly said: List<Message>,
 }
   claim @said.size <= nights
+  // The week starts with a signed note that everyone passes, so no reader's memory is ever empty.
+  claim @board.notes.size > 0
+  claim @board.notes[0].note.landing == :lobby and @board.notes[0].note.signature is not none
   // Every note has exactly one origin, and the note is what that origin would have written.
   claim @origins.size == @board.notes.size
   claim every id, origin in @origins { is_work_of(@board.notes[id].note, origin, @kettle) }
@@ -54,12 +57,16 @@ spec fn is_work_of(note: Note, origin: Origin, kettle: Kettle) -> Bool {
 }
 
 pub fn Week.new(kettle: Kettle) -> Week {
-  var week = Week { kettle, board: Board(), origins: [], said: [] }
-  for note in notices {
-    week.pin(note, :notice(note.signature else panic("every notice is signed")))
+  var board = Board()
+  for at, note in notices {
+    invariant board.notes.size == at
+    invariant every id in 0..at { board.notes[id].note == notices[id] }
+
+    board.pin(note)
   }
 
-  week
+  origins = notices.map(note => Origin.notice(note.signature else panic("every notice is signed")))
+  Week { kettle, board, origins, said: [] }
 }
 
 pub fn Week.is_over(self) -> Bool { @said.size == nights }
@@ -130,4 +137,11 @@ pub fn Week.written_by(self, author: Person) -> List<Pinned> {
   claim every pinned in result { @board.notes.has(pinned) }
 
   @board.notes.filter(pinned => @author_of(pinned.id) == author)
+}
+
+pub proof fn every_guess_has_evidence(week: Week, id: Size, reading: Reading) {
+  require id < week.board.notes.size and week.board.notes[id].readings.has(reading)
+  claim reading.guess.closest is not none
+
+  proof evidence_is_best(week.board, id, reading, 0)
 }
