@@ -38,3 +38,10 @@ test "near misses earn nothing" (kettle: Kettle) {
   expect gains(edit week, :praise, phantom_style, landing: :middle).is_empty()
   expect not managed(week, :you).has(:detective)
 }
+
+test "three suspects aren't utter confusion" (kettle: Kettle) {
+  var week = Week(kettle)
+  three_ways = Style { ..Resident.pym.style(), paper: :pizza_box, pen: :marker, punctuation: :tidy }
+  expect gains(edit week, :praise, three_ways).is_empty()
+  expect Set.of(suspects(week.board.notes[6])).size == 3
+}

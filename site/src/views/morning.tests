@@ -22,6 +22,10 @@ test "a mixed note divides the building, and each deed goes to the suspect's doo
     "Pins up an answer.",
     "Retaliates with three dead roses at Mrs. Pym's door.",
   ]
+  faces = [1, 2, 3, 4, 5].filter_map(
+    row => tab.attribute(css(".reaction:nth-child({row}) .delivery .portrait"), "data-person")
+  )
+  expect faces == ["you", "pym", "dex", "dex", "pym"]
   scores = [1, 2, 3, 4, 5].map(row => tab.count(css(".reaction:nth-child({row}) .lit")))
   expect scores == [2, 3, 3, 3, 3]
   expect tab.texts(css("figcaption")) == ["Dex's answer", "Dr. Rao's answer"]

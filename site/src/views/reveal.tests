@@ -1,7 +1,12 @@
+import json
 import test_tabs { BrowserTab, css, open_tab, role }
 import ../helpers { play_week }
-import ../rules/people { Resident }
-import ../rules/style { Trait }
+import ../rules/kettle { Kettle }
+import ../rules/messages { Message }
+import ../rules/people { Landing, Resident, your_style }
+import ../rules/progress { Progress }
+import ../rules/style { Style, Trait }
+import ../rules/week { Move }
 
 with test_tabs
 
@@ -78,4 +83,53 @@ test "the reveal gives every note to its true author" {
   tab.click(role(:radio, "The attic tenant"))
   expect tab.texts(css(".credit"))
     == ["The attic tenant wrote nothing at all. The attic has been empty for years."]
+}
+
+// Opens the end of a week in which the kettle is Dex's, and the player's last note is a confession.
+fn open_ending(style: Style, landing: Landing = :lobby) -> BrowserTab {
+  moves = Message.all[..6].map(message => Move { message, style: your_style, landing: :top })
+  progress = Progress {
+    kettle: Kettle { owner: :dex, tell: :pen },
+    moves: moves + [Move { message: :confess, style, landing }],
+    accusation: :you,
+  }
+
+  tab = open_tab("/")
+  tab.store(:local, "game", json.encode(progress))
+  tab.reload()
+  tab
+}
+
+test "the verdict says whether justice was done" {
+  (style, heading, ending) = each(
+    (Resident.dex.style(), "The meeting blames Dex", "the Association is right"),
+    (Resident.pym.style(), "The meeting blames Mrs. Pym", "a grave injustice"),
+    (your_style, "The meeting blames you", "a kettle that you do not own"),
+  )
+  tab = open_ending(style)
+  expect tab.texts(css("h2")) == [heading] and tab.has_text(css(".outcome"), ending)
+  expect tab.is_visible("The kettle is Dex's")
+}
+
+test "a confession that few have read can leave the vote tied" {
+  tab = open_ending(Resident.pym.style(), landing: :top)
+  expect tab.texts(css(".votes span")) == [
+    "Mr. Grimsby accused Dr. Rao",
+    "Mrs. Pym accused Dr. Rao",
+    "Dex suspected nobody else, and abstained",
+    "Dr. Rao accused Mrs. Pym",
+    "Madame Valeska accused Mrs. Pym",
+    "You accused yourself",
+  ]
+  expect tab.texts(css("h2")) == ["The vote is tied"]
+}
+
+test "an author's strings end at their own seat, and they aren't counted as a reader" {
+  tab = open_ending(your_style)
+  tab.click(role(:radio, "Mr. Grimsby"))
+
+  // His is the second of seven seats, in a picture that's 840 wide.
+  expect tab.attribute(css(".taut"), "d")?.ends_with(" 180 270") == true
+  tab.click(role(:radio, "Dex"))
+  expect tab.texts(css(".works figcaption"))[1] == "Tuesday: fooled 4 of 4"
 }
