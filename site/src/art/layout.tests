@@ -1,4 +1,7 @@
 import ../rules/kettle { Kettle }
+import ../rules/messages { Message }
+import ../rules/people { phantom_style }
+import ../rules/style { Phrasing, Style }
 import ../rules/week { Move, Week }
 import ../rules/wording
 
@@ -18,4 +21,10 @@ test "every word of every note is on its paper, in order, and large enough to re
     expect words.all(word => word.x >= 27.9 and word.x + word.width <= 272.1 and word.y <= 230.0)
     expect words[0].scale > 0.6
   }
+}
+
+test "the widest notes, in capitals cut from a newspaper, are still large enough to read" {
+  style = Style { ..phantom_style, phrasing: Phrasing.all[each(0..8)] }
+  note = Move { message: Message.all[each(0..9)], style, landing: :lobby }.note(1)
+  expect lay_out(wording.write(note), :cuttings)[0].scale > 0.6
 }
