@@ -66,8 +66,8 @@ pub fn Board.pin(edit self, note: Note) {
 }
 
 // Every guess has a resemblance to show: an earlier note, on a landing that the reader passes, with
-// the score that the two notes really have. A real suspect is the one whom they blame for that
-// note.
+// the score that the two notes really have. With two points or more, the suspect is the one whom
+// they blame for that note, and otherwise it's the tenant.
 pub proof fn evidence_is_real(board: Board, id: Size, reading: Reading) {
   require id < board.notes.size and board.notes[id].readings.has(reading)
   claim reading.reader.passes(board.notes[id].note.landing)
@@ -75,29 +75,36 @@ pub proof fn evidence_is_real(board: Board, id: Size, reading: Reading) {
     best.memory.note < id
       and reading.reader.passes(board.notes[best.memory.note].note.landing)
       and board.notes[best.memory.note].blamed_by(reading.reader) == best.memory.blamed
+      and board.notes[best.memory.note].note.style == best.memory.style
       and best.score == guess.resemblance(
         reading.reader,
         board.notes[id].note.style,
         board.notes[best.memory.note].note.style,
       )
   }
+
+  claim reading.guess.suspect == match reading.guess.closest {
+    some(best) if best.score >= 2 => best.memory.blamed
+    else => Person.tenant
+  }
 }
 
-// No note that the reader had seen is a better match than the one that they point to.
+// No note that the reader had seen is a better match than the one that they point to, and no later
+// one is as good.
 pub proof fn evidence_is_best(board: Board, id: Size, reading: Reading, other: Size) {
   require other < id < board.notes.size and board.notes[id].readings.has(reading)
   require reading.reader.passes(board.notes[other].note.landing)
-  claim reading.guess.closest is some(best)
-    and best.score >= guess.resemblance(
-      reading.reader,
-      board.notes[id].note.style,
-      board.notes[other].note.style,
-    )
+
+  spec score =
+    guess.resemblance(reading.reader, board.notes[id].note.style, board.notes[other].note.style)
+  claim reading.guess.closest is some(best) and best.score >= score
+  claim reading.guess.closest is some(best) and (other <= best.memory.note or score < best.score)
 
   earlier = board.notes[..id]
   proof passers_remember(board, other, reading.reader)
   memory = earlier[other].memory_for(reading.reader) else return
   prove memories(reading.reader, earlier).has(memory)
+  prove guess.are_oldest_first(memories(reading.reader, earlier))
 }
 
 // Everyone who passes a note forms a view of who wrote it.
@@ -105,4 +112,55 @@ pub proof fn passers_remember(board: Board, id: Size, reader: Resident) {
   require id < board.notes.size
   claim (board.notes[id].blamed_by(reader) is not none)
     == reader.passes(board.notes[id].note.landing)
+}
+
+// That view is the signature if there is one, and otherwise the reader's one guess.
+pub proof fn passers_guess_once(board: Board, id: Size, reader: Resident) {
+  require id < board.notes.size and reader.passes(board.notes[id].note.landing)
+
+  spec pinned = board.notes[id]
+  claim if pinned.note.signature is some(name) {
+    pinned.blamed_by(reader) == name and pinned.readings.is_empty()
+  } else {
+    pinned.readings.count(reading => reading.reader == reader) == 1
+  }
+
+  claim every reading in pinned.readings {
+    if reading.reader == reader {
+      pinned.guess_by(reader) == reading.guess and pinned.blamed_by(reader) == reading.guess.suspect
+    }
+  }
+}
+
+// Whether a reader could tell two notes apart, other than by what they say.
+spec fn look_alike(reader: Resident, a: Note, b: Note) -> Bool {
+  if not reader.passes(a.landing) { return not reader.passes(b.landing) }
+  reader.passes(b.landing) and a.style == b.style and a.signature == b.signature
+}
+
+// Nothing sways a reader but the styles and signatures that they've seen. Change the words or the
+// night of any note, or anything about one that's upstairs or still to come, and they guess the
+// same.
+pub proof fn only_looks_count(a: Board, b: Board, id: Size, reader: Resident) {
+  require id < a.notes.size and id < b.notes.size
+  require every at in 0..=id { look_alike(reader, a.notes[at].note, b.notes[at].note) }
+  claim a.notes[id].guess_by(reader) == b.notes[id].guess_by(reader)
+  claim memories(reader, a.notes[..id + 1]) == memories(reader, b.notes[..id + 1])
+
+  if id > 0 { only_looks_count(a, b, id - 1, reader) }
+  prove memories(reader, a.notes[..id]) == memories(reader, b.notes[..id])
+  guess_follows_memories(a, id, reader)
+  guess_follows_memories(b, id, reader)
+}
+
+proof fn guess_follows_memories(board: Board, id: Size, reader: Resident) {
+  require id < board.notes.size
+
+  spec note = board.notes[id].note
+  claim if note.signature is none and reader.passes(note.landing) {
+    board.notes[id].guess_by(reader)
+      == guess.guess(reader, memories(reader, board.notes[..id]), note.style)
+  } else {
+    board.notes[id].guess_by(reader) is none
+  }
 }

@@ -17,7 +17,19 @@ pub fn points(reader: Resident, a: Style, b: Style, feature: Trait) -> Int {
   if a.shares(b, feature) { weight(reader, feature) } else { 0 }
 }
 
+// The scoring as README.md gives it. It shares no code with the game's, so a slip can't be in both.
+spec fn worth(reader: Resident, feature: Trait, is_in_common: Bool) -> Int {
+  if not is_in_common or feature == reader.blind_to { return 0 }
+  if feature == reader.keen_on { 2 } else { 1 }
+}
+
 pub fn resemblance(reader: Resident, a: Style, b: Style) -> Int {
+  claim result
+    == worth(reader, :paper, a.paper == b.paper)
+      + worth(reader, :pen, a.pen == b.pen)
+      + worth(reader, :greeting, a.greeting == b.greeting)
+      + worth(reader, :phrasing, a.phrasing == b.phrasing)
+      + worth(reader, :punctuation, a.punctuation == b.punctuation)
   claim 0 <= result <= full_marks
   claim if a == b { result == full_marks }
 
@@ -34,6 +46,12 @@ pub data Likeness { memory: Memory, score: Int }
 // `closest` is the evidence, and is none only for a reader who has never seen a note.
 pub data Guess { suspect: Person, closest: Likeness? }
 
+pub spec fn are_oldest_first(memories: [Memory]) -> Bool {
+  every later in 0..memories.size {
+    every earlier in 0..later { memories[earlier].note < memories[later].note }
+  }
+}
+
 // Finds the remembered note that `style` most resembles. In a tie, the later one is fresher in
 // mind.
 pub fn closest(reader: Resident, memories: [Memory], style: Style) -> Likeness? {
@@ -44,6 +62,12 @@ pub fn closest(reader: Resident, memories: [Memory], style: Style) -> Likeness? 
 
   claim if result is some(best) {
     every memory in memories { resemblance(reader, style, memory.style) <= best.score }
+  }
+
+  claim if result is some(best) and are_oldest_first(memories) {
+    every memory in memories {
+      memory.note <= best.memory.note or resemblance(reader, style, memory.style) < best.score
+    }
   }
 
   var best: Likeness? = none

@@ -18,9 +18,15 @@ pub table Resident | title: Str | short: Str | flat: Int | home: Landing | keen_
 }
 
 // Nobody climbs higher than their own front door.
-pub fn Resident.passes(self, landing: Landing) -> Bool { Int(landing) <= Int(@home) }
+pub fn Resident.passes(self, landing: Landing) -> Bool {
+  claim result == (landing == :lobby or landing == @home or @home == :top)
+
+  Int(landing) <= Int(@home)
+}
 
 pub fn readers_of(landing: Landing) -> List<Resident> {
+  claim every resident: Resident { result.has(resident) == resident.passes(landing) }
+
   Resident.all.filter(resident => resident.passes(landing))
 }
 
