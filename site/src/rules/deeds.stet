@@ -2,7 +2,7 @@
 import ./board { Pinned }
 import ./messages { Reaction, Response, response, temper }
 import ./people { Person, Resident }
-import ./week { Week }
+import ./week { Move, Week }
 
 pub data Deed { note: Size, doer: Resident, door: Person, response: Response }
 
@@ -14,6 +14,8 @@ pub fn deeds_over(week: Week, pinned: Pinned) -> List<Deed> {
   claim if week.origins[pinned.id] is :yours(message) {
     result.size == pinned.readings.size and every at, reading in pinned.readings {
       result[at].doer == reading.reader
+        and result[at].note == pinned.id
+        and result[at].response == response(reading.reader, message)
         and result[at].door == reading.guess.suspect
         and result[at].response.reaction() == temper(reading.reader, message.tone)
     }
@@ -28,6 +30,22 @@ pub fn deeds_over(week: Week, pinned: Pinned) -> List<Deed> {
     door: reading.guess.suspect,
     response: response(reading.reader, message),
   })
+}
+
+// The morning never says that someone pins up an answer unless it's on the board, in their words.
+pub proof fn answers_go_up(earlier: Week, move: Move, week: Week, deed: Deed) {
+  require week.follows(earlier, move)
+  require deeds_over(week, week.board.notes[earlier.origins.size]).has(deed)
+  claim if deed.response is :answer(words) {
+    any id in earlier.origins.size..week.origins.size {
+      week.origins[id] == :answer(deed.doer) and week.board.notes[id].note.words == words
+    }
+  }
+
+  if deed.response is :answer(_) {
+    prove deed.doer.passes(move.landing) and deed.response == response(deed.doer, move.message)
+    prove week.origins[earlier.origins.size..].has(:answer(deed.doer))
+  }
 }
 
 pub fn all_deeds(week: Week) -> List<Deed> {

@@ -1,10 +1,10 @@
 // One game: the board that the residents see, and beside it the record of who really wrote what.
 import ./board { Board, Note, Pinned, Reading, Words, evidence_is_best }
-import ./kettle { Kettle, Taunt }
-import ./messages { Message, response }
+import ./kettle { Kettle, Taunt, tell_gives_owner_away }
+import ./messages { Message, response, temper }
 import ./notices { notices }
-import ./people { Landing, Person, Resident, readers_of }
-import ./style { Style }
+import ./people { Landing, Person, Resident, readers_of, your_style }
+import ./style { Style, Trait }
 
 pub const nights = 7
 
@@ -41,13 +41,78 @@ pub type Week {
   // The week starts with a signed note that everyone passes, so no reader's memory is ever empty.
   claim @board.notes.size > 0
   claim @board.notes[0].note.landing == :lobby and @board.notes[0].note.signature is not none
+  claim @board.notes.size >= notices.size
+  claim every id, notice in notices { @board.notes[id].note == notice }
   // Every note has exactly one origin, and the note is what that origin would have written.
   claim @origins.size == @board.notes.size
   claim every id, origin in @origins { is_work_of(@board.notes[id].note, origin, @kettle) }
+  claim every pinned in @board.notes { pinned.note.night <= @said.size }
+  // The owner's notes go up in turn, on nights 2, 4 and 6, and none is ever left out.
+  claim disguised(@board.notes, @origins)
+    == Taunt.all[..@said.size / 2].map(taunt => @kettle.note(taunt))
+  claim every method { @keeps(old self) }
+
+spec fn disguised(notes: [Pinned], origins: [Origin]) -> [Note] {
+  notes.filter(pinned => origins.get(pinned.id) == :taunt).map(pinned => pinned.note)
+}
+
+// Every note of an earlier week is still there, with its guesses and its author.
+pub spec fn Week.keeps(self, earlier: Week) -> Bool {
+  @kettle == earlier.kettle
+    and @board.notes.size >= earlier.board.notes.size
+    and @board.notes[..earlier.board.notes.size] == earlier.board.notes
+    and @origins[..earlier.origins.size] == earlier.origins
+}
+
+// This week is the earlier one and one more night, whose notes all come of the player's move.
+pub spec fn Week.follows(self, earlier: Week, move: Move) -> Bool {
+  @keeps(earlier)
+    and @said == earlier.said + [move.message]
+    and @origins == earlier.origins + turns(move, @said.size)
+    and every id in earlier.origins.size..@origins.size {
+      @board.notes[id].note.night == @said.size
+        and comes_of(move, @board.notes[id].note, @origins[id])
+    }
+}
+
+// The player writes, then each reader whose temper is to answer, then on even nights the owner.
+spec fn turns(move: Move, night: Int) -> [Origin] {
+  [Origin.yours(move.message)]
+    + Resident.all
+      .filter(
+        reader => reader.passes(move.landing) and temper(reader, move.message.tone) == :answer
+      )
+      .map(reader => Origin.answer(reader))
+    + if night % 2 == 0 { [Origin.taunt] } else { [] }
+}
+
+spec fn comes_of(move: Move, note: Note, origin: Origin) -> Bool {
+  match origin {
+    :yours(_) => note.landing == move.landing
+      and note.style == move.style
+      and note.words == Words { first: move.message.first, second: move.message.second }
+      and note.sympathy == move.message.sympathy
+    :answer(writer) => note.landing == move.landing
+      and response(writer, move.message) == :answer(note.words)
+      and note.sympathy == 0
+      and every feature: Trait {
+        note.style.shares(
+          if feature == writer.blind_to { move.style } else { writer.style() },
+          feature,
+        )
+      }
+    :taunt => note.landing == :lobby and note.sympathy == 1
+    :notice(_) => false
+  }
+}
 
 spec fn is_work_of(note: Note, origin: Origin, kettle: Kettle) -> Bool {
   match origin {
-    :notice(name) => note.signature == name and name != :tenant
+    :notice(name) => note.signature == name and match name {
+      :you => note.style == your_style
+      :neighbor(resident) => note.style == resident.style()
+      :tenant => false
+    }
     :yours(message) => note.signature is none and note.words == message.words()
     :answer(writer) => note.signature is none
       and writer.passes(note.landing)
@@ -57,6 +122,9 @@ spec fn is_work_of(note: Note, origin: Origin, kettle: Kettle) -> Bool {
 }
 
 pub fn Week.new(kettle: Kettle) -> Week {
+  claim result.kettle == kettle and result.said.is_empty()
+  claim result.board.notes.size == notices.size
+
   var board = Board()
   for at, note in notices {
     invariant board.notes.size == at
@@ -75,42 +143,87 @@ pub fn Week.is_over(self) -> Bool { @said.size == nights }
 pub fn Week.play(edit self, move: Move) {
   spec first_new = old @origins.size
   claim fails == (old @said.size == nights or old @said.has(move.message))
-  claim if fails { identical(self, old self) } else { @said == old @said + [move.message] }
-
-  // The first new note is the player's, and none of the others is. Earlier notes keep their
-  // authors.
-  claim if succeeds {
-    @origins.size > first_new
-      and @origins[first_new] == :yours(move.message)
-      and @board.notes[first_new].note == move.note(@said.size)
-  }
-
-  claim every id in first_new + 1..@origins.size { @origins[id] is :answer(_) | :taunt }
-  claim @kettle == old @kettle and @origins[..first_new] == old @origins
-  claim @board.notes[..first_new] == old @board.notes
+  claim if fails { identical(self, old self) } else { @follows(old self, move) }
+  claim if succeeds { @latest_notes() == @board.notes[first_new..] }
 
   if @is_over() { fail Refusal.week_is_over }
   if @said.has(move.message) { fail Refusal.already_said }
   @said.push(move.message)
-  night = @said.size
-  @pin(move.note(night), :yours(move.message))
-
-  for reader in readers_of(move.landing) {
-    if response(reader, move.message) is :answer(words) {
-      @pin(move.answer(night, reader, words), :answer(reader))
+  entries = written_after(move, @said.size, @kettle)
+  for at, entry in entries {
+    invariant @kettle == old @kettle and @said == old @said + [move.message]
+    invariant @origins == old @origins + entries[..at].map(it => it.origin)
+    invariant @board.notes.size == first_new + at and @board.notes[..first_new] == old @board.notes
+    invariant every id in first_new..first_new + at {
+      @board.notes[id].note == entries[id - first_new].note
     }
+
+    invariant disguised(@board.notes, @origins)
+      == disguised(old @board.notes, old @origins)
+        + entries[..at].filter(it => it.origin == :taunt).map(it => it.note)
+
+    spec (notes, origins) = (@board.notes, @origins)
+    @board.pin(entry.note)
+    @origins.push(entry.origin)
+    prove @board.notes == notes + [@board.notes[notes.size]]
+    proof disguised_ignores_later_origins(notes, origins, entry.origin)
   }
 
-  if Taunt.all.first_where(it => it.night == night) is some(taunt) {
-    @pin(@kettle.note(taunt), :taunt)
-  }
+  prove (old @board.notes).filter(pinned => pinned.note.night == @said.size).is_empty()
+  prove @board.notes[first_new..].all(pinned => pinned.note.night == @said.size)
+  prove @board.notes == old @board.notes + @board.notes[first_new..]
 }
 
-fn Week.pin(edit self, note: Note, origin: Origin) {
-  proved require is_work_of(note, origin, @kettle)
+data Entry { note: Note, origin: Origin }
 
-  @board.pin(note)
-  @origins.push(origin)
+fn written_after(move: Move, night: Int, kettle: Kettle) -> List<Entry> {
+  require 1 <= night <= nights
+  claim result.map(entry => entry.origin) == turns(move, night)
+  claim every entry in result {
+    entry.note.night == night and comes_of(move, entry.note, entry.origin)
+  }
+
+  claim every entry in result { is_work_of(entry.note, entry.origin, kettle) }
+  claim result.filter(entry => entry.origin == :taunt).map(entry => entry.note)
+    == if night % 2 == 0 { [kettle.note(Taunt.all[night / 2 - 1])] } else { [] }
+
+  answers = readers_of(move.landing).filter_map(reader => match response(reader, move.message) {
+    :answer(words) =>
+      some(Entry { note: move.answer(night, reader, words), origin: :answer(reader) })
+    else => none
+  })
+
+  taunts = Taunt.all
+    .filter(taunt => taunt.night == night)
+    .map(taunt => Entry { note: kettle.note(taunt), origin: :taunt })
+  prove answers.map(entry => entry.origin)
+    == Resident.all
+      .filter(
+        reader => reader.passes(move.landing) and temper(reader, move.message.tone) == :answer
+      )
+      .map(reader => Origin.answer(reader))
+  prove answers.filter(entry => entry.origin == :taunt).is_empty()
+  prove taunts
+    == if night % 2 == 0 {
+      [Entry { note: kettle.note(Taunt.all[night / 2 - 1]), origin: :taunt }]
+    } else {
+      []
+    }
+
+  [Entry { note: move.note(night), origin: :yours(move.message) }] + answers + taunts
+}
+
+// The notes that went up on the last night that was played.
+pub fn Week.latest_notes(self) -> List<Pinned> {
+  @board.notes.filter(pinned => pinned.note.night == @said.size)
+}
+
+// The notes that the kettle's owner has left in disguise.
+pub fn Week.clues(self) -> List<Pinned> {
+  claim result.map(pinned => pinned.note) == disguised(@board.notes, @origins)
+  claim result.size == @said.size / 2
+
+  @board.notes.filter(pinned => @origins[pinned.id] == :taunt)
 }
 
 pub fn Week.author_of(self, id: Size) -> Person {
@@ -144,4 +257,27 @@ pub proof fn every_guess_has_evidence(week: Week, id: Size, reading: Reading) {
   claim reading.guess.closest is not none
 
   proof evidence_is_best(week.board, id, reading, 0)
+}
+
+// The mystery can be solved from the board. By the meeting there are three clues, just one habit is
+// in all of them, and the owner is the only resident whose signed note has it.
+pub proof fn clues_give_owner_away(week: Week, feature: Trait, resident: Resident) {
+  require week.said.size == 7
+
+  spec clues = week.clues().map(pinned => pinned.note.style)
+  claim clues.size == 3
+  claim clues.all(clue => clue.shares(clues[0], feature)) == (feature == week.kettle.tell)
+  claim week.board.notes.any(
+    pinned => pinned.note.signature == :neighbor(resident)
+      and pinned.note.style.shares(clues[0], week.kettle.tell)
+  ) == (resident == week.kettle.owner)
+
+  tell_gives_owner_away(week.kettle, feature, resident)
+  prove clues == Taunt.all.map(taunt => week.kettle.disguise(taunt))
+  prove any id in 0..6 { week.board.notes[id].note.signature == :neighbor(resident) }
+}
+
+proof fn disguised_ignores_later_origins(notes: [Pinned], origins: [Origin], later: Origin) {
+  require every pinned in notes { pinned.id < origins.size }
+  claim disguised(notes, origins + [later]) == disguised(notes, origins)
 }

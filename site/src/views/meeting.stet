@@ -7,8 +7,6 @@ import ./magnifier { NoteButton }
 import ./phrases { name_of }
 
 pub view Meeting() {
-  live taunts = game.week.board.notes.filter(pinned => game.week.origins[pinned.id] == :taunt)
-
   <form class="meeting" on.submit={if draft.accused is some(person) { game.accuse(person) }}>
     <div class="brief">
       <h2>"The residents' meeting"</h2>
@@ -36,7 +34,7 @@ pub view Meeting() {
           }
         </button>
       </div>
-      for pinned in @taunts {
+      for pinned in game.week.clues() {
         <figure>
           <NoteButton pinned={pinned}/>
           <figcaption>

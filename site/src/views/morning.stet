@@ -14,7 +14,7 @@ import ./pips { Pips }
 
 pub view Morning() {
   // The player's note is always the night's first.
-  live notes = game.week.board.notes.filter(pinned => pinned.note.night == game.night)
+  live notes = game.week.latest_notes()
 
   yours = @notes.first() else return
 
