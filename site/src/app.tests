@@ -1,5 +1,9 @@
+import json
 import test_tabs { css, open_tab, role, wait }
-import ./helpers { play_week, spend_night, write }
+import ./helpers { open_game, play_week, played, spend_night, write }
+import ./rules/kettle { Kettle }
+import ./rules/people { Resident }
+import ./rules/week { Move }
 
 with test_tabs
 
@@ -34,6 +38,35 @@ test "a reload comes back to the same morning" {
   expect tab.is_visible("Wednesday morning")
   expect (tab.texts(css(".reaction")), tab.attribute(css("figure:last-child .sheet"), "aria-label"))
     == before
+}
+
+test "a game that the first version saved still opens on the same morning" {
+  tab = open_tab("/")
+  tab.store(
+    :local,
+    "game",
+    `{"kettle":{"owner":"grimsby","tell":"phrasing"},"moves":[{"message":"complain","style":{"paper":"floral","pen":"marker","greeting":"dearest","phrasing":"doting","punctuation":"trailing"},"landing":"middle"}],"is_morning":true,"tenant_name":""}`,
+  )
+  tab.reload()
+  expect tab.texts(css(".reaction strong")) == [
+    "Dex thinks it's from Mrs. Pym",
+    "Dr. Rao thinks it's from Mrs. Pym",
+    "Madame Valeska thinks it's from Mrs. Pym",
+  ]
+  expect tab.texts(css("figcaption")) == ["Dex's answer", "Dr. Rao's answer"]
+}
+
+test "when two tabs pin up a note at once, the first note stands" {
+  kettle = Kettle { owner: :rao, tell: :pen }
+  tab = open_game(played(kettle, []))
+  first = json.encode(played(kettle, [
+    Move { message: :confess, style: Resident.dex.style(), landing: :top },
+  ]))
+  tab.store(:local, "game", first, is_heard: false)
+  write(tab, ["Threaten"])
+  expect tab.stored(:local, "game") == first
+  expect tab.texts(css(".reaction strong"))
+    == ["Dr. Rao thinks it's from Dex", "Madame Valeska thinks it's from Dex"]
 }
 
 test "two tabs play one game" {

@@ -10,7 +10,7 @@ import ./rules/week { Move }
 fn new_game() -> Progress {
   owner = Resident.all[Random.below(Resident.all.size)]
   tell = Trait.all[Random.below(Trait.all.size)]
-  Progress { kettle: Kettle { owner, tell } }
+  Progress(Kettle { owner, tell })
 }
 
 var first_game = new_game()
@@ -28,9 +28,9 @@ pub live night = if @stage == :night { @week.said.size + 1 } else { @week.said.s
 
 pub fn pin(move: Move) { @saved.change(it => it.pin(move)) }
 
-pub fn end_morning() { @saved.change(it => it.is_morning = false) }
+pub fn end_morning() { @saved.change(it => it.end_morning()) }
 
-pub fn name_tenant(name: Str) { @saved.change(it => it.tenant_name = name) }
+pub fn name_tenant(name: Str) { @saved.change(it => it.name_tenant(name)) }
 
 pub fn accuse(person: Person) { @saved.change(it => it.accuse(person)) }
 

@@ -1,4 +1,26 @@
-import test_tabs { BrowserTab }
+import json
+import test_tabs { BrowserTab, open_blank_tab }
+import ./rules/kettle { Kettle }
+import ./rules/progress { Progress }
+import ./rules/week { Move }
+
+// A game on the morning after the last of these moves.
+pub fn played(kettle: Kettle, moves: [Move]) -> Progress {
+  var progress = Progress(kettle)
+  for move in moves {
+    progress.end_morning()
+    progress.pin(move)
+  }
+
+  progress
+}
+
+pub fn open_game(progress: Progress, browser: Str = "tab") -> BrowserTab {
+  tab = open_blank_tab(browser: browser)
+  tab.store(:local, "game", json.encode(progress))
+  tab.visit("/")
+  tab
+}
 
 // Makes some choices at the desk, and pins up the note.
 pub fn write(tab: BrowserTab, choices: [Str]) {

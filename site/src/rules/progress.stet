@@ -7,28 +7,66 @@ import ./week { Move, Week }
 
 pub type Stage = night | morning | meeting | reveal
 
-pub data Progress {
+pub type Progress {
   kettle: Kettle,
   moves: List<Move> = [],
   // This is true from pinning a note until the player has read what came of it.
   is_morning: Bool = false,
-  accusation: Person? = none,
-  tenant_name: Text = "",
+  pub readonly accusation: Person? = none,
+  pub readonly tenant_name: Text = "",
 }
+  // Nothing that the player does changes a note that's up, a guess about it, or its author.
+  claim every method { @week().keeps(old @week()) }
+  // An accusation is final, since the answer is revealed as soon as it's made.
+  claim every method { old @accusation is none or @accusation == old @accusation }
+  claim every method except [accuse] { @accusation == old @accusation }
 
 pub Progress is Json
 
-// A move that the rules refuse has no effect.
-pub fn Progress.week(self) -> Week {
-  var week = Week(@kettle)
-  for move in @moves {
-    week.play(move) catch _ { continue }
-  }
+pub fn Progress.new(kettle: Kettle) -> Progress {
+  claim result.stage() == :night and result.week().said.is_empty() and result.accusation is none
 
+  Progress { kettle }
+}
+
+pub fn Progress.week(self) -> Week {
+  claim result.kettle == @kettle
+
+  replay(@kettle, @moves)
+}
+
+fn replay(kettle: Kettle, moves: [Move]) -> Week {
+  claim result.kettle == kettle
+
+  var week = Week(kettle)
+  for move in moves { week = after(week, move) }
   week
 }
 
+// A move that the rules refuse has no effect.
+fn after(take week: Week, move: Move) -> Week {
+  claim if old week.said.size == 7 or old week.said.has(move.message) {
+    result == old week
+  } else {
+    result.follows(old week, move)
+  }
+
+  _ = week.play(move) catch _ {}
+  week
+}
+
+proof fn replay_ends_with_last_move(kettle: Kettle, moves: [Move]) {
+  require not moves.is_empty()
+
+  spec last = moves.size - 1
+  claim replay(kettle, moves) == after(replay(kettle, moves[..last]), moves[last])
+}
+
 pub fn Progress.stage(self) -> Stage {
+  claim if result is :meeting | :reveal { @week().said.size == 7 }
+  claim if result == :night { @week().said.size < 7 }
+  claim if result == :reveal { @accusation is not none }
+
   week = @week()
   if @is_morning and not week.said.is_empty() { return :morning }
   if not week.is_over() { return :night }
@@ -36,13 +74,37 @@ pub fn Progress.stage(self) -> Stage {
 }
 
 pub fn Progress.pin(edit self, move: Move) {
+  claim if old @stage() == :night and not old @week().said.has(move.message) {
+    @week().follows(old @week(), move) and @stage() == :morning
+  } else {
+    identical(self, old self)
+  }
+
   if @stage() != :night or @week().said.has(move.message) { return }
   @moves.push(move)
+  proof replay_ends_with_last_move(@kettle, @moves)
   @is_morning = true
 }
 
-// An accusation is final, since the answer is revealed as soon as it's made.
+pub fn Progress.end_morning(edit self) {
+  claim @week() == old @week() and @stage() != :morning
+
+  @is_morning = false
+}
+
+pub fn Progress.name_tenant(edit self, name: Str) {
+  claim identical(self, Progress { ..old self, tenant_name: name })
+
+  @tenant_name = name
+}
+
 pub fn Progress.accuse(edit self, person: Person) {
+  claim if old @stage() == :meeting {
+    @week() == old @week() and @accusation == person and @stage() == :reveal
+  } else {
+    identical(self, old self)
+  }
+
   if @stage() == :meeting { @accusation = person }
 }
 

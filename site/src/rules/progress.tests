@@ -1,3 +1,4 @@
+import json
 import ./messages { Message }
 import ./people { your_style }
 
@@ -11,11 +12,23 @@ test "a game goes through seven nights and mornings, a meeting and the reveal" (
     progress.pin(move(message))
     progress.pin(move(:confess))
     expect progress.stage() == :morning and progress.moves.last()?.message == message
-    progress.is_morning = false
+    progress.end_morning()
   }
 
   expect progress.stage() == :meeting
   progress.accuse(:tenant)
   progress.accuse(:you)
   expect progress.stage() == :reveal and progress.accusation == :tenant
+}
+
+test "a saved game reads back as it was" (progress: Progress) {
+  expect json.try_decode<Progress>(json.encode(progress)) == progress
+}
+
+test "a save that repeats a message, or has an eighth night, loses just those moves" (
+  kettle: Kettle,
+) {
+  fair = Progress { kettle, moves: Message.all[..7].map(move) }
+  padded = Progress { kettle, moves: [move(:complain)] + Message.all.map(move) }
+  expect padded.week() == fair.week() and padded.stage() == :meeting
 }

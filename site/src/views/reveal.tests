@@ -1,10 +1,8 @@
-import json
 import test_tabs { BrowserTab, css, open_tab, role }
-import ../helpers { play_week }
+import ../helpers { open_game, play_week, played }
 import ../rules/kettle { Kettle }
 import ../rules/messages { Message }
 import ../rules/people { Landing, Resident, your_style }
-import ../rules/progress { Progress }
 import ../rules/style { Style, Trait }
 import ../rules/week { Move }
 
@@ -88,16 +86,11 @@ test "the reveal gives every note to its true author" {
 // Opens the end of a week in which the kettle is Dex's, and the player's last note is a confession.
 fn open_ending(style: Style, landing: Landing = :lobby) -> BrowserTab {
   moves = Message.all[..6].map(message => Move { message, style: your_style, landing: :top })
-  progress = Progress {
-    kettle: Kettle { owner: :dex, tell: :pen },
-    moves: moves + [Move { message: :confess, style, landing }],
-    accusation: :you,
-  }
-
-  tab = open_tab("/")
-  tab.store(:local, "game", json.encode(progress))
-  tab.reload()
-  tab
+  var progress =
+    played(Kettle { owner: :dex, tell: :pen }, moves + [Move { message: :confess, style, landing }])
+  progress.end_morning()
+  progress.accuse(:you)
+  open_game(progress)
 }
 
 test "the verdict says whether justice was done" {
