@@ -74,7 +74,7 @@ view Story() {
     :night => <Desk/>
     :morning => <Morning/>
     :meeting => <Meeting/>
-    :reveal => if game.accusation is some(person) { <Reveal accusation={person}/> }
+    :reveal => if game.solution is some(solution) { <Reveal solution={solution}/> }
   }
 }
 

@@ -1,7 +1,6 @@
 // The game in progress, which is kept in the browser and shared by its tabs.
 import storage
 import ./rules/kettle { Kettle }
-import ./rules/mischief { managed }
 import ./rules/people { Person, Resident }
 import ./rules/progress { Progress }
 import ./rules/style { Trait }
@@ -18,9 +17,9 @@ live saved = storage.slot("game", @first_game)
 
 pub live week = @saved.value.week()
 pub live stage = @saved.value.stage()
-pub live accusation = @saved.value.accusation
+pub live solution = @saved.value.solution()
 pub live tenant_name = @saved.value.tenant_name
-pub live mischief = managed(@week, @accusation)
+pub live mischief = @saved.value.mischief()
 pub live new_mischief = @saved.value.new_mischief()
 
 // A morning belongs to the night before it.

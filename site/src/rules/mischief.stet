@@ -21,7 +21,8 @@ pub table Mischief | title: Str             | goal: Str {
   detective        | "Detective"            | "Accuse the kettle's real owner at the meeting."
 }
 
-pub fn managed(week: Week, accusation: Person?) -> List<Mischief> {
+// The page can't call this, since trying out accusations would show it whose kettle it is.
+internal fn managed(week: Week, accusation: Person?) -> List<Mischief> {
   deeds = all_deeds(week)
   yours = week.board.notes.filter(pinned => week.origins[pinned.id] is :yours(_))
   Mischief.all.filter(mischief => match mischief {

@@ -3,6 +3,7 @@ import json { Json }
 import ./kettle { Kettle }
 import ./mischief { Mischief, managed }
 import ./people { Person }
+import ./solution { Solution }
 import ./week { Move, Week }
 
 pub type Stage = night | morning | meeting | reveal
@@ -106,6 +107,21 @@ pub fn Progress.accuse(edit self, person: Person) {
   }
 
   if @stage() == :meeting { @accusation = person }
+}
+
+// The truth comes out after the accusation, and not before.
+pub fn Progress.solution(self) -> Solution? {
+  claim (result is none) == (@stage() != :reveal)
+  claim if result is some(found) { found.week == @week() and found.accusation == @accusation }
+
+  accusation = try @accusation
+  if @stage() == :reveal { Solution(@week(), accusation) } else { none }
+}
+
+pub fn Progress.mischief(self) -> List<Mischief> {
+  claim result.has(:detective) == (@accusation == :neighbor(@kettle.owner))
+
+  managed(@week(), @accusation)
 }
 
 // The mischief that the latest note brought about.

@@ -13,12 +13,14 @@ test "a game goes through seven nights and mornings, a meeting and the reveal" (
     progress.pin(move(:confess))
     expect progress.stage() == :morning and progress.moves.last()?.message == message
     progress.end_morning()
+    expect progress.solution() is none
   }
 
   expect progress.stage() == :meeting
   progress.accuse(:tenant)
   progress.accuse(:you)
   expect progress.stage() == :reveal and progress.accusation == :tenant
+  expect progress.solution()?.kettle() == kettle
 }
 
 test "a saved game reads back as it was" (progress: Progress) {

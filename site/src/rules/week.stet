@@ -31,7 +31,8 @@ pub type Origin = notice(Person) | yours(Message) | answer(Resident) | taunt
 pub type Refusal = week_is_over | already_said
 
 pub type Week {
-  pub readonly kettle: Kettle,
+  // This is the secret, so the page can't read it. See solution.stet.
+  internal readonly kettle: Kettle,
   pub readonly board: Board,
   pub readonly origins: List<Origin>,
   // The messages that the player has pinned up, one for each night so far.
@@ -226,7 +227,7 @@ pub fn Week.clues(self) -> List<Pinned> {
   @board.notes.filter(pinned => @origins[pinned.id] == :taunt)
 }
 
-pub fn Week.author_of(self, id: Size) -> Person {
+internal fn Week.author_of(self, id: Size) -> Person {
   require id < @origins.size
 
   // The imaginary tenant never wrote a thing, and a signature is never false.
@@ -245,7 +246,7 @@ pub fn Week.author_of(self, id: Size) -> Person {
 }
 
 // The final reveal lays each author's notes beside them.
-pub fn Week.written_by(self, author: Person) -> List<Pinned> {
+internal fn Week.written_by(self, author: Person) -> List<Pinned> {
   claim every pinned in @board.notes { result.has(pinned) == (@author_of(pinned.id) == author) }
   claim every pinned in result { @board.notes.has(pinned) }
 

@@ -13,7 +13,6 @@ const height = 270
 // Once the truth is out, a string runs from each note to its author's seat.
 pub view Hall(purpose: Str, chosen: Person?, on.choose: Person) {
   live notes = game.week.board.notes
-  live is_revealed = game.stage == :reveal
 
   <div class="hall">
     <svg
@@ -34,16 +33,16 @@ pub view Hall(purpose: Str, chosen: Person?, on.choose: Person) {
       for pinned in @notes {
         (x, y) = pin_position(pinned.id, @notes.size)
         <g
-          class.faded={@is_revealed and game.week.author_of(pinned.id) != chosen}
+          class.faded={game.solution is some(solution) and solution.author_of(pinned.id) != chosen}
           transform="translate({x} {y}) rotate({pinned.id * 5 % 11 - 5}) scale(0.27) translate(-150 -14)"
         >
           <SheetArt note={pinned.note}/>
           <circle cx="150" cy="14" r="13" fill="#c42b20"/>
         </g>
       }
-      if @is_revealed {
+      if game.solution is some(solution) {
         for pinned in @notes {
-          author = game.week.author_of(pinned.id)
+          author = solution.author_of(pinned.id)
           <path
             class="string"
             class.taut={author == chosen}

@@ -6,6 +6,7 @@ import ../rules/board { Pinned }
 import ../rules/meeting { ballots, case_against, fooled_by, verdict, vote, votes_for }
 import ../rules/mischief { Mischief }
 import ../rules/people { Person, Resident }
+import ../rules/solution { Solution }
 import ../rules/wording { capitalized }
 import ./cast { character }
 import ./hall { Hall }
@@ -14,9 +15,9 @@ import ./restart { start_over }
 import ./stamps { Stamps }
 import ./phrases { day, name_of }
 
-pub view Reveal(accusation: Person) {
+pub view Reveal(solution: Solution) {
   var author = Person.you
-  live cast = ballots(game.week.board, accusation)
+  live cast = ballots(game.week.board, solution.accusation)
   live guilty = verdict(@cast)
 
   <div class="reveal">
@@ -24,7 +25,7 @@ pub view Reveal(accusation: Person) {
       if @guilty is some(person) {
         <h2>"The meeting blames {name_of(person)}"</h2>
         <p class="outcome">
-          "With {votes_for(@cast, person)} of the {@cast.size} votes. {sentence(person)}"
+          "With {votes_for(@cast, person)} of the {@cast.size} votes. {sentence(person, solution.kettle().owner)}"
         </p>
       } else {
         <h2>"The vote is tied"</h2>
@@ -32,15 +33,17 @@ pub view Reveal(accusation: Person) {
       }
     </div>
     <div class="findings">
-      <Truth accusation={accusation}/>
+      <Truth solution={solution}/>
       <ul class="votes">
         for voter in Resident.all { <Vote voter={voter}/> }
-        <li><Portrait person={:you}/><span>"You accused {accused_name(accusation)}"</span></li>
+        <li>
+          <Portrait person={:you}/><span>"You accused {accused_name(solution.accusation)}"</span>
+        </li>
       </ul>
     </div>
     <h3>"Who really wrote what"</h3>
     <Hall purpose="Whose notes to show" chosen={@author} on.choose={@author = value}/>
-    <Works author={@author}/>
+    <Works solution={solution} author={@author}/>
     <div class="summary">
       <h3>"You managed {game.mischief.size} of the {Mischief.all.size} kinds of mischief"</h3>
       <Stamps earned={game.mischief}/>
@@ -53,18 +56,18 @@ fn accused_name(accusation: Person) -> Text {
   if accusation == :you { "yourself" } else { name_of(accusation) }
 }
 
-fn sentence(guilty: Person) -> Text {
+fn sentence(guilty: Person, owner: Resident) -> Text {
   match guilty {
     :you => "You are ordered to descale a kettle that you do not own."
     :tenant => "An eviction notice is slid under the attic door, and is taken remarkably well."
-    :neighbor(resident) if resident == game.week.kettle.owner =>
+    :neighbor(resident) if resident == owner =>
       "For the first time in its history, the Association is right."
     :neighbor(_) => "It's a grave injustice, and is entered in the minutes."
   }
 }
 
-view Truth(accusation: Person) {
-  (owner, tell) = (game.week.kettle.owner, game.week.kettle.tell)
+view Truth(solution: Solution) {
+  (owner, tell) = (solution.kettle().owner, solution.kettle().tell)
 
   <div class="truth" data-person={owner.name}>
     <div class="culprit">
@@ -74,7 +77,7 @@ view Truth(accusation: Person) {
     <h3>"The kettle is {owner.title}'s"</h3>
     <q>{character(owner).confession}</q>
     <p class="tell">
-      if accusation == :neighbor(owner) { "You were right. " }
+      if solution.accusation == :neighbor(owner) { "You were right. " }
       "The giveaway was the {tell.name}: {owner.style().describe(tell)}."
     </p>
   </div>
@@ -100,8 +103,8 @@ view Vote(voter: Resident) {
   </li>
 }
 
-view Works(author: Person) {
-  live notes = game.week.written_by(author)
+view Works(solution: Solution, author: Person) {
+  live notes = solution.written_by(author)
   live name = capitalized(name_of(author))
 
   <p class="credit" role="status">

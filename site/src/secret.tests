@@ -1,0 +1,93 @@
+// Until the accusation, nothing but the habits in the three clues says whose kettle it is.
+import test_tabs { BrowserTab, css, role }
+import ./art/faces { slug }
+import ./helpers { open_game, played }
+import ./rules/kettle { Kettle }
+import ./rules/messages { Message }
+import ./rules/people { Resident, everyone, your_style }
+import ./rules/progress { Progress }
+import ./rules/style { Trait }
+import ./rules/week { Move }
+import ./views/cast { character }
+
+with test_tabs
+
+// Each of these notes is a perfect match for a signed one, so no clue sways a guess about it.
+const moves = List.filled_by(7, at => Move {
+  message: Message.all[at + 2],
+  style: if at < 5 { Resident.all[at].style() } else { your_style },
+  landing: :lobby,
+})
+
+data Look { lines: List<Text>, signs: List<Text>, faces: List<Int>, elements: Int }
+
+// The clues' habits show in the clues, in their captions, and in the two pictures that have notes.
+fn may_differ(line: Str) -> Bool {
+  line.starts_with("(The stairwell")
+    or line.starts_with("(The noticeboard")
+    or (line.starts_with("[") and line.lower_ascii().contains("my kettle"))
+}
+
+// All else that the page says, whose faces it shows, and how much it draws.
+fn look(tab: BrowserTab, progress: Progress) -> Look {
+  var screen = tab.screen()
+  for clue in progress.week().clues() {
+    habits = Trait.all.map(feature => clue.note.style.describe(feature)).join(" · ")
+    screen = screen.replace(habits, "HABITS")
+  }
+
+  Look {
+    lines: screen.lines().filter(line => not may_differ(line)).map(line => Text(line)),
+    signs: tab.texts(css(".doorway text")),
+    faces: everyone.map(person => tab.count(css("[data-person={slug(person)}]"))),
+    elements: tab.count(css(".page *")) - tab.count(css(".sheet *, .slip *, .hall > svg > g *")),
+  }
+}
+
+fn looks_in_each_section(progress: Progress, browser: Str) -> List<Look> {
+  tab = open_game(progress, browser: browser)
+  var looks: List<Look> = [look(tab, progress)]
+  for section in [3, 4] {
+    tab.click(css(".toolbar [role=tab]:nth-child({section})"))
+    looks.push(look(tab, progress))
+  }
+
+  tab.close()
+  looks
+}
+
+test "the page is the same whoever owns the kettle, apart from the clues' habits" {
+  set_time_limit(120s)
+  (nights, is_morning) = each((1, true), (2, true), (3, false), (4, true), (6, true), (7, false))
+  var seen = List<List<Look>>()
+  for at, owner in Resident.all {
+    var progress = played(Kettle { owner, tell: Trait.all[(at + nights) % 5] }, moves[..nights])
+    if not is_morning { progress.end_morning() }
+    seen.push(looks_in_each_section(progress, owner.name))
+    expect seen[at] == seen[0]
+  }
+}
+
+test "a resident who sees their own hand in a note says the same, whether or not they wrote it" {
+  set_time_limit(120s)
+  var guilty = 0, innocent = 0
+  for at, owner in Resident.all {
+    progress = played(Kettle { owner, tell: owner.keen_on }, moves[..6])
+    tab = open_game(progress, browser: owner.name)
+    tab.click(role(:tab, "Noticeboard"))
+    for clue in progress.week().clues() {
+      tab.click(css("[data-note='{clue.id}']"))
+      for reader in Resident.all {
+        if clue.blamed_by(reader) != :neighbor(reader) { continue }
+        tab.click(role(:tab, reader.short))
+        expect tab.texts(css(".evidence h3"))
+          == ["{reader.title} sees {character(reader).their} own hand, and admits nothing"]
+        if reader == owner { guilty += 1 } else { innocent += 1 }
+      }
+
+      tab.click("Close")
+    }
+  }
+
+  expect guilty > 0 and innocent > 0
+}
