@@ -1,12 +1,6 @@
 .sheet { display: block; width: 100%; height: auto; overflow: visible }
 
 .ink path { fill: none; stroke-linecap: round; stroke-linejoin: round }
-.ink-ballpoint { stroke: #23449e; stroke-width: 1.6 }
-.ink-fountain { stroke: #5b2a86; stroke-width: 1 }
-.ink-marker { stroke: #1d1a1a; stroke-width: 2.9 }
-.ink-pencil { stroke: #45484d; stroke-width: 1.4 }
-.ink-lipstick { stroke: #bd1238; stroke-width: 2.8 }
-.ink-quill { stroke: #14603f; stroke-width: 1.1 }
 .ink .second { transform: translate(0.75px, -0.55px) }
 .ink-lipstick .second { stroke: #f0728c; stroke-width: 0.8; stroke-dasharray: 3 4 7 2 }
 .ink-typewriter { fill: #1e1c1a; font-family: "Courier New", Courier, monospace; font-weight: bold }

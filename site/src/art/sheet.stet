@@ -25,13 +25,27 @@ pub view SheetArt(note: Note) {
 }
 
 pub view Writing(words: [Word], pen: Pen) {
-  <g class="ink ink-{pen.name}">
+  (color, width) = ink(pen)
+
+  <g class="ink ink-{pen.name}" stroke={color} stroke-width={width}>
     match pen {
       :typewriter => for index, word in words key index { <TypedWord word={word}/> }
       :cuttings => for index, word in words key index { <Cutting word={word} index={index}/> }
       else => <Handwriting words={words} pen={pen}/>
     }
   </g>
+}
+
+// The color and the width of a pen's line. The last two pens set type, which the style sheet
+// colors.
+table ink(pen: Pen) -> (Literal, F64) {
+  :ballpoint               => ("#23449e", 1.6)
+  :fountain                => ("#5b2a86", 1.0)
+  :marker                  => ("#1d1a1a", 2.9)
+  :pencil                  => ("#45484d", 1.4)
+  :lipstick                => ("#bd1238", 2.8)
+  :quill                   => ("#14603f", 1.1)
+  :typewriter or :cuttings => ("none", 0.0)
 }
 
 // The style sheet shifts the second path a little, which gives a nib its thick and thin strokes.

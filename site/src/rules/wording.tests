@@ -1,8 +1,9 @@
+import ./kettle { Kettle }
 import ./messages { Message }
 import ./notices { notices }
-import ./people { Resident, phantom_style, your_style }
+import ./people { Resident, phantom_style, seafarer_style, your_style }
 import ./style { Style, Trait }
-import ./week { Move }
+import ./week { Move, Week }
 
 fn complaint(style: Style) -> Text {
   write(Move { message: Message.complain, style, landing: :lobby }.note(1)).text()
@@ -15,6 +16,14 @@ test "one message reads differently in each style" {
     == "To all residents: Let the record show that the kettle sang Tosca until four; it has to stop, per Bylaw 9. Signed, a Neighbor"
   expect complaint(Resident.dex.style())
     == "yo okay so basically the kettle sang tosca until four it has to stop no joke signed a neighbor"
+  expect complaint(Resident.pym.style())
+    == "Dearest neighbors... I'm not one to fuss, but the kettle sang Tosca until four... it has to stop, my ducks... Signed, a Neighbor"
+  expect complaint(Resident.rao.style())
+    == "FYI — Tests confirm that the kettle sang Tosca until four — it has to stop, statistically — Signed, a Neighbor"
+  expect complaint(Resident.valeska.style())
+    == "Darlings! Hear me, heavens, for the kettle sang Tosca until four!! It has to stop, upon my pearls!!! Signed, a Neighbor"
+  expect complaint(seafarer_style)
+    == "Ahoy there? By all the tides, the kettle sang Tosca until four? It has to stop, me hearties?? Signed, a Neighbor"
   expect complaint(phantom_style)
     == "GREETINGS, MORTALS. AS THE PIGEONS FORETOLD, THE KETTLE SANG TOSCA UNTIL FOUR. IT HAS TO STOP, SO IT IS WRITTEN. SIGNED, A NEIGHBOR"
 }
@@ -28,4 +37,23 @@ test "every habit of language shows in the text" (style: Style, model: Style) {
   feature = each(Trait.greeting, Trait.phrasing, Trait.punctuation)
   looks_the_same = complaint(style.borrowing(feature, model)) == complaint(style)
   expect looks_the_same == style.shares(model, feature)
+}
+
+test "they show in answers, clues and signed notes too" (
+  kettle: Kettle,
+  moves: (Move, Move),
+  model: Style,
+) {
+  var week = Week(kettle)
+  for move in [moves.0, moves.1] {
+    week.play(move) catch _ { continue }
+  }
+
+  for pinned in week.board.notes {
+    for feature in [Trait.greeting, :phrasing, :punctuation] {
+      changed = Note { ..pinned.note, style: pinned.note.style.borrowing(feature, model) }
+      expect (write(changed).text() == write(pinned.note).text())
+        == pinned.note.style.shares(model, feature)
+    }
+  }
 }
