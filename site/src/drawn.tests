@@ -42,7 +42,7 @@ fn recognized(tab: BrowserTab, place: Str, marks: [(Text, Text)]) -> List<Text> 
   marks.filter(((_, mark)) => tab.count(css("{place} {mark}")) > 0).map(((name, _)) => name)
 }
 
-fn expect_drawn(tab: BrowserTab, place: Str, note: Note) {
+pub fn expect_drawn(tab: BrowserTab, place: Str, note: Note) {
   Style { paper, pen, .. } = note.style
   letter = wording.write(note)
   expect recognized(tab, place, paper_marks) == [paper.label]
@@ -80,7 +80,7 @@ pub fn motley_week(nights: Int) -> Progress {
   moves = List.filled_by(nights, at => Move {
     message: Message.all[at * 4 % 9],
     style: patchwork(at + 1),
-    landing: Landing.all[at * at % 5 % 3],
+    landing: Landing.all[at % 3],
   })
 
   played(Kettle { owner: :pym, tell: :phrasing }, moves)

@@ -1,4 +1,5 @@
 import test_tabs { BrowserTab, css, open_tab, role }
+import ../drawn { expect_drawn, expect_sheet, motley_week }
 import ../helpers { open_game, play_week, played }
 import ../rules/kettle { Kettle }
 import ../rules/messages { Message }
@@ -125,4 +126,69 @@ test "an author's strings end at their own seat, and they aren't counted as a re
   expect tab.attribute(css(".taut"), "d")?.ends_with(" 180 270") == true
   tab.click(role(:radio, "Dex"))
   expect tab.texts(css(".works figcaption"))[1] == "Tuesday: fooled 4 of 4"
+}
+
+// The notes of motley_week for each seat, as worked out by hand from the residents' tempers.
+const true_authors: List<(Text, List<Int>)> = [
+  ("You", [2, 6, 9, 12, 13, 17, 18, 21]),
+  ("Mr. Grimsby", [0, 14]),
+  ("Mrs. Pym", [1, 11, 16, 20, 22]),
+  ("Dex", [3, 7]),
+  ("Dr. Rao", [4, 8, 19]),
+  ("Madame Valeska", [5, 10, 15]),
+  ("The attic tenant", []),
+]
+
+// The two numbers that follow `start` in a path or a transform.
+fn point_after(start: Str, text: Text?) -> (Int, Int)? {
+  rest = try (try text).strip_prefix(start)
+  [x, y, ..] = rest.replace(")", " ").replace("Q", " ").words().list() else return none
+  (try x.to_int(), try y.to_int())
+}
+
+test "each string runs from a note's own pin to its true author, who is shown with just those notes" {
+  set_time_limit(120s)
+  var progress = motley_week(7)
+  progress.end_morning()
+  progress.accuse(:tenant)
+  tab = open_game(progress)
+  notes = progress.week().board.notes.map(pinned => pinned.note)
+  sheets = List.filled_by(notes.size, id => ".hall > svg > g:nth-of-type({id + 1})")
+  pins =
+    sheets.filter_map(sheet => point_after("translate(", tab.attribute(css(sheet), "transform")))
+  expect Set.of(pins).size == notes.size and tab.count(css(".string")) == notes.size
+  expect true_authors.flat_map(((_, ids)) => ids).sorted() == List.filled_by(notes.size, id => id)
+
+  for seat, (name, ids) in true_authors {
+    tab.click(role(:radio, name))
+    expect tab.attribute(css(".seat:nth-child({seat + 1}) :checked"), "aria-label") == name
+    expect tab.count(css(".taut")) == ids.size and tab.count(css(".works figure")) == ids.size
+    expect tab.count(css(".faded")) == notes.size - ids.size
+    for at, id in ids {
+      (x, y) = pins[id]
+
+      // Seven seats share the picture's width of 840.
+      expect tab.count(css(".taut[d^='M{x} {y}Q'][d$=' {seat * 120 + 60} 270']")) == 1
+      expect_drawn(tab, "{sheets[id]}:not(.faded)", notes[id])
+      expect_sheet(tab, ".works figure:nth-child({at + 1})", notes[id])
+    }
+  }
+}
+
+test "each seat has its own person's face, and so does the kettle's owner" {
+  tab = open_ending(your_style)
+  for seat, mark in [
+    "path[fill='#f4cf55']",     // Your sleep mask
+    "path[fill='#8e8b8d']",     // Mr. Grimsby's mustache
+    "circle[fill='#7b4fa6']",   // Mrs. Pym's brooch
+    "path[fill='#ec8332']",     // Dex's hat
+    "circle[fill='#e4e8ec']",   // Dr. Rao's stethoscope
+    "circle[fill='#2aa198']",   // Madame Valeska's jewel
+    "ellipse[fill='#2a2540']",  // The tenant's shadow
+  ] {
+    expect tab.count(css(".seat {mark}")) == 1
+    expect tab.count(css(".seat:nth-child({seat + 1}) {mark}")) == 1
+  }
+
+  expect tab.count(css(".culprit path[fill='#ec8332']")) == 1
 }
