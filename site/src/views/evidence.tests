@@ -1,5 +1,7 @@
 import test_tabs { BrowserTab, css, open_tab, role }
-import ../helpers { spend_night, write }
+import ../drawn { expect_sheet, motley_week }
+import ../helpers { open_game, spend_night, write }
+import ../rules/guess { resemblance }
 
 with test_tabs
 
@@ -54,4 +56,77 @@ test "a note that's like nobody's shows the nearest miss" {
   expect tab.texts(css(".evidence h3")) == ["Dr. Rao thinks it's from the attic tenant"]
   expect tab.has_text(css(".reason"), "scores only 1 of 5")
   expect tab.texts(css(".that button")) == ["A signed note from Madame Valeska"]
+}
+
+fn called(person: Person) -> Text {
+  match person {
+    :you => "you"
+    :neighbor(resident) => resident.title
+    :tenant => "the attic tenant"
+  }
+}
+
+// The open evidence is the board's, and its pips add up to the score.
+fn expect_evidence(tab: BrowserTab, notes: [Pinned], pinned: Pinned, reader: Resident) {
+  found = pinned.guess_by(reader) else panic("the reader made no guess")
+  best = found.closest else panic("the guess has no evidence")
+  (note, earlier) = (pinned.note, notes[best.memory.note].note)
+  expect_sheet(tab, ".this", note)
+  expect_sheet(tab, ".that", earlier)
+  expect tab.texts(css(".line-up .chosen > span:not(.pips)"))
+    == [capitalized(called(found.suspect))]
+  expect tab.has_text(css(".reason"), " {best.score} of 5")
+  expect tab.count(css(".comparison .lit")) == best.score
+  expect tab.texts(css(".comparison .habit")) == Trait.all.map(feature => {
+    (now, then) = (note.style.describe(feature), earlier.style.describe(feature))
+    if now == then { "Both: {now}" } else { "{now} ≠ {then}" }
+  })
+
+  if found.suspect != :neighbor(reader) {
+    expect tab.texts(css(".evidence h3"))
+      == ["{reader.title} thinks it's from {called(found.suspect)}"]
+  }
+
+  // Nobody's best score counts this note, a later one, or one that the reader never saw.
+  expect lit_pips(tab, ".line-up", 7) == everyone.map(
+    person => notes[..pinned.id]
+        .filter(seen => seen.blamed_by(reader) == person)
+        .map(seen => resemblance(reader, note.style, seen.note.style))
+        .max()
+      else 0
+  )
+}
+
+test "every guess of a whole week shows its own evidence, from the noticeboard" {
+  set_time_limit(120s)
+  progress = motley_week(7)
+  notes = progress.week().board.notes
+  tab = open_game(progress)
+  tab.click(role(:tab, "Noticeboard"))
+
+  // Four runs share the notes, so that none of them is slow.
+  share = each(0..4)
+  for pinned in notes.filter(it => it.id % 4 == share) {
+    tab.click(css("[data-note='{pinned.id}']"))
+    expect tab.texts(css("dialog [role=tab]")) == pinned.readings.map(it => Text(it.reader.short))
+    if pinned.readings.is_empty() { expect_sheet(tab, ".signed", pinned.note) }
+    for reading in pinned.readings {
+      tab.click(role(:tab, reading.reader.short))
+      expect_evidence(tab, notes, pinned, reading.reader)
+    }
+
+    tab.click("Close")
+  }
+}
+
+test "each Why? of a later morning opens that reader's evidence about that night's note" {
+  set_time_limit(120s)
+  progress = motley_week(4)
+  week = progress.week()
+  tab = open_game(progress)
+  for reader in Resident.all {
+    tab.click("Why does {reader.title} think so?")
+    expect_evidence(tab, week.board.notes, week.board.notes[13], reader)
+    tab.click("Close")
+  }
 }

@@ -1,5 +1,8 @@
-import test_tabs { css, open_tab, role }
-import ../helpers { write }
+import test_tabs { BrowserTab, css, open_tab, role }
+import ../art/faces { slug }
+import ../drawn { motley_week }
+import ../helpers { open_game, write }
+import ../rules/people { Person }
 
 with test_tabs
 
@@ -31,4 +34,32 @@ test "a half-written note survives a look at the board" {
   tab.click(role(:tab, "Noticeboard"))
   tab.click(role(:tab, "Night 1 of 7"))
   expect tab.is_checked("Threaten") and tab.is_checked("Pen: Lipstick")
+}
+
+test "the faces under a note are its readers' suspects, and a resident's view has only their own" {
+  set_time_limit(120s)
+  progress = motley_week(7)
+  notes = progress.week().board.notes
+  tab = open_game(progress)
+  tab.click(role(:tab, "Noticeboard"))
+  for pinned in notes {
+    suspects = everyone.filter(person => pinned.readings.any(it => it.guess.suspect == person))
+    expect_faces(tab, pinned, suspects)
+  }
+
+  for reader in Resident.all {
+    tab.click("As {reader.title} sees it")
+    expect tab.count(css(".cork li")) == notes.count(it => it.blamed_by(reader) is not none)
+    for pinned in notes {
+      if pinned.guess_by(reader) is some(guess) { expect_faces(tab, pinned, [guess.suspect]) }
+    }
+  }
+}
+
+fn expect_faces(tab: BrowserTab, pinned: Pinned, faces: [Person]) {
+  place = ".cork li:has([data-note='{pinned.id}']) .portrait"
+  expect tab.count(css(place)) == faces.size
+  for person in faces {
+    expect tab.count(css("{place}[data-person={slug(person)}]")) == 1
+  }
 }
