@@ -8,6 +8,12 @@ pub fn case_against(board: Board, reader: Resident, accused: Person) -> List<Pin
 }
 
 pub fn suspicion(board: Board, reader: Resident, accused: Person) -> Int {
+  claim result == board.notes.sum(pinned => if pinned.blamed_by(reader) == accused {
+    Int(pinned.note.sympathy)
+  } else {
+    0
+  })
+
   case_against(board, reader, accused).sum(pinned => Int(pinned.note.sympathy))
 }
 
@@ -17,7 +23,7 @@ pub fn vote(board: Board, voter: Resident) -> Person? {
     accused != :neighbor(voter) and suspicion(board, voter, accused) > 0
   }
 
-  claim every other in everyone {
+  claim every other: Person {
     other == :neighbor(voter)
       or suspicion(board, voter, other) <= match result {
         some(accused) => suspicion(board, voter, accused)
@@ -44,6 +50,13 @@ pub fn votes_for(cast: [Person], person: Person) -> Int { cast.count(ballot => b
 
 // Whoever has more votes than anyone else is found guilty. A tie convicts nobody.
 pub fn verdict(cast: [Person]) -> Person? {
+  claim every person: Person {
+    (result == person) == every other: Person {
+      other == person
+        or cast.count(ballot => ballot == other) < cast.count(ballot => ballot == person)
+    }
+  }
+
   everyone.first_where(
     person => everyone.all(
       other => other == person or votes_for(cast, other) < votes_for(cast, person)

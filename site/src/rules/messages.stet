@@ -21,6 +21,11 @@ pub table Message | label: Str       | tone: Tone | sympathy: u8 | first: Str   
   confess         | "Confess"        | :fond      | 3            | "the kettle is mine"               | "I regret nothing"
 }
 
+// A confession counts as three pro-kettle notes, and the other tones count for nothing.
+claim every message: Message {
+  message.sympathy == if message == :confess { 3 } else if message.tone == :fond { 1 } else { 0 }
+}
+
 pub fn Message.words(self) -> Words { Words { first: @first, second: @second } }
 
 pub type Reaction = answer | prank | cake

@@ -38,6 +38,8 @@ pub const everyone: List<Person> = [
   :tenant,
 ]
 
+claim every person: Person { everyone.count(it => it == person) == 1 }
+
 pub const your_style = Style {
   paper: :notepad,
   pen: :ballpoint,
