@@ -20,7 +20,7 @@ test "a game goes through seven nights and mornings, a meeting and the reveal" (
   progress.accuse(:tenant)
   progress.accuse(:you)
   expect progress.stage() == :reveal and progress.accusation == :tenant
-  expect progress.solution()?.kettle() == kettle
+  expect progress.solution()?.kettle == kettle
 }
 
 test "a saved game reads back as it was" (progress: Progress) {

@@ -5,27 +5,42 @@ import ./kettle { Kettle }
 import ./people { Person }
 import ./week { Week }
 
-pub type Solution { internal week: Week, pub readonly accusation: Person }
+pub type Solution {
+  internal readonly week: Week,
+  pub readonly kettle: Kettle,
+  pub readonly accusation: Person,
+}
+  claim @kettle == @week.kettle
 
 internal fn Solution.new(take week: Week, accusation: Person) -> Solution {
-  Solution { week, accusation }
-}
-
-pub fn Solution.kettle(self) -> Kettle {
-  claim result == @week.kettle
-
-  @week.kettle
+  Solution { kettle: week.kettle, week, accusation }
 }
 
 pub fn Solution.author_of(self, id: Size) -> Person {
   require id < @week.origins.size
-  claim result == @week.author_of(id)
 
-  @week.author_of(id)
+  // The imaginary tenant never wrote a thing, and a signature is never false.
+  claim result != :tenant
+  claim if @week.board.notes[id].note.signature is some(name) { result == name }
+  claim if @week.origins[id] is :yours(_) { result == :you }
+  claim if @week.origins[id] is :answer(writer) { result == :neighbor(writer) }
+  claim if @week.origins[id] == :taunt { result == :neighbor(@week.kettle.owner) }
+
+  match @week.origins[id] {
+    :notice(name) => name
+    :yours(_) => :you
+    :answer(writer) => :neighbor(writer)
+    :taunt => :neighbor(@kettle.owner)
+  }
 }
 
+// The final reveal lays each author's notes beside them.
 pub fn Solution.written_by(self, author: Person) -> List<Pinned> {
-  claim result == @week.written_by(author)
+  claim every pinned in @week.board.notes {
+    result.has(pinned) == (@author_of(pinned.id) == author)
+  }
 
-  @week.written_by(author)
+  claim every pinned in result { @week.board.notes.has(pinned) }
+
+  @week.board.notes.filter(pinned => @author_of(pinned.id) == author)
 }

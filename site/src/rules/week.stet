@@ -227,32 +227,6 @@ pub fn Week.clues(self) -> List<Pinned> {
   @board.notes.filter(pinned => @origins[pinned.id] == :taunt)
 }
 
-internal fn Week.author_of(self, id: Size) -> Person {
-  require id < @origins.size
-
-  // The imaginary tenant never wrote a thing, and a signature is never false.
-  claim result != :tenant
-  claim if @board.notes[id].note.signature is some(name) { result == name }
-  claim if @origins[id] is :yours(_) { result == :you }
-  claim if @origins[id] is :answer(writer) { result == :neighbor(writer) }
-  claim if @origins[id] == :taunt { result == :neighbor(@kettle.owner) }
-
-  match @origins[id] {
-    :notice(name) => name
-    :yours(_) => :you
-    :answer(writer) => :neighbor(writer)
-    :taunt => :neighbor(@kettle.owner)
-  }
-}
-
-// The final reveal lays each author's notes beside them.
-internal fn Week.written_by(self, author: Person) -> List<Pinned> {
-  claim every pinned in @board.notes { result.has(pinned) == (@author_of(pinned.id) == author) }
-  claim every pinned in result { @board.notes.has(pinned) }
-
-  @board.notes.filter(pinned => @author_of(pinned.id) == author)
-}
-
 pub proof fn every_guess_has_evidence(week: Week, id: Size, reading: Reading) {
   require id < week.board.notes.size and week.board.notes[id].readings.has(reading)
   claim reading.guess.closest is not none

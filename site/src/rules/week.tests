@@ -1,5 +1,6 @@
 import ./deeds { all_deeds, left_at }
 import ./people { seafarer_style, your_style }
+import ./solution { Solution }
 import ./style { Trait }
 
 const raos_kettle = Kettle { owner: :rao, tell: :greeting }
@@ -14,8 +15,8 @@ test "a forgery sends cake and pranks to the wrong door" {
   expect left_at(deeds, :neighbor(:dex), :prank) == [:pym, :valeska]
   expect left_at(deeds, :neighbor(:dex), :answer) == [:dex, :rao]
   expect deeds.all(deed => deed.door != :you)
-  expect week.written_by(:you).map(it => it.id) == [2, 6]
-  expect week.written_by(:neighbor(:dex)).map(it => it.id) == [3, 7]
+  expect Solution(week, :you).written_by(:you).map(it => it.id) == [2, 6]
+  expect Solution(week, :you).written_by(:neighbor(:dex)).map(it => it.id) == [3, 7]
 }
 
 test "an answer is pinned by the note it answers, and picks up one habit from it" {
@@ -32,7 +33,8 @@ test "a message can be used once, and there are seven nights" {
   expect week.play(in_lobby(:complain, seafarer_style)) fails :already_said
   for message in Message.all[1..7] { week.play(in_lobby(message, your_style)) }
   expect week.play(in_lobby(:confess, your_style)) fails :week_is_over
-  expect week.written_by(:neighbor(:rao))
+  expect Solution(week, :you)
+      .written_by(:neighbor(:rao))
       .filter(it => it.note.sympathy > 0)
       .map(it => it.note.night)
     == [2, 4, 6]
@@ -74,5 +76,5 @@ test "every belief in any week matches the plain account" (
     expect pinned.blamed_by(reader) == plain_suspect(reader, notes[..pinned.id + 1])
   }
 
-  expect week.written_by(:you).size == week.said.size + 1
+  expect Solution(week, :you).written_by(:you).size == week.said.size + 1
 }

@@ -25,7 +25,7 @@ pub view Reveal(solution: Solution) {
       if @guilty is some(person) {
         <h2>"The meeting blames {name_of(person)}"</h2>
         <p class="outcome">
-          "With {votes_for(@cast, person)} of the {@cast.size} votes. {sentence(person, solution.kettle().owner)}"
+          "With {votes_for(@cast, person)} of the {@cast.size} votes. {sentence(person, solution.kettle.owner)}"
         </p>
       } else {
         <h2>"The vote is tied"</h2>
@@ -67,7 +67,7 @@ fn sentence(guilty: Person, owner: Resident) -> Text {
 }
 
 view Truth(solution: Solution) {
-  (owner, tell) = (solution.kettle().owner, solution.kettle().tell)
+  (owner, tell) = (solution.kettle.owner, solution.kettle.tell)
 
   <div class="truth" data-person={owner.name}>
     <div class="culprit">
