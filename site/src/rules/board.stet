@@ -102,8 +102,6 @@ pub proof fn evidence_is_best(board: Board, id: Size, reading: Reading, other: S
 
   earlier = board.notes[..id]
   proof passers_remember(board, other, reading.reader)
-  memory = earlier[other].memory_for(reading.reader) else return
-  prove memories(reading.reader, earlier).has(memory)
   prove guess.are_oldest_first(memories(reading.reader, earlier))
 }
 

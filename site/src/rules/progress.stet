@@ -83,8 +83,12 @@ pub fn Progress.pin(edit self, move: Move) {
 
   if @stage() != :night or @week().said.has(move.message) { return }
   @moves.push(move)
-  proof replay_ends_with_last_move(@kettle, @moves)
   @is_morning = true
+
+  // The replay of the longer list is the old week with this move played on it.
+  proof replay_ends_with_last_move(@kettle, @moves)
+  prove @moves[..@moves.size - 1] == old @moves
+  prove if @week() returns week { week.follows(old @week(), move) }
 }
 
 pub fn Progress.end_morning(edit self) {

@@ -249,7 +249,6 @@ pub proof fn clues_give_owner_away(week: Week, feature: Trait, resident: Residen
 
   tell_gives_owner_away(week.kettle, feature, resident)
   prove clues == Taunt.all.map(taunt => week.kettle.disguise(taunt))
-  prove any id in 0..6 { week.board.notes[id].note.signature == :neighbor(resident) }
 }
 
 proof fn disguised_ignores_later_origins(notes: [Pinned], origins: [Origin], later: Origin) {
