@@ -43,31 +43,62 @@ The brief left the rest open, and these are the choices made.
 
 ## What's proved
 
-These hold for every game that can be played.
+These hold for every game that can be played. They're about the values that the page is given to
+draw, and say nothing of a call that panics. They take as given the tables of where each resident
+lives, what they notice, how they write and what their temper is.
 
-- Each guess on the board is the one that follows from the note's style and from what its reader
-  remembered at the time. The board holds no true authors, apart from the signatures on show.
-- Everyone who passes a note forms a view of who wrote it, and nobody else does.
-- Every guess points to an earlier note on a landing that its reader passes, with the score that the
-  two notes really have, and no earlier note that they passed scores higher. If that score is two or
-  more, the suspect is whoever they blamed for that note. Otherwise it's the attic tenant.
-- Each note has one recorded author, and later play never changes it. Your note is recorded as
-  yours, an answer as the work of a resident who says those words, and a disguised note as the
-  owner's. The tenant is never an author. The reveal's list for a person has their notes and no others.
-- Each reader of your note does one thing about it, as their temper says, at their suspect's door.
-- Exactly one habit is in all three of the owner's notes, and no other resident has it.
-- No resident accuses themselves, or anyone they suspect less than somebody else.
+**Guesses**
+
+- Everyone who passes an unsigned note makes one guess about it. Nobody reads above their own landing.
+- Only the styles and signatures that a reader has seen sway their guess. Changing what any note
+  says, or anything about a note that's upstairs or still to come, leaves the guess the same.
+- Every guess points to an earlier note that its reader passed, scored as rule 1 says. No note that
+  they had passed scores higher, and no later one ties. With two points or more, the suspect is
+  whoever they blamed for that note. Otherwise it's the attic tenant.
+
+**Notes and their authors**
+
+- A night puts up your note as you chose it, then an answer from each reader whose temper calls for
+  one, then on nights 2, 4 and 6 the owner's note, and nothing else.
+- An answer is its writer's reply to that night's message, on the same landing. It's in their own
+  style, apart from the habit that they never notice, which is your note's.
+- Each reader of your note does one thing about it, as their temper says, at their suspect's door. If
+  that's to answer, the answer is on the board.
+- Each note has one author. Yours is you, an answer's is its writer, a disguised note's is the owner,
+  and a signature is never false. The tenant is never an author. The reveal's list for a person has
+  their notes and no others.
+- No move in a saved game changes an earlier note, a guess about it or its author, though the week is
+  rebuilt from the save each time. At night, a note with an unused message is always accepted.
+  Starting over replaces the whole game, and is only tested.
+
+**The mystery and the meeting**
+
+- By the meeting, all three of the owner's notes are up. Exactly one habit is in all three, and the
+  owner is the only resident whose signed note has it.
+- The solution is handed to the page after the seventh night and your accusation, which is final, and
+  never before. The compiler refuses a view that reads the owner or an author from anywhere else. The
+  owner is named in the browser's storage, though, for a player who cares to look.
+- No resident accuses themselves, or anyone they suspect less than somebody else, and they abstain
+  only if they suspect nobody else. A confession counts as three notes.
+- Of the votes cast, whoever has more than anyone else is convicted, and a tie convicts nobody.
 
 ## What's only tested
 
-- The scoring itself, and that ties go to the latest note. The proofs use the same scoring as the
-  game, so generated weeks are also compared with a second version that's written separately.
-- Which landings each resident passes, how much suspicion a note carries, the verdict, and the count
-  of readers who were fooled.
+- That a note is drawn in the style that it's guessed from. The tests read the paper, the ink and the
+  strokes out of each place that draws one, for all eight papers and pens. They read shapes and not
+  pixels, so they'd miss a style sheet that hid one.
+- The wording of notes, that each habit of language shows in it, and that it fits on the paper.
+- That the page shows the proved evidence. One test opens every guess of a whole week.
+- That the reveal shows the proved authors, at both ends of every string, for one whole week.
+- That nothing but the clues hints at the owner. Games with different owners are compared for their
+  words and faces, and a resident who sees their own hand says the same whether guilty or not.
+- Gathering the votes, whom a resident accuses when their suspicions are equal, the count of readers
+  who were fooled, and the piles at each door.
 - The mischief, including one week that earns all ten with each of the 25 possible kettles.
-- The wording of notes, and that it fits on the paper.
-- Everything that the page draws and says, including that the reveal shows the proved lists. So are
+- Everything else that the page draws and says, and that its buttons make the moves they name. So are
   saving, reloading, two tabs at once, and the fit of the sections on a phone.
+
+Generated weeks are also compared with a second version of guessing that's written separately.
 
 The tests check that the arias play and are in a kettle's range. Nobody has listened to them.
 
@@ -76,6 +107,7 @@ The tests check that the arias play and are in a kettle's range. Nobody has list
 In site/src, rules/ has the game and its claims, with no vars or views. game.stet holds the saved
 game, and draft.stet the note being written. views/ has the screens, and art/ the drawings. The
 handwriting is the page's own, drawn from the strokes in art/alphabet.txt, so it needs no font.
+A view learns the truth only from `game.solution`, and only game.stet may use the browser's storage.
 
 The page uses Stet's look, icons, tabs, dialogs and tooltips. It leaves out extra/data_table, since
 its only grid is a set of radio buttons and has no records to sort or filter. It also leaves out
