@@ -1,6 +1,7 @@
 // The game in progress, which is kept in the browser and shared by its tabs.
 import storage
 import ./rules/kettle { Kettle }
+import ./rules/mischief { earned }
 import ./rules/people { Person, Resident }
 import ./rules/progress { Progress }
 import ./rules/style { Trait }
@@ -19,7 +20,7 @@ pub live week = @saved.value.week()
 pub live stage = @saved.value.stage()
 pub live solution = @saved.value.solution()
 pub live tenant_name = @saved.value.tenant_name
-pub live mischief = @saved.value.mischief()
+pub live mischief = earned(@week, @solution)
 pub live new_mischief = @saved.value.new_mischief()
 
 // A morning belongs to the night before it.

@@ -4,6 +4,7 @@ import ./deeds { Deed, all_deeds, deeds_over, left_at }
 import ./meeting { ballots, verdict }
 import ./messages { Reaction }
 import ./people { Person, Resident }
+import ./solution { Solution }
 import ./style { Trait }
 import ./tenant { believers }
 import ./week { Week }
@@ -19,6 +20,12 @@ pub table Mischief | title: Str             | goal: Str {
   whispers         | "Guilt by association" | "Have a note of yours blamed on a neighbor, without using any of their habits."
   scapegoat        | "Scapegoat"            | "Have the meeting blame the kettle on the attic tenant."
   detective        | "Detective"            | "Accuse the kettle's real owner at the meeting."
+}
+
+pub fn earned(week: Week, solution: Solution?) -> List<Mischief> {
+  claim result.has(:detective) == (solution?.accusation == :neighbor(week.kettle.owner))
+
+  managed(week, solution?.accusation)
 }
 
 // The page can't call this, since trying out accusations would show it whose kettle it is.

@@ -122,12 +122,6 @@ pub fn Progress.solution(self) -> Solution? {
   if @stage() == :reveal { Solution(@week(), accusation) } else { none }
 }
 
-pub fn Progress.mischief(self) -> List<Mischief> {
-  claim result.has(:detective) == (@accusation == :neighbor(@kettle.owner))
-
-  managed(@week(), @accusation)
-}
-
 // The mischief that the latest note brought about.
 pub fn Progress.new_mischief(self) -> List<Mischief> {
   earlier = Progress { kettle: @kettle, moves: @moves[..max(0, @moves.size - 1)] }
