@@ -76,7 +76,7 @@ lives, what they notice, how they write and what their temper is.
 - By the meeting, all three of the owner's notes are up. Exactly one habit is in all three, and the
   owner is the only resident whose signed note has it.
 - The solution is handed to the page after the seventh night and your accusation, which is final, and
-  never before. The compiler refuses a view that reads the owner or an author from anywhere else. The
+  never before. The compiler refuses a view that reads the kettle's owner from anywhere else. The
   owner is named in the browser's storage, though, for a player who cares to look.
 - No resident accuses themselves, or anyone they suspect less than somebody else, and they abstain
   only if they suspect nobody else. A confession counts as three notes.
@@ -85,8 +85,8 @@ lives, what they notice, how they write and what their temper is.
 ## What's only tested
 
 - That a note is drawn in the style that it's guessed from. The tests read the paper, the ink and the
-  strokes out of each place that draws one, for all eight papers and pens. They read shapes and not
-  pixels, so they'd miss a style sheet that hid one.
+  strokes out of each place that draws one, in a week that has all eight papers and pens. They read
+  shapes and not pixels, so they could miss a mistake in a style sheet.
 - The wording of notes, that each habit of language shows in it, and that it fits on the paper.
 - That the page shows the proved evidence. One test opens every guess of a whole week.
 - That the reveal shows the proved authors, at both ends of every string, for one whole week.
@@ -107,7 +107,7 @@ The tests check that the arias play and are in a kettle's range. Nobody has list
 In site/src, rules/ has the game and its claims, with no vars or views. game.stet holds the saved
 game, and draft.stet the note being written. views/ has the screens, and art/ the drawings. The
 handwriting is the page's own, drawn from the strokes in art/alphabet.txt, so it needs no font.
-A view learns the truth only from `game.solution`, and only game.stet may use the browser's storage.
+A view learns the owner only from `game.solution`, and only game.stet may use the browser's storage.
 
 The page uses Stet's look, icons, tabs, dialogs and tooltips. It leaves out extra/data_table, since
 its only grid is a set of radio buttons and has no records to sort or filter. It also leaves out
