@@ -192,3 +192,16 @@ test "each seat has its own person's face, and so does the kettle's owner" {
 
   expect tab.count(css(".culprit path[fill='#ec8332']")) == 1
 }
+
+test "a tenant who is named after a neighbor isn't taken for them in the reveal" {
+  var progress = motley_week(7)
+  progress.end_morning()
+  progress.name_tenant("Dex")
+  progress.accuse(:tenant)
+  tab = open_game(progress)
+  tab.click(css(".seat:last-child input"))
+  expect not tab.has_text(css(".credit"), "Dex wrote nothing")
+  expect tab.has_text(css(".credit"), "wrote nothing at all")
+  tab.click(role(:radio, "Dex"))
+  expect tab.has_text(css(".credit"), "Dex wrote 2 notes")
+}
