@@ -40,6 +40,22 @@ pub const everyone: List<Person> = [
 
 claim every person: Person { everyone.count(it => it == person) == 1 }
 
+// A person's name as it goes in the middle of a sentence. The player can put any name on the
+// attic's doorbell, even a neighbor's, so the word "attic" is what tells the tenant from the rest.
+pub fn Person.called(self, name_on_bell: Text?) -> Text {
+  claim result.contains("attic") == (self == :tenant)
+
+  match self {
+    :you => "you"
+    :neighbor(resident) => resident.title
+    :tenant => name_on_bell else "the attic tenant"
+  }
+}
+
+pub proof fn no_two_share_a_name(one: Person, other: Person, name_on_bell: Text?) {
+  claim (one.called(name_on_bell) == other.called(name_on_bell)) == (one == other)
+}
+
 pub const your_style = Style {
   paper: :notepad,
   pen: :ballpoint,

@@ -17,14 +17,7 @@ pub fn title_of(note: Note) -> Text {
   "A note from {day(note.night)}, {note.landing.place}"
 }
 
-// A person's name as it goes in the middle of a sentence.
-pub fn name_of(person: Person) -> Text {
-  match person {
-    :you => "you"
-    :neighbor(resident) => resident.title
-    :tenant => name_on_bell() else "the attic tenant"
-  }
-}
+pub fn name_of(person: Person) -> Text { person.called(name_on_bell()) }
 
 // The name that the player has given the tenant, if any.
 pub fn name_on_bell() -> Text? {
