@@ -48,7 +48,7 @@ pub fn Person.called(self, name_on_bell: Text?) -> Text {
   match self {
     :you => "you"
     :neighbor(resident) => resident.title
-    :tenant => name_on_bell else "the attic tenant"
+    :tenant => if name_on_bell is some(name) { "{name} (attic)" } else { "the attic tenant" }
   }
 }
 

@@ -32,7 +32,7 @@ test "the tenant gains believers, rumors and a name" {
 
   tab.type("Name on the doorbell", " Émile Ghost ")
   tab.click(role(:tab, "Night 2 of 7"))
-  expect tab.is_visible("Madame Valeska thinks it's from Émile Ghost")
+  expect tab.is_visible("Madame Valeska thinks it's from Émile Ghost (attic)")
   expect tab.texts(css(".doorway[data-person=tenant] text")) == ["Émile Ghost"]
 
   tab.click(role(:tab, "Neighbors"))
