@@ -48,6 +48,27 @@ test "a chain of guesses can be followed back to a signed note" {
   expect tab.is_visible("Everyone has seen this note, and knows from it how Mrs. Pym would write.")
 }
 
+test "a chain that starts upstairs stays with its reader on the way down" {
+  tab = open_tab("/")
+  spend_night(tab, ["Write like A phantom", "Paper: Floral card"])
+  write(tab, ["Write like A phantom", "Top landing, 2 readers"])
+  tab.click(css(".yours button"))
+  expect tab.texts(css(".reason"))
+    == ["The closest note she had seen scores 3 of 5, and she had put that one down to Mrs. Pym."]
+  tab.click(css(".that button"))
+  expect tab.texts(css(".evidence h3")) == ["Dr. Rao thinks it's from Mrs. Pym"]
+}
+
+test "a note in a resident's view of the board opens on the guess that's under it" {
+  tab = open_tab("/")
+  write(tab, ["Write like A phantom", "Paper: Floral card"])
+  tab.click(role(:tab, "Noticeboard"))
+  tab.click("As Dr. Rao sees it")
+  expect tab.texts(css("li:has([data-note='6']) .label")) == ["Mrs. Pym?"]
+  tab.click(css("[data-note='6']"))
+  expect tab.texts(css(".evidence h3")) == ["Dr. Rao thinks it's from Mrs. Pym"]
+}
+
 test "a note that's like nobody's shows the nearest miss" {
   tab = open_tab("/")
   write(tab, ["Write like A seafarer", "Pen: Lipstick", "Top landing, 2 readers"])
