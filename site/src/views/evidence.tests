@@ -151,3 +151,36 @@ test "each Why? of a later morning opens that reader's evidence about that night
     tab.click("Close")
   }
 }
+
+fn reader_on_show(tab: BrowserTab) -> List<Text> { tab.texts(css("dialog [aria-selected=true]")) }
+
+test "a guess is explained by one reader all the way back, whoever was looked at before" {
+  set_time_limit(120s)
+  progress = motley_week(3)
+  notes = progress.week().board.notes
+  tab = open_game(progress)
+  tab.click(role(:tab, "Noticeboard"))
+  viewer = Resident.all.get(each(0..6))  // The sixth is everyone's view.
+  if viewer is some(resident) { tab.click("As {resident.title} sees it") }
+  for start in notes {
+    reader =
+      start.readings.map(it => it.reader).first_where(it => it == (viewer else it)) else continue
+
+    // Somebody else, who never goes upstairs, was the last to be looked at.
+    tab.click(css("[data-note='6']"))
+    tab.click(role(:tab, if viewer == :grimsby { "Pym" } else { "Grimsby" }))
+    tab.click("Close")
+
+    tab.click(css("[data-note='{start.id}']"))
+    var id = start.id
+    while notes[id].guess_by(reader)?.closest is some(best) {
+      expect reader_on_show(tab) == [reader.short]
+      expect_sheet(tab, ".this", notes[id].note)
+      tab.click(css(".that button"))
+      id = best.memory.note
+    }
+
+    expect_sheet(tab, ".signed", notes[id].note)
+    tab.click("Close")
+  }
+}
