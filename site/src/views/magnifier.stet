@@ -13,8 +13,6 @@ import ./phrases { name_of, title_of }
 var open_note: Size? = none
 var chosen_reader = Resident.grimsby
 
-pub fn inspect(note: Size) { @open_note = note }
-
 pub fn put_away() { @open_note = none }
 
 pub fn inspect_guess(note: Size, reader: Resident) {
@@ -22,13 +20,14 @@ pub fn inspect_guess(note: Size, reader: Resident) {
   @chosen_reader = reader
 }
 
-// A note that opens in the magnifier when it's pressed.
-pub view NoteButton(pinned: Pinned) {
+// A note that opens in the magnifier when it's pressed, on this reader's guess or else the last
+// one's.
+pub view NoteButton(pinned: Pinned, reader: Resident? = none) {
   <button
     type="button"
     class="plain note-button"
     data-note={pinned.id}
-    on.click={inspect(pinned.id)}
+    on.click={inspect_guess(pinned.id, reader else @chosen_reader)}
   >
     <Sheet note={pinned.note}/>
   </button>
@@ -73,6 +72,6 @@ view Guesses(pinned: Pinned) {
     }
   </tabs.Tabs>
   <tabs.Panel id="readers">
-    <Evidence pinned={pinned} reader={@reader} on.follow={inspect(value)}/>
+    <Evidence pinned={pinned} reader={@reader} on.follow={inspect_guess(value, @reader)}/>
   </tabs.Panel>
 }

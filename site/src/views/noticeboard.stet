@@ -42,7 +42,7 @@ pub view Noticeboard() {
   <ul class="cork">
     for pinned in @notes.reversed() {
       <li style.rotate="{pinned.id * 5 % 7 - 3}deg">
-        <NoteButton pinned={pinned}/>
+        <NoteButton pinned={pinned} reader={@viewer}/>
         <Label pinned={pinned} viewer={@viewer}/>
       </li>
     }
