@@ -40,6 +40,14 @@ test "a reload comes back to the same morning" {
     == before
 }
 
+test "a reload keeps the disguise that carries over, and the landing" {
+  tab = open_tab("/")
+  spend_night(tab, ["Write like A phantom", "Paper: Floral card", "Top landing, 2 readers"])
+  tab.reload()
+  expect tab.is_checked("Paper: Floral card") and tab.is_checked("Pen: Cuttings")
+  expect tab.is_checked("Top landing, 2 readers")
+}
+
 test "a game that the first version saved still opens on the same morning" {
   tab = open_tab("/")
   tab.store(
