@@ -1,8 +1,10 @@
 import json
-import test_tabs { css, open_tab, role, wait }
+import test_tabs { BrowserTab, css, open_tab, role, wait }
+import ./drawn { motley_week }
 import ./helpers { open_game, play_week, played, spend_night, write }
 import ./rules/kettle { Kettle }
 import ./rules/people { Resident }
+import ./rules/style { Trait }
 import ./rules/week { Move }
 
 with test_tabs
@@ -46,6 +48,36 @@ test "a reload keeps the disguise that carries over, and the landing" {
   tab.reload()
   expect tab.is_checked("Paper: Floral card") and tab.is_checked("Pen: Cuttings")
   expect tab.is_checked("Top landing, 2 readers")
+}
+
+test "whatever is chosen at the desk or the meeting is there after a reload, and in another tab" {
+  set_time_limit(120s)
+  var progress = motley_week(each(0, 3, 7))
+  progress.end_morning()
+  tab = open_game(progress)
+  for choice in tiles(tab, each(1, 2)) {
+    before = tab.screen()
+    tab.click(role(:radio, choice))
+    chosen = tab.screen()
+    expect chosen != before
+    tab.reload()
+    expect tab.screen() == chosen
+  }
+
+  expect open_tab("/").screen() == tab.screen()
+}
+
+// One tile from each group of them that's on the screen.
+fn tiles(tab: BrowserTab, from_end: Int) -> List<Text> {
+  groups = ["message", "landing", "seat"] + Trait.all.map(feature => "habit-{feature.name}")
+  expect groups.sum(name => tab.count(css("input[name={name}]"))) == tab.count(css("input"))
+  groups
+    .filter(name => tab.count(css("input[name={name}]")) > 0)
+    .map(
+      name => tab.name_of(
+        css("label:nth-last-child({from_end} of :has([name={name}]:enabled)) input")
+      )
+    )
 }
 
 test "a game that the first version saved still opens on the same morning" {
