@@ -1,5 +1,6 @@
 // The game in progress, which is kept in the browser and shared by its tabs.
 import storage
+import ./draft { Draft }
 import ./rules/kettle { Kettle }
 import ./rules/mischief { earned }
 import ./rules/people { Person, Resident }
@@ -15,7 +16,9 @@ fn new_game() -> Progress {
 
 var first_game = new_game()
 live saved = storage.slot("game", @first_game)
+live saved_draft = storage.slot("draft", Draft())
 
+pub live draft = @saved_draft.value
 pub live week = @saved.value.week()
 pub live stage = @saved.value.stage()
 pub live solution = @saved.value.solution()
@@ -34,4 +37,9 @@ pub fn name_tenant(name: Str) { @saved.change(it => it.name_tenant(name)) }
 
 pub fn accuse(person: Person) { @saved.change(it => it.accuse(person)) }
 
-pub fn start_over() { @saved.set(new_game()) }
+pub fn change_draft(make_change: pure fn(edit Draft)) { @saved_draft.change(make_change) }
+
+pub fn start_over() {
+  @saved.set(new_game())
+  @saved_draft.set(Draft())
+}

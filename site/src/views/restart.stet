@@ -1,12 +1,6 @@
 import icons { Icon }
 import widgets/dialog
-import ../draft
 import ../game
-
-pub fn start_over() {
-  game.start_over()
-  draft.clear()
-}
 
 // It asks first, unless the week is already over.
 pub view RestartButton() {
@@ -14,7 +8,7 @@ pub view RestartButton() {
     class="ghost small"
     aria-label="Start over"
     disabled={game.week.said.is_empty()}
-    on.click={if game.stage == :reveal or await is_sure() { start_over() }}
+    on.click={if game.stage == :reveal or await is_sure() { game.start_over() }}
   >
     <Icon name={icons.rotate_ccw}/>
     <span class="wide-only">"Start over"</span>

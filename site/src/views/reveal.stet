@@ -11,7 +11,6 @@ import ../rules/wording { capitalized }
 import ./cast { character }
 import ./hall { Hall }
 import ./magnifier { NoteButton, inspect_guess }
-import ./restart { start_over }
 import ./stamps { Stamps }
 import ./phrases { day, name_of }
 
@@ -47,7 +46,7 @@ pub view Reveal(solution: Solution) {
     <div class="summary">
       <h3>"You managed {game.mischief.size} of the {Mischief.all.size} kinds of mischief"</h3>
       <Stamps earned={game.mischief}/>
-      <button class="primary" on.click={start_over()}>"Play another week"</button>
+      <button class="primary" on.click={game.start_over()}>"Play another week"</button>
     </div>
   </div>
 }
