@@ -4,6 +4,7 @@ import ./drawn { motley_week }
 import ./helpers { open_game, play_week, played, spend_night, write }
 import ./rules/kettle { Kettle }
 import ./rules/people { Resident }
+import ./rules/progress { Progress, Stage }
 import ./rules/style { Trait }
 import ./rules/week { Move }
 
@@ -107,6 +108,23 @@ test "when two tabs pin up a note at once, the first note stands" {
   expect tab.stored(:local, "game") == first
   expect tab.texts(css(".reaction strong"))
     == ["Dr. Rao thinks it's from Dex", "Madame Valeska thinks it's from Dex"]
+}
+
+test "a tab that slept at the reveal doesn't take down the week that another has begun" {
+  tab = open_game(game_at(:reveal, motley_week(7)))
+  newer = json.encode(motley_week(3))
+  tab.store(:local, "game", newer, is_heard: false)
+  tab.click("Play another week")
+  expect tab.stored(:local, "game") == newer
+  expect tab.is_visible("Thursday morning")
+}
+
+// Takes a game on from its morning.
+fn game_at(stage: Stage, take progress: Progress) -> Progress {
+  if stage != :morning { progress.end_morning() }
+  if stage == :reveal { progress.accuse(:tenant) }
+  expect progress.stage() == stage
+  progress
 }
 
 test "two tabs play one game" {
