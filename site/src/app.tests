@@ -3,7 +3,8 @@ import test_tabs { BrowserTab, css, open_tab, role, wait }
 import ./drawn { motley_week }
 import ./helpers { open_game, play_week, played, spend_night, write }
 import ./rules/kettle { Kettle }
-import ./rules/people { Resident }
+import ./rules/messages { Message }
+import ./rules/people { Resident, your_style }
 import ./rules/progress { Progress, Stage }
 import ./rules/style { Trait }
 import ./rules/week { Move }
@@ -117,6 +118,60 @@ test "a tab that slept at the reveal doesn't take down the week that another has
   tab.click("Play another week")
   expect tab.stored(:local, "game") == newer
   expect tab.is_visible("Thursday morning")
+}
+
+// How many nights a game at each stage has had, and the presses that move it on.
+table scene_at(stage: Stage) -> (Int, List<Text>) {
+  :night   => (2, ["Pin it up"])
+  :morning => (2, ["Wait for nightfall"])
+  :meeting => (7, ["Dex", "Accuse Dex"])
+  :reveal  => (7, ["Play another week"])
+}
+
+test "no press in a tab that has fallen behind changes a game that it didn't show" {
+  set_time_limit(120s)
+  stage = Stage.all[each(0..4)]
+  (nights_played, presses) = scene_at(stage)
+  restart: List<Text> = if stage == :reveal {
+    ["Start over"]
+  } else {
+    ["Start over", "Take them down"]
+  }
+
+  steps = each(presses, restart)
+  shown = game_at(stage, motley_week(nights_played))
+
+  // The other tab is at any stage of the same week, or of another kettle's.
+  for other_stage in Stage.all {
+    for is_same_week in [true, false] {
+      other_nights = if other_stage is :night | :morning { 3 } else { 7 }
+      moves = Message.all[..other_nights].map(message => Move {
+        message,
+        style: your_style,
+        landing: :top,
+      })
+
+      newer = game_at(
+        other_stage,
+        if is_same_week {
+          motley_week(other_nights)
+        } else {
+          played(Kettle { owner: :rao, tell: :pen }, moves)
+        },
+      )
+      if newer == shown { continue }
+      tab = open_game(shown, browser: "{other_stage.name}-{is_same_week}")
+      tab.store(:local, "game", json.encode(newer), is_heard: false)
+      for step in steps { tab.click(step) }
+      expect tab.stored(:local, "game") == json.encode(newer)
+
+      // It has caught up.
+      heading = tab.texts(css("h2"))
+      tab.reload()
+      expect tab.texts(css("h2")) == heading
+      tab.close()
+    }
+  }
 }
 
 // Takes a game on from its morning.
