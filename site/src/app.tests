@@ -236,6 +236,17 @@ test "the game goes on when nothing can be saved, or the save is nonsense" {
   expect tab.is_visible("Tuesday night, 3 a.m.")
 }
 
+test "a tab whose saves fail isn't taken for one that has fallen behind" {
+  tab = open_game(motley_week(1))
+  tab.set_storage_full(true)
+  tab.click("Wait for nightfall")
+  spend_night(tab, ["Write like Dex"])
+  expect tab.is_visible("Wednesday night, 3 a.m.") and tab.is_checked("Pen: Marker")
+  tab.click("Start over")
+  tab.click("Take them down")
+  expect tab.is_visible("Monday night, 3 a.m.") and tab.is_checked("Pen: Ballpoint")
+}
+
 test "pressing things at random breaks nothing" {
   set_time_limit(120s)
   tab = open_tab("/")

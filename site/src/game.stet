@@ -29,17 +29,28 @@ pub live new_mischief = @saved.value.new_mischief()
 // A morning belongs to the night before it.
 pub live night = if @stage == :night { @week.said.size + 1 } else { @week.said.size }
 
-pub fn pin(move: Move) { @saved.change(it => it.pin(move)) }
+// A tab that was frozen has missed what the others saved, so its buttons can be about a game that
+// has moved on. Then it only catches up, and this returns false.
+fn change_as_shown(make_change: pure fn(edit Progress)) -> ignorable Bool {
+  shown = (@week, @stage)
+  @saved.change(newest => {
+    is_as_shown = (newest.week(), newest.stage()) == shown
+    if is_as_shown { make_change(edit newest) }
+    is_as_shown
+  })
+}
 
-pub fn end_morning() { @saved.change(it => it.end_morning()) }
+pub fn pin(move: Move) { change_as_shown(it => it.pin(move)) }
+
+pub fn end_morning() { change_as_shown(it => it.end_morning()) }
+
+pub fn accuse(person: Person) { change_as_shown(it => it.accuse(person)) }
+
+pub fn start_over() {
+  fresh = new_game()
+  if change_as_shown(it => it = fresh) { @saved_draft.set(Draft()) }
+}
 
 pub fn name_tenant(name: Str) { @saved.change(it => it.name_tenant(name)) }
 
-pub fn accuse(person: Person) { @saved.change(it => it.accuse(person)) }
-
 pub fn change_draft(make_change: pure fn(edit Draft)) { @saved_draft.change(make_change) }
-
-pub fn start_over() {
-  @saved.set(new_game())
-  @saved_draft.set(Draft())
-}
