@@ -289,3 +289,12 @@ test "every section fits a phone" {
     expect not tab.overflows_horizontally(css("html"))
   }
 }
+
+test "a long name for the tenant doesn't push the morning off a phone" {
+  var progress = motley_week(7)
+  progress.name_tenant("WOLFESCHLEGELSTEINHAUS")
+  tab = open_game(progress)
+  tab.resize(360, 740)
+  expect tab.has_text(css(".reactions"), "WOLFESCHLEGELSTEINHAUS")
+  expect not tab.overflows_horizontally(css(".account"))
+}
