@@ -298,3 +298,38 @@ test "a long name for the tenant doesn't push the morning off a phone" {
   expect tab.has_text(css(".reactions"), "WOLFESCHLEGELSTEINHAUS")
   expect not tab.overflows_horizontally(css(".account"))
 }
+
+const widest_name = "WWWWWWWWWWWWWWWWWWWWWW"
+
+fn expect_name_to_fit(tab: BrowserTab) {
+  expect not tab.overflows_horizontally(css("html"))
+  holders = css(":is(.panel, dialog) :is(h2, h3, p, li, label, button, .account)", showing: "WWW")
+  expect tab.count(holders) == 0 or not tab.overflows_horizontally(holders)
+}
+
+test "the widest name that the doorbell takes fits wherever it's shown on a phone" {
+  set_time_limit(120s)
+  stage = each(Stage.morning, Stage.meeting, Stage.reveal)
+  var progress = game_at(stage, motley_week(7))
+  progress.name_tenant(widest_name)
+  tab = open_game(progress)
+  tab.resize(360, 740)
+  if stage != :morning { tab.click(role(:radio, "{widest_name} (attic)")) }
+  expect tab.has_text(css(".panel"), widest_name)
+  expect_name_to_fit(tab)
+  if stage != :morning { return }
+
+  tab.click("Why does Dr. Rao think so?")
+  expect tab.has_text(css(".evidence h3"), widest_name)
+  expect_name_to_fit(tab)
+  tab.click("Close")
+  tab.click(role(:tab, "Neighbors"))
+  expect_name_to_fit(tab)
+  tab.click(role(:tab, "Noticeboard"))
+  tab.click("As Dr. Rao sees it")
+  expect_name_to_fit(tab)
+
+  attic = ".doorway[data-person=tenant]"
+  expect tab.bounding_box(css("{attic} > text")).width
+    < tab.bounding_box(css("{attic} > rect")).width
+}
