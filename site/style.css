@@ -51,6 +51,10 @@ body { background: var(--night) }
 h2, h3 { font-family: var(--font-heading) }
 .panel h2 { margin: 0 0 0.3rem; font-size: 1.7rem; letter-spacing: 0 }
 .panel p { margin: 0 }
+
+/* The player names the tenant, and may do it in one long word. */
+.panel, dialog { overflow-wrap: anywhere }
+
 .brief p { color: var(--faded); font-size: 0.95rem; line-height: 1.45 }
 
 @keyframes arrive { from { opacity: 0; translate: 0 8px } }

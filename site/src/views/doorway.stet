@@ -15,12 +15,21 @@ pub view Doorway(
 ) {
   live plate_width = max(66, sign.char_count() * 6)
 
+  // The player's name for the tenant may be in letters of any width, so it's fitted to its plate.
+  live is_fitted = person == :tenant and sign.char_count() > 6
+
   <g class="doorway" data-person={slug(person)}>
     <path d="M-29 0v-86h58V0z" fill="#fbf5e6"/>
     <path d="M-25 0v-82h50V0z" fill="var(--tint)"/>
     children()
     <rect x={-@plate_width / 2} y="-101" width={@plate_width} height="14" rx="3" fill="#4a2c1c"/>
-    <text y="-90.5">{sign}</text>
+    <text
+      y="-90.5"
+      textLength={if @is_fitted { some(sign.char_count() * 5) } else { none }}
+      lengthAdjust="spacingAndGlyphs"
+    >
+      {sign}
+    </text>
 
     // However many there are, the cakes stay under the ceiling and the pranks stay by the door.
     for index, baker in cakes key index {

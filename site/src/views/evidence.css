@@ -24,7 +24,7 @@ small { color: var(--faded); font-size: 0.75rem; font-style: italic; line-height
 .line-up { margin-top: 0.4rem; padding-top: 0.6rem; border-top: 1px solid var(--rule) }
 .line-up p { margin: 0 0 0.4rem; color: var(--faded); font-size: 0.85rem }
 .line-up ul { display: grid; grid-template-columns: repeat(auto-fit, minmax(4.6rem, 1fr)); gap: 4px }
-.line-up li { display: grid; place-items: center; gap: 3px; padding: 0.4rem 0.1rem; border-radius: 8px; font-size: 0.78rem; line-height: 1.15; text-align: center; overflow-wrap: anywhere }
+.line-up li { display: grid; place-items: center; gap: 3px; padding: 0.4rem 0.1rem; border-radius: 8px; font-size: 0.78rem; line-height: 1.15; text-align: center }
 .line-up .chosen { background: #ffe29a; font-weight: 700 }
 
 @media (width < 760px) {

@@ -6,7 +6,7 @@ g { transition: opacity 0.25s }
 .taut { stroke: #d21f14; stroke-width: 2.2; opacity: 1 }
 
 .seats { --portrait: 3.4rem; display: grid; grid-template-columns: repeat(7, minmax(0, 1fr)); gap: 5px }
-.seats .seat { flex-direction: column; justify-content: start; font-weight: 700; overflow-wrap: anywhere }
+.seats .seat { flex-direction: column; justify-content: start; font-weight: 700 }
 
 @keyframes unspool { from { stroke-dashoffset: 1 } }
 

@@ -13,7 +13,7 @@ ul, li { margin: 0; padding: 0; list-style: none }
   line-height: 1.3;
 }
 header { display: flex; align-items: center; gap: 0.6rem }
-h3 { margin: 0; font-size: 1.15rem; overflow-wrap: anywhere }
+h3 { margin: 0; font-size: 1.15rem }
 h3 small { display: block; color: var(--faded); font: 0.78rem var(--font-sans) }
 .sketch { color: var(--faded); font: italic 0.92rem/1.25 var(--font-heading) }
 .temper li { display: flex; align-items: center; gap: 0.4rem }

@@ -1,4 +1,3 @@
-h2 { overflow-wrap: anywhere }
 h3 { margin: 0; font-size: 1.3rem }
 .findings { display: grid; grid-template-columns: repeat(auto-fit, minmax(min(300px, 100%), 1fr)); gap: 1rem; margin: 0.8rem 0 1rem }
 
@@ -22,7 +21,7 @@ h3 { margin: 0; font-size: 1.3rem }
 
 .votes { --portrait: 1.8rem; display: grid; align-content: center; gap: 0.3rem; margin: 0; padding: 0; font-size: 0.88rem }
 .votes li { display: flex; align-items: center; gap: 0.5rem; margin: 0 }
-.votes span { flex: 1; overflow-wrap: anywhere }
+.votes span { flex: 1 }
 .votes button { font-size: 0.78rem }
 
 .credit { font-weight: 700 }
