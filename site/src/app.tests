@@ -333,3 +333,12 @@ test "the widest name that the doorbell takes fits wherever it's shown on a phon
   expect tab.bounding_box(css("{attic} > text")).width
     < tab.bounding_box(css("{attic} > rect")).width
 }
+
+test "in a narrow window, the note doesn't cover a tile that the keyboard goes back to" {
+  tab = open_tab("/")
+  tab.resize(360, 740)
+  tab.focus("Pin it up")
+  for _ in 0..4 { tab.press("shift+tab") }
+  expect tab.is_focused("Greeting: Hi all")
+  expect not tab.bounding_box("Greeting: Hi all").overlaps(tab.bounding_box(css(".preview")))
+}
