@@ -342,3 +342,21 @@ test "in a narrow window, the note doesn't cover a tile that the keyboard goes b
   expect tab.is_focused("Greeting: Hi all")
   expect not tab.bounding_box("Greeting: Hi all").overlaps(tab.bounding_box(css(".preview")))
 }
+
+test "each control of the desk is in sight when the keyboard reaches it, in any window" {
+  set_time_limit(120s)
+  (width, height) = each((360, 740), (640, 400), (900, 600), (1280, 800))
+  tab = open_tab("/")
+  tab.resize(width, height)
+  tab.focus("Pin it up")
+  while not tab.is_focused("Listen") {
+    // An arrow moves within a group of tiles, whose rows are above one another in a narrow window.
+    for key in ["shift+tab", "up", "down"] {
+      if key != "shift+tab" and tab.count(css("input:focus")) == 0 { continue }
+      tab.press(key)
+      focus = tab.bounding_box(css(":focus"))
+      expect 0.0 <= focus.y + focus.height / 2.0 <= F64(height)
+      expect not focus.overlaps(tab.bounding_box(css(".preview")))
+    }
+  }
+}
