@@ -22,4 +22,7 @@
   /* The note stays in view while its habits scroll by. */
   .preview { position: sticky; top: 0; z-index: 2; margin-inline: -0.5rem; padding: 0.5rem; rotate: none; background: var(--cream) }
   .preview :global(.sheet) { width: min(240px, 30vh); margin: auto }
+
+  /* The browser scrolls a focused control out from under it. */
+  .desk :global(:is(input, button)) { scroll-margin-top: calc(min(240px, 30vh) + 1rem) }
 }
