@@ -4,6 +4,14 @@ import ./people { Person, Resident, everyone }
 
 // The notes that take the kettle's side, and that a reader blames on one person.
 pub fn case_against(board: Board, reader: Resident, accused: Person) -> List<Pinned> {
+  claim every pinned in result {
+    board.notes.has(pinned) and reader.passes(pinned.note.landing)
+  }
+
+  claim every pinned in board.notes {
+    result.has(pinned) == (pinned.note.sympathy > 0 and pinned.blamed_by(reader) == accused)
+  }
+
   board.notes.filter(pinned => pinned.note.sympathy > 0 and pinned.blamed_by(reader) == accused)
 }
 
@@ -43,7 +51,28 @@ pub fn vote(board: Board, voter: Resident) -> Person? {
 
 // The player's accusation counts as one vote, like anybody else's.
 pub fn ballots(board: Board, accusation: Person) -> List<Person> {
+  // No vote is lost, made up or counted twice.
+  claim every person: Person {
+    result.count(ballot => ballot == person)
+      == Resident.all.count(voter => vote(board, voter) == person)
+        + if accusation == person { 1 } else { 0 }
+  }
+
+  prove every person: Person {
+    Resident.all.filter_map(voter => vote(board, voter)).count(ballot => ballot == person)
+      == Resident.all.count(voter => vote(board, voter) == person)
+  } by {
+    votes_are_kept(board, Resident.all, person)
+  }
+
   Resident.all.filter_map(voter => vote(board, voter)) + [accusation]
+}
+
+proof fn votes_are_kept(board: Board, voters: [Resident], person: Person) {
+  claim voters.filter_map(voter => vote(board, voter)).count(ballot => ballot == person)
+    == voters.count(voter => vote(board, voter) == person)
+
+  if not voters.is_empty() { votes_are_kept(board, voters[1..], person) }
 }
 
 pub fn votes_for(cast: [Person], person: Person) -> Int { cast.count(ballot => ballot == person) }

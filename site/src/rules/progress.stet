@@ -26,6 +26,7 @@ pub Progress is Json
 
 pub fn Progress.new(kettle: Kettle) -> Progress {
   claim result.stage() == :night and result.week().said.is_empty() and result.accusation is none
+  claim result.week().kettle == kettle
 
   Progress { kettle }
 }

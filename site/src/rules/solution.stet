@@ -42,5 +42,8 @@ pub fn Solution.written_by(self, author: Person) -> List<Pinned> {
 
   claim every pinned in result { @week.board.notes.has(pinned) }
 
+  // Nobody is credited with a note twice.
+  claim result.size == @week.board.notes.count(pinned => @author_of(pinned.id) == author)
+
   @week.board.notes.filter(pinned => @author_of(pinned.id) == author)
 }
