@@ -217,6 +217,27 @@ test "starting over asks first, and clears the desk" {
   expect tab.is_checked("Complain") and tab.is_checked("Pen: Ballpoint")
 }
 
+test "starting over can give the kettle to any resident, with any giveaway" {
+  set_time_limit(120s)
+  tab = open_tab("/")
+  var owners = Set<Resident>(), tells = Set<Trait>()
+  for _ in 0..60 {
+    if owners.size == 5 and tells.size == 5 { break }
+    write(tab, [])
+    saved = tab.stored(:local, "game") else panic("the game wasn't saved")
+    kettle = json.decode<SavedKettle>(saved).kettle
+    owners.add(kettle.owner)
+    tells.add(kettle.tell)
+    tab.click("Start over")
+    tab.click("Take them down")
+  }
+
+  expect owners.size == 5 and tells.size == 5
+}
+
+data SavedKettle { kettle: Kettle }
+SavedKettle is json.Json
+
 test "another week can be played after the reveal" {
   set_time_limit(120s)
   tab = open_tab("/")
