@@ -10,14 +10,27 @@ it looks like, and then answer it, retaliate, or leave cake at that person's doo
 - **At the meeting,** everyone votes on whose kettle it is, and every note's true author is revealed.
   The real owner has left three disguised notes, and one habit gives them away.
 
-There are ten kinds of mischief to try for along the way. The game is kept in your browser.
+There are ten kinds of mischief to try for along the way. The game is kept in your browser, and so
+is the note on your desk.
 
     stet run --watch    # serves it at http://127.0.0.1:8080, and needs Node 22.15 or later
     stet prove          # proves the claims
     stet test           # runs the tests, a few of them in Chromium
+    test/pixels.py      # checks the colors on screen, and is run by `stet test --scripts`
     stet release        # writes the site to site/dist
 
 It's written in Stet, whose pages are experimental. It has been tried only in Chromium.
+
+## Questions for the owner
+
+The brief doesn't settle these.
+
+- **Should the save hide whose kettle it is?** It names the owner in plain text, for a player who
+  opens the browser's tools. Scrambling it would stop a glance, but only a server could keep it secret.
+- **Should Enter on a tile pin the note?** As in any form, it does, and on a seat at the meeting it
+  makes the accusation. Neither can be undone. It could be made to work only on the button.
+- **Should a finished week be kept?** At the reveal, "Start over" and "Play another week" erase it and
+  the tenant's name without asking. They could ask first, as "Start over" does during the week.
 
 ## The rules
 
@@ -40,6 +53,10 @@ The brief left the rest open, and these are the choices made.
   that they wrote it in their sleep, and acts accordingly.
 - At the meeting, each resident accuses whoever else they blame for the most pro-kettle notes, with
   a confession counting as three. You have one vote too, and a tie convicts nobody.
+- The tenant can be given any name, even a neighbor's, so "(attic)" follows it everywhere but on their
+  own door.
+- Tabs share one game and one desk. In a tab that has missed another's moves, a press that would move
+  the game on, or start it over, only brings that tab up to date.
 
 ## What's proved
 
@@ -66,7 +83,8 @@ lives, what they notice, how they write and what their temper is.
   that's to answer, the answer is on the board.
 - Each note has one author. Yours is you, an answer's is its writer, a disguised note's is the owner,
   and a signature is never false. The tenant is never an author. The reveal's list for a person has
-  their notes and no others.
+  each of their notes once, and no others.
+- No two people go by one name, whatever is on the doorbell. Only the tenant's has the word "attic".
 - No move in a saved game changes an earlier note, a guess about it or its author, though the week is
   rebuilt from the save each time. At night, a note with an unused message is always accepted.
   Starting over replaces the whole game, and is only tested.
@@ -76,27 +94,34 @@ lives, what they notice, how they write and what their temper is.
 - By the meeting, all three of the owner's notes are up. Exactly one habit is in all three, and the
   owner is the only resident whose signed note has it.
 - The solution is handed to the page after the seventh night and your accusation, which is final, and
-  never before. The compiler refuses a view that reads the kettle's owner from anywhere else. The
-  owner is named in the browser's storage, though, for a player who cares to look.
+  never before. The compiler refuses a view that reads the owner out of the week or the save. It
+  doesn't stop one that works the owner out, from the clues or by comparing the week with ones that it
+  builds.
 - No resident accuses themselves, or anyone they suspect less than somebody else, and they abstain
   only if they suspect nobody else. A confession counts as three notes.
-- Of the votes cast, whoever has more than anyone else is convicted, and a tie convicts nobody.
+- A voter's evidence is the pro-kettle notes that they passed and blamed on the accused, and no others.
+- Each resident's vote, and yours, is counted once. Whoever has more than anyone else is convicted, and
+  a tie convicts nobody.
 
 ## What's only tested
 
 - That a note is drawn in the style that it's guessed from. The tests read the paper, the ink and the
-  strokes out of each place that draws one, in a week that has all eight papers and pens. They read
-  shapes and not pixels, so they could miss a mistake in a style sheet.
+  strokes out of each place that draws one, in a week that has all eight papers and pens. Only the note
+  on the desk is also checked by its pixels, for each paper's and pen's color, so they could miss a
+  style sheet that spoils a note somewhere else.
 - The wording of notes, that each habit of language shows in it, and that it fits on the paper.
-- That the page shows the proved evidence. One test opens every guess of a whole week.
+- That the page shows the proved evidence. One test opens every guess of a whole week, and another
+  follows each reader's guesses back to a signed note.
 - That the reveal shows the proved authors, at both ends of every string, for one whole week.
 - That nothing but the clues hints at the owner. Games with different owners are compared for their
   words and faces, and a resident who sees their own hand says the same whether guilty or not.
-- Gathering the votes, whom a resident accuses when their suspicions are equal, the count of readers
-  who were fooled, and the piles at each door.
+- That a new week can have any owner and any giveaway.
+- Whom a resident accuses when their suspicions are equal, the count of readers who were fooled, and
+  the piles at each door.
 - The mischief, including one week that earns all ten with each of the 25 possible kettles.
 - Everything else that the page draws and says, and that its buttons make the moves they name. So are
-  saving, reloading, two tabs at once, and the fit of the sections on a phone.
+  saving, reloading, two tabs at once, a tab that has fallen behind, the fit of the sections and of a
+  long name on a phone, and that the keyboard's focus stays in sight at the desk.
 
 Generated weeks are also compared with a second version of guessing that's written separately.
 
@@ -104,8 +129,8 @@ The tests check that the arias play and are in a kettle's range. Nobody has list
 
 ## The code
 
-In site/src, rules/ has the game and its claims, with no vars or views. game.stet holds the saved
-game, and draft.stet the note being written. views/ has the screens, and art/ the drawings. The
+In site/src, rules/ has the game and its claims, with no vars or views. game.stet holds what's
+saved, and draft.stet edits the note being written. views/ has the screens, and art/ the drawings. The
 handwriting is the page's own, drawn from the strokes in art/alphabet.txt, so it needs no font.
 A view learns the owner only from `game.solution`, and only game.stet may use the browser's storage.
 
