@@ -132,7 +132,7 @@ The tests check that the arias play and are in a kettle's range. Nobody has list
 In site/src, rules/ has the game and its claims, with no vars or views. game.stet holds what's
 saved, and draft.stet edits the note being written. views/ has the screens, and art/ the drawings. The
 handwriting is the page's own, drawn from the strokes in art/alphabet.txt, so it needs no font.
-A view learns the owner only from `game.solution`, and only game.stet may use the browser's storage.
+A view is given the owner only by `game.solution`, and only game.stet may use the browser's storage.
 
 The page uses Stet's look, icons, tabs, dialogs and tooltips. It leaves out extra/data_table, since
 its only grid is a set of radio buttons and has no records to sort or filter. It also leaves out
