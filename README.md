@@ -21,17 +21,6 @@ is the note on your desk.
 
 It's written in Stet, whose pages are experimental. It has been tried only in Chromium.
 
-## Questions for the owner
-
-The brief doesn't settle these.
-
-- **Should the save hide whose kettle it is?** It names the owner in plain text, for a player who
-  opens the browser's tools. Scrambling it would stop a glance, but only a server could keep it secret.
-- **Should Enter on a tile pin the note?** As in any form, it does, and on a seat at the meeting it
-  makes the accusation. Neither can be undone. It could be made to work only on the button.
-- **Should a finished week be kept?** At the reveal, "Start over" and "Play another week" erase it and
-  the tenant's name without asking. They could ask first, as "Start over" does during the week.
-
 ## The rules
 
 1. **Residents guess only from a note's visible features and the notes that they've seen.** A reader
@@ -42,6 +31,10 @@ The brief doesn't settle these.
    reads above their own landing.
 2. **Every guess can show the resemblance behind it,** from the morning or from the noticeboard.
 3. **Each note has one true author, and the reveal reports that author correctly.**
+4. **No note is pinned, and nobody is accused, unless the player pressed the button for it,** by
+   pointer, Enter or Space. Enter on a tile or a seat chooses it, as Space does, and does nothing more.
+5. **Before the accusation, opening a note at the meeting tells no more than the Noticeboard does.**
+   Any note on the meeting's board opens, there and at the reveal, and the chosen seat stays chosen.
 
 The brief left the rest open, and these are the choices made.
 
@@ -52,9 +45,17 @@ The brief left the rest open, and these are the choices made.
   reveal doesn't count those guesses. One who is taken in by a forgery of their own hand concludes
   that they wrote it in their sleep, and acts accordingly.
 - At the meeting, each resident accuses whoever else they blame for the most pro-kettle notes, with
-  a confession counting as three. You have one vote too, and a tie convicts nobody.
+  a confession counting as three. One who suspects people equally accuses the one whom they blame for
+  the latest of those notes. You have one vote too, and a tied vote convicts nobody.
+- At the reveal, each vote lists the notes that the voter holds against the accused, by their day and
+  their first words. Each opens that voter's guess.
+- The seafarer and the phantom have faces of their own at the desk. Everywhere else there's one attic
+  tenant, with one face, and a line for each rumor about them.
 - The tenant can be given any name, even a neighbor's, so "(attic)" follows it everywhere but on their
   own door.
+- "Start over" always asks first, and declining changes nothing. "Play another week" doesn't ask. Both
+  clear the tenant's name. A new week can have any owner and any giveaway, and so can the first.
+- The save may name the kettle's owner in plain text, and does.
 - Tabs share one game and one desk. In a tab that has missed another's moves, a press that would move
   the game on, or start it over, only brings that tab up to date.
 
