@@ -6,15 +6,19 @@ import ./game
 import ./rules/mischief { Mischief }
 import ./rules/week { nights }
 import ./views/building { Building }
-import ./views/desk { Desk }
+import ./views/desk { Desk, PinButton }
 import ./views/magnifier { Magnifier, put_away }
-import ./views/meeting { Meeting }
+import ./views/meeting { AccuseButton, Meeting }
 import ./views/morning { Morning }
 import ./views/neighbors { Neighbors }
 import ./views/noticeboard { Noticeboard }
 import ./views/restart { RestartButton }
 import ./views/reveal { Reveal }
 import ./views/stamps { MischiefList }
+
+// A move can't be undone, so nothing but its own button makes one.
+claim never uses game.pin except [PinButton]
+claim never uses game.accuse except [AccuseButton]
 
 type Section = story | noticeboard | neighbors | mischief
 

@@ -299,6 +299,57 @@ test "a double click pins one note, and doesn't skip its morning" {
   expect tab.is_visible("Tuesday morning")
 }
 
+test "Enter on a tile doesn't pin the note, and Enter on the button does" {
+  tab = open_tab("/")
+  choices = ["Confess", "Pen: Marker", "Top landing, 2 readers"]
+  for choice in choices {
+    tab.click(choice)
+    tab.press_in(choice, "enter")
+  }
+
+  expect tab.is_visible("Monday night, 3 a.m.") and choices.all(choice => tab.is_checked(choice))
+  tab.click(role(:tab, "Noticeboard"))
+  expect tab.count(css(".cork li")) == 6 and tab.count(css(".label"), showing: "Signed by") == 6
+  tab.click(role(:tab, "Night 1 of 7"))
+  tab.press_in("Pin it up", "enter")
+  expect tab.is_visible("Tuesday morning")
+  expect tab.count(css(".yours .sheet")) == 1 and tab.count(css(".reaction")) == 2
+}
+
+test "Enter on a seat doesn't accuse, and Enter or Space on the button does" {
+  tab = open_game(game_at(:meeting, motley_week(7)))
+  tab.click(role(:radio, "Dex"))
+  tab.press_in(role(:radio, "Dex"), "enter")
+  expect tab.is_visible("The residents' meeting")
+  tab.press_in("Accuse Dex", each("enter", "space"))
+  expect tab.is_visible("You accused Dex")
+}
+
+test "Space on the button pins the note" {
+  tab = open_tab("/")
+  tab.press_in("Pin it up", "space")
+  expect tab.is_visible("Tuesday morning")
+}
+
+test "in Chromium, Enter and Space choose any kind of tile or seat, and no key there makes a move" {
+  set_time_limit(120s)
+  progress = each(game_at(:night, motley_week(1)), game_at(:meeting, motley_week(7)))
+  tab = open_game(progress)
+
+  // Asking about layout runs this in Chromium, which has its own ideas about Enter.
+  expect not tab.overflows_horizontally(css("html"))
+  for (from_end, key) in [(1, "enter"), (2, "space")] {
+    for choice in tiles(tab, from_end) {
+      tile = role(:radio, choice)
+      expect not tab.is_checked(tile)
+      tab.press_in(tile, key)
+      expect tab.is_checked(tile) and tab.is_focused(tile)
+      for again in ["enter", "shift+enter", "ctrl+enter"] { tab.press(again) }
+      expect tab.stored(:local, "game") == json.encode(progress)
+    }
+  }
+}
+
 test "every section fits a phone" {
   set_time_limit(120s)
   tab = open_tab("/")

@@ -1,4 +1,4 @@
-// A radio button that looks like a tile.
+// A radio button that looks like a tile, and is chosen by Enter as well as by Space.
 pub view Choice(
   group: HtmlName,
   label: Str,
@@ -16,6 +16,7 @@ pub view Choice(
       checked={is_chosen}
       disabled={is_disabled}
       on.change={on.choose()}
+      on.keydown.enter={on.choose()}
     />
     children()
   </label>

@@ -12,8 +12,9 @@ import ./choice { Choice }
 import ./habits { Habits }
 import ./phrases { day }
 
+// This isn't a form, since Enter on any tile would submit one.
 pub view Desk() {
-  <form class="desk" on.submit={game.pin(draft.move)}>
+  <div class="desk">
     <div class="brief">
       <div class="row">
         <h2>"{day(game.night)} night, 3 a.m."</h2><ListenButton night={game.night}/>
@@ -25,14 +26,20 @@ pub view Desk() {
     <div class="style"><Habits/></div>
     <div class="send">
       <Landings/>
-      <button class="primary"><Icon name={icons.pin}/>"Pin it up"</button>
+      <PinButton/>
     </div>
     if Mischief.all.first_where(it => not game.mischief.has(it)) is some(next) {
       <p class="idea">
         <Icon name={icons.lightbulb}/><span><b>"Some mischief to try. "</b>{next.goal}</span>
       </p>
     }
-  </form>
+  </div>
+}
+
+pub view PinButton() {
+  <button class="primary" on.click={game.pin(draft.move)}>
+    <Icon name={icons.pin}/>"Pin it up"
+  </button>
 }
 
 table advice(night: Int) -> Str {

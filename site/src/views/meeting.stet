@@ -6,8 +6,9 @@ import ./hall { Hall }
 import ./magnifier { NoteButton }
 import ./phrases { name_of }
 
+// This isn't a form, since Enter on any seat would submit one.
 pub view Meeting() {
-  <form class="meeting" on.submit={if draft.accused is some(person) { game.accuse(person) }}>
+  <div class="meeting">
     <div class="brief">
       <h2>"The residents' meeting"</h2>
       <p>
@@ -26,13 +27,7 @@ pub view Meeting() {
           <b>"one habit is in all three"</b>
           ". The signed notes on the noticeboard show whose it is."
         </p>
-        <button class="primary" disabled={draft.accused is none}>
-          match draft.accused {
-            none => "Choose a suspect"
-            some(:you) => "Own up"
-            some(person) => "Accuse {name_of(person)}"
-          }
-        </button>
+        <AccuseButton/>
       </div>
       for pinned in game.week.clues() {
         <figure>
@@ -43,5 +38,19 @@ pub view Meeting() {
         </figure>
       }
     </div>
-  </form>
+  </div>
+}
+
+pub view AccuseButton() {
+  <button
+    class="primary"
+    disabled={draft.accused is none}
+    on.click={if draft.accused is some(person) { game.accuse(person) }}
+  >
+    match draft.accused {
+      none => "Choose a suspect"
+      some(:you) => "Own up"
+      some(person) => "Accuse {name_of(person)}"
+    }
+  </button>
 }
