@@ -132,12 +132,7 @@ test "no press in a tab that has fallen behind changes a game that it didn't sho
   set_time_limit(120s)
   stage = Stage.all[each(0..4)]
   (nights_played, presses) = scene_at(stage)
-  restart: List<Text> = if stage == :reveal {
-    ["Start over"]
-  } else {
-    ["Start over", "Take them down"]
-  }
-
+  restart: List<Text> = ["Start over", "Take them down"]
   steps = each(presses, restart)
   shown = game_at(stage, motley_week(nights_played))
 
@@ -215,6 +210,29 @@ test "starting over asks first, and clears the desk" {
   tab.click("Take them down")
   expect tab.is_visible("Monday night, 3 a.m.")
   expect tab.is_checked("Complain") and tab.is_checked("Pen: Ballpoint")
+}
+
+test "starting over asks at the reveal too, another week doesn't, and both clear the doorbell" {
+  set_time_limit(120s)
+  var progress = game_at(:reveal, motley_week(7))
+  progress.name_tenant("Captain Nobody")
+  tab = open_game(progress)
+  reveal_on_show = tab.screen()
+  expect tab.is_visible("You accused Captain Nobody (attic)")
+  tab.click("Start over")
+  expect tab.is_visible("Start the week again?")
+  tab.press("escape")
+  tab.click("Start over")
+  tab.click("Cancel")
+  expect tab.screen() == reveal_on_show
+  tab.reload()
+  expect tab.screen() == reveal_on_show and tab.stored(:local, "game") == json.encode(progress)
+
+  presses: List<Text> = each(["Play another week"], ["Start over", "Take them down"])
+  for press in presses { tab.click(press) }
+  expect tab.is_visible("Monday night, 3 a.m.") and not tab.is_visible("Start the week again?")
+  tab.click(role(:tab, "Neighbors"))
+  expect tab.value("Name on the doorbell") == ""
 }
 
 test "starting over can give the kettle to any resident, with any giveaway" {

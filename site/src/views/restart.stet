@@ -2,13 +2,12 @@ import icons { Icon }
 import widgets/dialog
 import ../game
 
-// It asks first, unless the week is already over.
 pub view RestartButton() {
   <button
     class="ghost small"
     aria-label="Start over"
     disabled={game.week.said.is_empty()}
-    on.click={if game.stage == :reveal or await is_sure() { game.start_over() }}
+    on.click={if await is_sure() { game.start_over() }}
   >
     <Icon name={icons.rotate_ccw}/>
     <span class="wide-only">"Start over"</span>
