@@ -39,6 +39,26 @@ pub fn vote(board: Board, voter: Resident) -> Person? {
       }
   }
 
+  // Whatever the voter holds against an equal suspect, they hold a later note against the accused.
+  claim every rival: Person {
+    if result is some(accused)
+        and rival != accused
+        and rival != :neighbor(voter)
+        and suspicion(board, voter, rival) == suspicion(board, voter, accused) {
+      every earlier in case_against(board, voter, rival) {
+        any later in case_against(board, voter, accused) { earlier.id < later.id }
+      }
+    }
+  }
+
+  prove every person: Person {
+    every pinned in case_against(board, voter, person) {
+      case_against(board, voter, person).last() is some(last) and pinned.id <= last.id
+    }
+  } by {
+    last_is_latest(board, voter, person)
+  }
+
   everyone
     .filter(person => person != :neighbor(voter) and suspicion(board, voter, person) > 0)
     .max_by(
@@ -47,6 +67,15 @@ pub fn vote(board: Board, voter: Resident) -> Person? {
         case_against(board, voter, person).last()?.id else 0,
       )
     )
+}
+
+proof fn last_is_latest(board: Board, reader: Resident, accused: Person) {
+  spec notes = case_against(board, reader, accused)
+  claim every pinned in notes { notes.last() is some(last) and pinned.id <= last.id }
+
+  prove every later in 0..notes.size {
+    every earlier in 0..later { notes[earlier].id < notes[later].id }
+  }
 }
 
 // The player's accusation counts as one vote, like anybody else's.

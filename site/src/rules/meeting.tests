@@ -26,6 +26,11 @@ test "the latest note settles equal suspicions" {
   expect vote(board_with([(your_style, 1), (dexs, 1)]), :pym) == :neighbor(:dex)
 }
 
+test "it's the latest note that settles them, and not whose first note came later" {
+  board = board_with([(dexs, 1), (your_style, 1), (your_style, 1), (dexs, 1), (your_style, 0)])
+  expect vote(board, :pym) == :neighbor(:dex)
+}
+
 test "nobody votes against themselves, or over a note that they never saw" {
   board = board_with([(dexs, 3)], landing: :middle)
   expect ballots(board, :you) == [:neighbor(:dex), :neighbor(:dex), :you]

@@ -3,7 +3,8 @@ import ../drawn { expect_drawn, expect_sheet, motley_week }
 import ../helpers { open_game, play_week, played }
 import ../rules/kettle { Kettle }
 import ../rules/messages { Message }
-import ../rules/people { Landing, Resident, your_style }
+import ../rules/people { Landing, Resident, phantom_style, your_style }
+import ../rules/progress { Progress }
 import ../rules/style { Style, Trait }
 import ../rules/week { Move }
 
@@ -204,4 +205,35 @@ test "a tenant who is named after a neighbor isn't taken for them in the reveal"
   expect tab.has_text(css(".credit"), "wrote nothing at all")
   tab.click(role(:radio, "Dex"))
   expect tab.has_text(css(".credit"), "Dex wrote 2 notes")
+}
+
+fn upstairs(messages: [Message]) -> List<Move> {
+  messages.map(message => Move { message, style: your_style, landing: :top })
+}
+
+// The meeting of a week in which the kettle is Mr. Grimsby's, and the giveaway is his paper.
+fn grimsbys_meeting(moves: [Move]) -> Progress {
+  var progress = played(Kettle { owner: :grimsby, tell: :paper }, moves)
+  progress.end_morning()
+  progress
+}
+
+// A phantom takes the kettle's side on Monday and on Sunday.
+fn haunted_meeting() -> Progress {
+  grimsbys_meeting(
+    [Move { message: :praise, style: phantom_style, landing: :lobby }]
+      + upstairs([:complain, :threaten, :insinuate, :invite, :earplugs])
+      + [Move { message: :request, style: phantom_style, landing: :lobby }]
+  )
+}
+
+test "a resident who suspects two people equally accuses the one with the latest note" {
+  var progress = haunted_meeting()
+  board = progress.week().board
+  expect case_against(board, :pym, :tenant).map(it => it.note.night) == [1, 7]
+  expect case_against(board, :pym, :neighbor(:dex)).map(it => it.note.night) == [2, 4]
+  progress.accuse(:you)
+  tab = open_game(progress)
+  expect tab.texts(css(".votes span"))[1..3]
+    == ["Mrs. Pym accused the attic tenant", "Dex accused the attic tenant"]
 }
