@@ -242,8 +242,7 @@ test "starting over can give the kettle to any resident, with any giveaway" {
   for _ in 0..60 {
     if owners.size == 5 and tells.size == 5 { break }
     write(tab, [])
-    saved = tab.stored(:local, "game") else panic("the game wasn't saved")
-    kettle = json.decode<SavedKettle>(saved).kettle
+    kettle = saved_kettle(tab)
     owners.add(kettle.owner)
     tells.add(kettle.tell)
     tab.click("Start over")
@@ -253,8 +252,30 @@ test "starting over can give the kettle to any resident, with any giveaway" {
   expect owners.size == 5 and tells.size == 5
 }
 
+test "a newcomer's first week can have any owner, and any giveaway" {
+  set_time_limit(120s)
+  var owners = Set<Resident>(), tells = Set<Trait>()
+  for newcomer in 0..60 {
+    if owners.size == 5 and tells.size == 5 { break }
+    tab = open_tab("/", browser: "newcomer-{newcomer}")
+    expect tab.stored(:local, "game") is none
+    write(tab, [])
+    kettle = saved_kettle(tab)
+    owners.add(kettle.owner)
+    tells.add(kettle.tell)
+    tab.close()
+  }
+
+  expect owners.size == 5 and tells.size == 5
+}
+
 data SavedKettle { kettle: Kettle }
 SavedKettle is json.Json
+
+fn saved_kettle(tab: BrowserTab) -> Kettle {
+  saved = tab.stored(:local, "game") else panic("the game wasn't saved")
+  json.decode<SavedKettle>(saved).kettle
+}
 
 test "another week can be played after the reveal" {
   set_time_limit(120s)
