@@ -2,7 +2,7 @@
 """Checks that each paper and pen reaches the screen in its own color.
 
 The page tests read a note's shapes, which a style sheet can still hide or repaint. This has
-Chromium photograph the note on the desk, and counts its pixels.
+Chromium photograph the note on the desk and both notes in "Why?", and counts their pixels.
 """
 import collections
 import re
@@ -12,33 +12,60 @@ import sys
 import zlib
 
 # Whom to write like, the color of their paper, and the color of their pen.
-STYLES = [
-    ("Yourself", "fbeea0", "23449e"),
-    ("Grimsby", "fdfcf7", "1e1c1a"),
-    ("Pym", "fde4e8", "5b2a86"),
-    ("Dex", "dab583", "1d1a1a"),
-    ("Rao", "eef8f3", "45484d"),
-    ("Valeska", "f6e9cd", "bd1238"),
-    ("A seafarer", "e2eefa", "14603f"),
-    ("A phantom", "e4dfe6", "f7d957"),  # Some of the cuttings are yellow.
-]
-PIXEL_RATIO = 3
+STYLES = {
+    "Yourself": ("fbeea0", "23449e"),
+    "Grimsby": ("fdfcf7", "1e1c1a"),
+    "Pym": ("fde4e8", "5b2a86"),
+    "Dex": ("dab583", "1d1a1a"),
+    "Rao": ("eef8f3", "45484d"),
+    "Valeska": ("f6e9cd", "bd1238"),
+    "A seafarer": ("e2eefa", "14603f"),
+    "A phantom": ("e4dfe6", "f7d957"),  # Some of the cuttings are yellow.
+}
+STRANGERS = ["A seafarer", "A phantom"]
+
+# A window's width, height and pixel ratio. "Why?" has a layout for each.
+PHONE, WIDE = (360, 800, 3), (900, 600, 2)
 
 
-def photograph(model):
-    """Returns the picture's path, and the note's left, top, width and height in it."""
-    steps = (
-        f'tab = open_tab("/"); tab.resize(360, 800, pixel_ratio: {PIXEL_RATIO}.0); '
-        f'tab.click("Write like {model}"); tab.focus("Pin it up"); tab.screenshot("pixels"); '
-        'tab.bounding_box(css(".preview .sheet"))\n'
-    )
+# Each of `places` is a selector for a note that the steps bring up, in the model's style.
+Shot = collections.namedtuple("Shot", "model window steps places")
+
+
+def at_desk(model):
+    return Shot(model, PHONE, [f'click("Write like {model}")', 'focus("Pin it up")'], [".preview"])
+
+
+def in_evidence(model, window):
+    presses = [f"Write like {model}", "Pin it up"]
+    if model in STRANGERS:  # They have no signed note to be remembered by, so they write twice.
+        presses += ["Wait for nightfall", "Pin it up"]
+    presses.append("Why does Dr. Rao think so?")
+    return Shot(model, window, [f'click("{press}")' for press in presses], [".this", ".that"])
+
+
+def photograph(shots):
+    """Yields each picture's path, and the left, top, width and height of each note in it."""
+    lines = ""
+    for number, shot in enumerate(shots):
+        width, height, ratio = shot.window
+        setup = [f"resize({width}, {height}, pixel_ratio: {ratio}.0)", "set_reduced_motion(true)"]
+        steps = setup + shot.steps + [f'screenshot("pixels-{number}")']
+        calls = "; ".join(f"tab.{step}" for step in steps)
+        wanted = ", ".join(f'tab.bounding_box(css("{place} .sheet"))' for place in shot.places)
+        lines += f'tab = open_tab("/"); {calls}; [{wanted}]\n'
+
     printed = subprocess.run(
-        ["stet", "eval", "site/src/app.stet"], input=steps, text=True, capture_output=True
+        ["stet", "eval", "site/src/app.stet"], input=lines, text=True, capture_output=True
     )
-    box = re.search(r"BoundingBox \{ x: (.+?), y: (.+?), width: (.+?), height: (.+?) \}", printed.stdout)
-    if not box:
+    answers = re.findall(r"=> \[BoundingBox.*", printed.stdout)
+    if len(answers) != len(shots):
         sys.exit(printed.stdout + printed.stderr)
-    return "tmp/screenshots/pixels.png", [int(float(n) * PIXEL_RATIO) for n in box.groups()]
+    for number, (shot, answer) in enumerate(zip(shots, answers)):
+        boxes = re.findall(r"\{ x: (.+?), y: (.+?), width: (.+?), height: (.+?) \}", answer)
+        assert len(boxes) == len(shot.places), answer
+        ratio = shot.window[2]
+        yield f"tmp/screenshots/pixels-{number}.png", [[int(float(n) * ratio) for n in box] for box in boxes]
 
 
 def read_png(path, row_count):
@@ -79,15 +106,21 @@ def share_of(colors, wanted):
     return near / sum(colors.values())
 
 
+shots = [at_desk(model) for model in STYLES]
+shots += [in_evidence(model, PHONE) for model in STYLES] + [in_evidence("Dex", WIDE)]
 failures = 0
-for model, paper, pen in STYLES:
-    path, (left, top, width, height) = photograph(model)
-    rows, step = read_png(path, top + height)
-    colors = collections.Counter(
-        bytes(row[x * step : x * step + 3]) for row in rows[top:] for x in range(left, left + width)
-    )
-    paper_share, pen_share = share_of(colors, paper), share_of(colors, pen)
-    is_right = paper_share > 0.25 and pen_share > 0.005
-    print(f"{'ok' if is_right else 'WRONG'}: {model}: {paper_share:.1%} paper, {pen_share:.1%} pen")
-    failures += not is_right
+for shot, (path, boxes) in zip(shots, photograph(shots)):
+    paper, pen = STYLES[shot.model]
+    rows, step = read_png(path, max(top + height for _, top, _, height in boxes))
+    for place, (left, top, width, height) in zip(shot.places, boxes):
+        colors = collections.Counter(
+            bytes(row[x * step : x * step + 3])
+            for row in rows[top : top + height]
+            for x in range(left, left + width)
+        )
+        paper_share, pen_share = share_of(colors, paper), share_of(colors, pen)
+        is_right = paper_share > 0.25 and pen_share > 0.005
+        shares = f"{paper_share:.1%} paper, {pen_share:.1%} pen"
+        print(f"{'ok' if is_right else 'WRONG'}: {shot.model}, {place}, {shot.window[0]} wide: {shares}")
+        failures += not is_right
 sys.exit(1 if failures else 0)

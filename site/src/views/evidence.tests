@@ -34,6 +34,18 @@ test "a guess shows the note that it rests on, and what each trait scored" {
   expect tab.count(css(".evidence")) == 0
 }
 
+// test/pixels.py checks that these two notes reach the screen in their colors.
+test "a perfect forgery scores full marks, and is shown on the same paper as the signed note" {
+  tab = open_tab("/")
+  write(tab, ["Write like Dex", "Complain", "Lobby, 5 readers"])
+  tab.click("Why does Dr. Rao think so?")
+  expect tab.texts(css(".reason"))
+    == ["The closest note she had seen scores 5 of 5, and was signed by Dex."]
+  for place in [".this", ".that"] {
+    expect tab.name_of(css("{place} .sheet")).starts_with("Pizza box, Marker: ")
+  }
+}
+
 test "a chain of guesses can be followed back to a signed note" {
   tab = open_tab("/")
   spend_night(tab, ["Write like A phantom", "Paper: Floral card"])
