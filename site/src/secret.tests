@@ -21,16 +21,16 @@ const moves = List.filled_by(7, at => Move {
 
 data Look { lines: List<Text>, signs: List<Text>, faces: List<Int>, elements: Int }
 
-// The clues' habits show in the clues, in their captions, and in the two pictures that have notes.
+// The clues' habits show in the clues, in their captions, and in the picture of the stairwell.
 fn may_differ(line: Str) -> Bool {
   line.starts_with("(The stairwell")
-    or line.starts_with("(The noticeboard")
     or (line.starts_with("[") and line.lower_ascii().contains("my kettle"))
 }
 
 // All else that the page says, whose faces it shows, and how much it draws.
 fn look(tab: BrowserTab, progress: Progress) -> Look {
-  var screen = tab.screen()
+  // Each button gets its own line, so that a clue doesn't excuse the notes beside it.
+  var screen = tab.screen().replace(" [", "\n[")
   for clue in progress.week().clues() {
     habits = Trait.all.map(feature => clue.note.style.describe(feature)).join(" · ")
     screen = screen.replace(habits, "HABITS")

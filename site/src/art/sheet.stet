@@ -11,10 +11,15 @@ pub view Sheet(note: Note) {
     class="sheet"
     viewBox="0 0 {sheet_width} {sheet_height}"
     role="img"
-    aria-label="{note.style.paper.label}, {note.style.pen.label}: {wording.write(note).text()}"
+    aria-label={label_of(note)}
   >
     <SheetArt note={note}/>
   </svg>
+}
+
+// What a screen reader says in place of the drawing.
+pub fn label_of(note: Note) -> Text {
+  "{note.style.paper.label}, {note.style.pen.label}: {wording.write(note).text()}"
 }
 
 // The drawing alone, to go in a larger picture.

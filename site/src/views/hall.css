@@ -1,8 +1,9 @@
 .hall { margin: 0.8rem 0 }
 svg { display: block; width: 100% }
-g { transition: opacity 0.25s }
-.faded { opacity: 0.5 }
-.string { fill: none; stroke: #5d3a2b; stroke-width: 0.8; opacity: 0.4; stroke-dasharray: 1; animation: unspool 1.4s ease-out }
+g { cursor: zoom-in; transition: opacity 0.25s }
+g:focus-visible { outline: 14px solid #0b57f0 }  /* This shrinks with the note. */
+.faded:not(:hover, :focus-visible) { opacity: 0.5 }
+.string { fill: none; stroke: #5d3a2b; stroke-width: 0.8; opacity: 0.4; stroke-dasharray: 1; animation: unspool 1.4s ease-out; pointer-events: none }
 .taut { stroke: #d21f14; stroke-width: 2.2; opacity: 1 }
 
 .seats { --portrait: 3.4rem; display: grid; grid-template-columns: repeat(7, minmax(0, 1fr)); gap: 5px }

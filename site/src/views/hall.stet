@@ -1,10 +1,11 @@
 // The meeting room: every note of the week on one board, and a seat for everyone below it.
 import ../art/faces { Mood, Portrait, slug }
-import ../art/sheet { SheetArt }
+import ../art/sheet { SheetArt, label_of }
 import ../game
 import ../rules/people { Person, everyone }
 import ../rules/wording { capitalized }
 import ./choice { Choice }
+import ./magnifier { inspect }
 import ./phrases { name_of }
 
 const width = 840
@@ -17,7 +18,7 @@ pub view Hall(purpose: Str, chosen: Person?, on.choose: Person) {
   <div class="hall">
     <svg
       viewBox="0 0 {width} {height}"
-      role="img"
+      role="group"
       aria-label="The noticeboard, crowded with {@notes.size} notes"
     >
       <rect
@@ -35,6 +36,13 @@ pub view Hall(purpose: Str, chosen: Person?, on.choose: Person) {
         <g
           class.faded={game.solution is some(solution) and solution.author_of(pinned.id) != chosen}
           transform="translate({x} {y}) rotate({pinned.id * 5 % 11 - 5}) scale(0.27) translate(-150 -14)"
+          role="button"
+          tabindex="0"
+          aria-label={label_of(pinned.note)}
+          data-note={pinned.id}
+          on.click={inspect(pinned.id)}
+          on.keydown.enter.prevent={inspect(pinned.id)}
+          on.keydown.space.prevent={inspect(pinned.id)}
         >
           <SheetArt note={pinned.note}/>
           <circle cx="150" cy="14" r="13" fill="#c42b20"/>

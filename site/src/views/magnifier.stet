@@ -15,6 +15,9 @@ var chosen_reader = Resident.grimsby
 
 pub fn put_away() { @open_note = none }
 
+// Opens a note on the guess of the reader who was looked at last.
+pub fn inspect(note: Size) { @open_note = note }
+
 pub fn inspect_guess(note: Size, reader: Resident) {
   @open_note = note
   @chosen_reader = reader

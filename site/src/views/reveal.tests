@@ -237,3 +237,25 @@ test "a resident who suspects two people equally accuses the one with the latest
   expect tab.texts(css(".votes span"))[1..3]
     == ["Mrs. Pym accused the attic tenant", "Dex accused the attic tenant"]
 }
+
+test "a note on the board opens at the meeting and at the reveal, and the chosen seat stays" {
+  set_time_limit(120s)
+  tab = open_game(haunted_meeting())
+  sundays = css(".hall [aria-label^='Black-edged'][aria-label*='WAGNER']")
+  tab.click(role(:radio, "Dex"))
+  for is_revealed in [false, true] {
+    tab.click(sundays)
+    expect tab.texts(css("dialog h2")) == ["A note from Sunday, in the lobby"]
+    for reader in Resident.all {
+      tab.click(role(:tab, reader.short))
+      expect tab.texts(css(".evidence h3")) == ["{reader.title} thinks it's from the attic tenant"]
+    }
+
+    tab.click("Close")
+    expect tab.is_checked(role(:radio, "Dex"))
+    if is_revealed { break }
+    tab.click("Accuse Dex")
+    expect tab.is_visible("You accused Dex")
+    tab.click(role(:radio, "Dex"))
+  }
+}

@@ -1,0 +1,92 @@
+import json
+import test_tabs { BrowserTab, css, role }
+import ../drawn { motley_week }
+import ../helpers { open_game, played }
+import ../rules/kettle { Kettle }
+import ../rules/messages { Message }
+import ../rules/people { Resident }
+import ../rules/progress { Progress }
+import ../rules/week { Move }
+
+with test_tabs
+
+// A meeting with as many notes as a week can have, since all the answers that there are go up.
+fn busiest_meeting() -> Progress {
+  moves =
+    Message.all[..7].map(message => Move { message, style: Resident.dex.style(), landing: :lobby })
+  var progress = played(Kettle { owner: :rao, tell: :pen }, moves)
+  progress.end_morning()
+  progress
+}
+
+fn on_board(id: Int) -> Text { css(".hall [data-note='{id}']") }
+
+// The note's own label, and then all that the magnifier says of it under each reader's tab.
+fn read_note(tab: BrowserTab, note: Str) -> List<Text> {
+  var said: List<Text> = [tab.name_of(note)]
+  tab.click(note)
+  said.append(tab.texts(css("dialog h2, dialog .signed")))
+  for reader in tab.texts(css("dialog [role=tab]")) {
+    tab.click(role(:tab, reader))
+    said.append(tab.texts(css("dialog")))
+  }
+
+  tab.click("Close")
+  said
+}
+
+test "each note on the meeting's board tells just what it tells on the Noticeboard" {
+  set_time_limit(120s)
+  var progress = motley_week(7)
+  progress.end_morning()
+  (meeting, noticeboard) = (open_game(progress), open_game(progress, browser: "other"))
+  noticeboard.click(role(:tab, "Noticeboard"))
+
+  // Four runs share the notes, so that none of them is slow.
+  share = each(0..4)
+  for pinned in progress.week().board.notes.filter(it => it.id % 4 == share) {
+    said = read_note(meeting, on_board(pinned.id))
+    expect said == read_note(noticeboard, css("[data-note='{pinned.id}']"))
+    expect said.size == 2 + max(1, pinned.readings.size)
+  }
+
+  expect meeting.is_disabled("Choose a suspect")
+  expect meeting.stored(:local, "game") == json.encode(progress)
+}
+
+test "Enter and Space open a note on the board, and the focus comes back to it" {
+  set_time_limit(120s)
+  progress = busiest_meeting()
+  tab = open_game(progress)
+
+  // Asking about layout runs this in Chromium, where the same key could go on to press "Close".
+  expect not tab.overflows_horizontally(css("html"))
+  tab.click(role(:radio, "Dex"))
+  tab.press("shift+tab")
+  last = on_board(progress.week().board.notes.size - 1)
+  for key in ["enter", "space"] {
+    expect tab.is_focused(last)
+    tab.press(key)
+    expect tab.texts(css("dialog h2")) == ["A note from Sunday, in the lobby"]
+    tab.press("escape")
+  }
+
+  expect tab.is_focused(last) and tab.is_enabled("Accuse Dex")
+}
+
+test "a finger reaches every note of the busiest board, through the strings and on a phone" {
+  set_time_limit(120s)
+  var progress = busiest_meeting()
+  progress.accuse(:you)
+  notes = progress.week().board.notes
+  expect notes.size == 29
+  tab = open_game(progress)
+  tab.resize(360, 740)
+  expect not tab.overflows_horizontally(css("html"))
+  share = each(0..2)
+  for pinned in notes.filter(it => it.id % 2 == share) {
+    tab.tap(on_board(pinned.id))
+    expect tab.name_of(css(".this .sheet, .signed .sheet")) == tab.name_of(on_board(pinned.id))
+    tab.press("escape")
+  }
+}
