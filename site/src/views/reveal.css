@@ -1,5 +1,5 @@
 h3 { margin: 0; font-size: 1.3rem }
-.findings { display: grid; grid-template-columns: repeat(auto-fit, minmax(min(300px, 100%), 1fr)); gap: 1rem; margin: 0.8rem 0 1rem }
+.findings { display: grid; gap: 1rem; margin: 0.8rem 0 1rem }
 
 .truth {
   --portrait: 4.2rem;
@@ -19,10 +19,11 @@ h3 { margin: 0; font-size: 1.3rem }
 .culprit { display: flex; align-items: end; justify-content: center; gap: 0.5rem }
 .culprit > svg { width: 4.2rem }
 
-.votes { --portrait: 1.8rem; display: grid; align-content: center; gap: 0.3rem; margin: 0; padding: 0; font-size: 0.88rem }
-.votes li { display: flex; align-items: center; gap: 0.5rem; margin: 0 }
-.votes span { flex: 1 }
-.votes button { font-size: 0.78rem }
+.votes { --portrait: 1.8rem; display: grid; grid-template-columns: repeat(auto-fit, minmax(min(260px, 100%), 1fr)); gap: 0.7rem 1rem; margin: 0; padding: 0; font-size: 0.88rem }
+.votes li { display: grid; grid-template-columns: auto minmax(0, 1fr); align-content: start; align-items: center; gap: 0 0.5rem; margin: 0 }
+.votes span { font-weight: 700 }
+.grounds { grid-column: 2; display: grid; justify-items: start; color: var(--faded); font-size: 0.8rem }
+.grounds button { padding-block: 0.2rem; font-size: inherit; text-align: start; white-space: normal }
 
 .credit { font-weight: 700 }
 .works { display: grid; grid-template-columns: repeat(auto-fill, minmax(min(170px, 44%), 1fr)); gap: 0.9rem; margin-top: 0.7rem }

@@ -87,19 +87,27 @@ view Vote(voter: Resident) {
     <Portrait person={:neighbor(voter)}/>
     if vote(game.week.board, voter) is some(accused) {
       <span>"{voter.title} accused {name_of(accused)}"</span>
-      for pinned in case_against(game.week.board, voter, accused) {
-        <button
-          class="link"
-          aria-label="{voter.title}'s evidence: {pinned.note.words.first}"
-          on.click={inspect_guess(pinned.id, voter)}
-        >
-          {day(pinned.note.night).first_chars(3)}
-        </button>
-      }
+      <Grounds voter={voter} accused={accused}/>
     } else {
       <span>"{voter.title} suspected nobody else, and abstained"</span>
     }
   </li>
+}
+
+// No two pro-kettle notes begin with the same words, though two can share a night.
+view Grounds(voter: Resident, accused: Person) {
+  <div class="grounds">
+    <p>"Pro-kettle notes held against {name_of(accused)}:"</p>
+    for pinned in case_against(game.week.board, voter, accused) {
+      <button
+        class="link"
+        aria-label="{voter.title}'s evidence: {pinned.note.words.first}"
+        on.click={inspect_guess(pinned.id, voter)}
+      >
+        "{day(pinned.note.night).first_chars(3)}: “{pinned.note.words.first}”"
+      </button>
+    }
+  </div>
 }
 
 view Works(solution: Solution, author: Person) {

@@ -1,7 +1,7 @@
 import test_tabs { BrowserTab, css, open_tab, role }
 import ../drawn { expect_drawn, expect_sheet, motley_week }
 import ../helpers { open_game, play_week, played }
-import ../rules/kettle { Kettle }
+import ../rules/kettle { Kettle, Taunt }
 import ../rules/messages { Message }
 import ../rules/people { Landing, Resident, phantom_style, your_style }
 import ../rules/progress { Progress }
@@ -117,6 +117,7 @@ test "a confession that few have read can leave the vote tied" {
     "You accused yourself",
   ]
   expect tab.texts(css("h2")) == ["The vote is tied"]
+  expect tab.count(css(".grounds")) == 4 and tab.count(css("li:nth-child(3) .grounds")) == 0
 }
 
 test "an author's strings end at their own seat, and they aren't counted as a reader" {
@@ -258,4 +259,38 @@ test "a note on the board opens at the meeting and at the reveal, and the chosen
     expect tab.is_visible("You accused Dex")
     tab.click(role(:radio, "Dex"))
   }
+}
+
+test "a vote says what its notes are, tells two of one night apart, and opens the voter's guesses" {
+  set_time_limit(120s)
+  var progress = grimsbys_meeting(
+    upstairs([:complain])
+      + [Move { message: :praise, style: Resident.grimsby.style(), landing: :lobby }]
+      + upstairs([:threaten, :insinuate, :invite, :earplugs, :comfort])
+  )
+  progress.accuse(:you)
+  tab = open_game(progress)
+  raos = ".votes li:nth-child(4)"
+  expect tab.texts(css("{raos} span")) == ["Dr. Rao accused Mr. Grimsby"]
+  expect tab.texts(css("{raos} p")) == ["Pro-kettle notes held against Mr. Grimsby:"]
+  links: List<(Text, Text)> = [
+    ("Tue", "the kettle's high C made me weep"),
+    ("Tue", "my kettle has a gift"),
+    ("Thu", "my kettle has read your notes"),
+    ("Sat", "my kettle opens in Milan in May"),
+  ]
+  expect tab.texts(css("{raos} button")) == links.map(((night, words)) => "{night}: “{words}”")
+  for (night, words) in links {
+    tab.click(css("{raos} button", showing: words))
+    expect tab.has_text(css("dialog h2"), "A note from {night}")
+    expect tab.name_of(css(".this .sheet")).lower_ascii().contains(words.lower_ascii())
+    expect tab.texts(css(".evidence h3")) == ["Dr. Rao thinks it's from Mr. Grimsby"]
+    tab.click("Close")
+  }
+}
+
+test "no two notes that a voter could hold against anyone begin with the same words" {
+  openings = Message.all.filter(it => it.sympathy > 0).map(it => Text(it.first))
+    + Taunt.all.map(it => Text(it.first))
+  expect openings.size == 6 and Set.of(openings).size == 6
 }
