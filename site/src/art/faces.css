@@ -8,3 +8,5 @@
   vertical-align: middle;
   background: var(--tint);
 }
+.portrait[data-guise="seafarer"] { --tint: #3fa9d6 }
+.portrait[data-guise="phantom"] { --tint: #26222b }

@@ -17,6 +17,20 @@ pub view Portrait(person: Person, mood: Mood = :calm) {
   </svg>
 }
 
+// The tenant has one face, but the desk offers two sets of habits to invent them from.
+pub type Guise = seafarer | phantom
+
+pub view GuisePortrait(guise: Guise) {
+  <svg class="portrait" viewBox="8 4 84 84" aria-hidden="true" data-guise={guise.name}>
+    <g stroke-linecap="round" stroke-linejoin="round">
+      match guise {
+        :seafarer => <Seafarer/>
+        :phantom => <Phantom/>
+      }
+    </g>
+  </svg>
+}
+
 // The name by which the style sheets know a person.
 pub fn slug(person: Person) -> Text {
   match person {
@@ -149,4 +163,19 @@ view Tenant() {
   <path d="M32 33h36" stroke="#f2c14e" stroke-width="4" stroke-linecap="butt"/>
   <path d="M19 39q31-5 62 0" fill="none" stroke="#57507a" stroke-width="6"/>
   <path d="M42 51v2M58 51v2" stroke="#fff6d6" stroke-width="5"/>
+}
+
+view Seafarer() {
+  <Head skin="#e3a57c" clothes="#1f3560" mood={:calm}/>
+  <path d="M28 52q-2 32 22 36q24-4 22-36q-6 10-22 6q-16 4-22-6" fill="#f4f1ea"/>
+  <path d="M45 66q5 3 10 0" fill="none" stroke="#3a2622" stroke-width="2.4"/>
+  <path d="M29 32q-12-16 21-19q33 3 21 19z" fill="#fff"/>
+  <path d="M29 29h42l2 9q-23 5-46 0z" fill="#1f3560"/>
+  <circle cx="50" cy="25" r="4.5" fill="#f2c14e"/>
+}
+
+view Phantom() {
+  <path d="M25 46q0-30 25-30t25 30l4 38-10-6-9 8-10-8-10 8-9-8-10 6z" fill="#f3f0fa"/>
+  <path d="M41 41v5M59 41v5" stroke="#26222b" stroke-width="8"/>
+  <ellipse cx="50" cy="61" rx="5" ry="7" fill="#26222b"/>
 }

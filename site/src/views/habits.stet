@@ -1,5 +1,5 @@
 // The grid of habits to write with. Each row is a trait, and each column is one person's style.
-import ../art/faces { Portrait }
+import ../art/faces { Guise, GuisePortrait, Portrait }
 import ../art/lettering { Lettering }
 import ../art/paper { Stationery }
 import ../draft
@@ -7,13 +7,14 @@ import ../rules/people { Person, Resident, phantom_style, seafarer_style, your_s
 import ../rules/style { Punctuation, Style, Trait }
 import ./choice { Choice }
 
-data Model { key label: Text, person: Person, style: Style }
+type Face = real(Person) | invented(Guise)
+data Model { key label: Text, face: Face, style: Style }
 
-const models: List<Model> = [Model { label: "Yourself", person: :you, style: your_style }]
-  + Resident.all.map(it => Model { label: it.short, person: :neighbor(it), style: it.style() })
+const models: List<Model> = [Model { label: "Yourself", face: :real(:you), style: your_style }]
+  + Resident.all.map(it => Model { label: it.short, face: :real(:neighbor(it)), style: it.style() })
   + [
-    Model { label: "A seafarer", person: :tenant, style: seafarer_style },
-    Model { label: "A phantom", person: :tenant, style: phantom_style },
+    Model { label: "A seafarer", face: :invented(:seafarer), style: seafarer_style },
+    Model { label: "A phantom", face: :invented(:phantom), style: phantom_style },
   ]
 
 pub view Habits() {
@@ -28,7 +29,7 @@ pub view Habits() {
           aria-pressed={draft.move.style == model.style}
           on.click={draft.imitate(model.style)}
         >
-          <Portrait person={model.person}/>
+          <ModelPortrait face={model.face}/>
           {model.label}
         </button>
       }
@@ -53,11 +54,18 @@ view HabitRow(feature: Trait) {
         is_chosen={draft.move.style.shares(model.style, feature)}
         on.choose={draft.borrow(feature, model.style)}
       >
-        <span class="owner"><Portrait person={model.person}/></span>
+        <span class="owner"><ModelPortrait face={model.face}/></span>
         <Sample feature={feature} style={model.style}/>
       </Choice>
     }
   </div>
+}
+
+view ModelPortrait(face: Face) {
+  match face {
+    :real(person) => <Portrait person={person}/>
+    :invented(guise) => <GuisePortrait guise={guise}/>
+  }
 }
 
 view Sample(feature: Trait, style: Style) {
