@@ -16,6 +16,7 @@ header { display: flex; align-items: center; gap: 0.6rem }
 h3 { margin: 0; font-size: 1.15rem }
 h3 small { display: block; color: var(--faded); font: 0.78rem var(--font-sans) }
 .sketch { color: var(--faded); font: italic 0.92rem/1.25 var(--font-heading) }
+.rumors li + li { margin-top: 0.35rem }
 .temper li { display: flex; align-items: center; gap: 0.4rem }
 .temper :global(svg) { width: 1.35rem }
 .dossier .doorstep { margin-top: auto; padding-top: 0.35rem; border-top: 1px solid rgb(0 0 0 / 0.1); color: var(--faded) }

@@ -90,7 +90,9 @@ view TenantsDossier() {
         "Believed in by {listed(@faithful)}."
       }
     </p>
-    <p class="sketch">{rumors(game.week.board).join(" ")}</p>
+    <ul class="sketch rumors" aria-label="Rumors">
+      for rumor in rumors(game.week.board) { <li>{rumor}</li> }
+    </ul>
     <p class="doorstep">{doorstep(:tenant)}</p>
   </li>
 }

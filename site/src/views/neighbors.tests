@@ -27,8 +27,11 @@ test "the tenant gains believers, rumors and a name" {
   ])
   tab.click(role(:tab, "Neighbors"))
   expect tab.texts(css(".believers")) == ["Believed in by Dr. Rao and Madame Valeska."]
-  expect tab.texts(css("[data-person=tenant] .sketch"))
-    == ["Has a spouse in Valparaíso. Lost a ship, and won't say where. May not be strictly alive."]
+  expect tab.texts(css(".rumors li")) == [
+    "Has a spouse in Valparaíso.",
+    "Lost a ship, and won't say where.",
+    "May not be strictly alive.",
+  ]
 
   tab.type("Name on the doorbell", " Émile Ghost ")
   tab.click(role(:tab, "Night 2 of 7"))
@@ -38,4 +41,14 @@ test "the tenant gains believers, rumors and a name" {
   tab.click(role(:tab, "Neighbors"))
   tab.type("Name on the doorbell", "  ")
   expect tab.texts(css(".doorway[data-person=tenant] text")) == ["Occupied?"]
+}
+
+test "each of the ten rumors is below the one before it" {
+  tab = open_tab("/")
+  spend_night(tab, ["Write like A seafarer"])
+  write(tab, ["Write like A phantom"])
+  tab.click(role(:tab, "Neighbors"))
+  lines = tab.bounding_boxes(css(".rumors li"))
+  expect lines.size == 10
+  for at in 1..lines.size { expect lines[at].y >= lines[at - 1].y + lines[at - 1].height }
 }
