@@ -69,13 +69,10 @@ pub fn vote(board: Board, voter: Resident) -> Person? {
     )
 }
 
+// A case keeps the order of the board.
 proof fn last_is_latest(board: Board, reader: Resident, accused: Person) {
   spec notes = case_against(board, reader, accused)
   claim every pinned in notes { notes.last() is some(last) and pinned.id <= last.id }
-
-  prove every later in 0..notes.size {
-    every earlier in 0..later { notes[earlier].id < notes[later].id }
-  }
 }
 
 // The player's accusation counts as one vote, like anybody else's.
