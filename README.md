@@ -89,6 +89,8 @@ lives, what they notice, how they write and what their temper is.
 - No move in a saved game changes an earlier note, a guess about it or its author, though the week is
   rebuilt from the save each time. At night, a note with an unused message is always accepted.
   Starting over replaces the whole game, and is only tested.
+- The compiler refuses any view but the "Pin it up" button that asks the game to pin a note, and any
+  but the accusation's button that asks it to accuse. Which presses set those off is only tested.
 
 **The mystery and the meeting**
 
@@ -99,7 +101,8 @@ lives, what they notice, how they write and what their temper is.
   doesn't stop one that works the owner out, from the clues or by comparing the week with ones that it
   builds.
 - No resident accuses themselves, or anyone they suspect less than somebody else, and they abstain
-  only if they suspect nobody else. A confession counts as three notes.
+  only if they suspect nobody else. A confession counts as three notes. Between equal suspects, the
+  accused is the one whom they blame for the latest pro-kettle note.
 - A voter's evidence is the pro-kettle notes that they passed and blamed on the accused, and no others.
 - Each resident's vote, and yours, is counted once. Whoever has more than anyone else is convicted, and
   a tie convicts nobody.
@@ -107,18 +110,19 @@ lives, what they notice, how they write and what their temper is.
 ## What's only tested
 
 - That a note is drawn in the style that it's guessed from. The tests read the paper, the ink and the
-  strokes out of each place that draws one, in a week that has all eight papers and pens. Only the note
-  on the desk is also checked by its pixels, for each paper's and pen's color, so they could miss a
-  style sheet that spoils a note somewhere else.
+  strokes out of each place that draws one, in a week that has all eight papers and pens. The note on
+  the desk and both notes in "Why?" are also checked by their pixels, for each paper's and pen's color.
+  The tests could miss a style sheet that spoils a note somewhere else.
 - The wording of notes, that each habit of language shows in it, and that it fits on the paper.
 - That the page shows the proved evidence. One test opens every guess of a whole week, and another
   follows each reader's guesses back to a signed note.
 - That the reveal shows the proved authors, at both ends of every string, for one whole week.
 - That nothing but the clues hints at the owner. Games with different owners are compared for their
   words and faces, and a resident who sees their own hand says the same whether guilty or not.
-- That a new week can have any owner and any giveaway.
-- Whom a resident accuses when their suspicions are equal, the count of readers who were fooled, and
-  the piles at each door.
+- That a note on the meeting's board tells just what it does on the Noticeboard, for one whole week.
+- That a new week can have any owner and any giveaway, for a newcomer and after starting over.
+- That Enter on a tile or a seat only chooses it, and that "Start over" asks first.
+- That a vote's links read differently, the count of readers who were fooled, and the piles at each door.
 - The mischief, including one week that earns all ten with each of the 25 possible kettles.
 - Everything else that the page draws and says, and that its buttons make the moves they name. So are
   saving, reloading, two tabs at once, a tab that has fallen behind, the fit of the sections and of a
