@@ -2,7 +2,8 @@
 
 Somebody's kettle sings opera at three in the morning, and the building communicates only by notes.
 You have seven nights and one anonymous note a night. Your five neighbors blame each note on whoever
-it looks like, and then answer it, retaliate, or leave cake at that person's door.
+it looks like, and then answer it, retaliate, or leave cake at that person's door. Cakes make friends,
+pranks make enemies, and both decide how the building votes.
 
 - **At night,** choose a message, a paper, a pen, a greeting, a phrasing and a way to punctuate, and
   a landing to pin it on. Copy a neighbor, mix several, or invent a tenant for the empty attic.
@@ -35,6 +36,22 @@ It's written in Stet, whose pages are experimental. It has been tried only in Ch
    pointer, Enter or Space. Enter on a tile or a seat chooses it, as Space does, and does nothing more.
 5. **Before the accusation, opening a note at the meeting tells no more than the Noticeboard does.**
    Any note on the meeting's board opens, there and at the reveal, and the chosen seat stays chosen.
+6. **A standing is exactly the cakes less the pranks left between two people, and the page can show
+   every one.** Each resident has one with each other resident, with you and with the tenant. It's the
+   same from both sides, and starts each week at 0. Answers, and things left at one's own door, count
+   for nothing. At 2 or more the pair are friends, and at −2 or less they're enemies.
+7. **Nobody leaves cake for an enemy.** They eat it, so it's on no doorstep, changes no standing and
+   earns no mischief. Everyone acts on the standings of the night before, and a morning's deeds are
+   then counted together.
+8. **No resident ever votes against themselves or a friend.** A friend of yours votes as you do, unless
+   you accuse them or one of their friends, yourself included. Every other vote goes by the notes. A
+   pro-kettle note counts as one against whoever the voter blames for it, even a confession. Against
+   their enemy it counts as two, and a confession as three. Against a friend it counts for nothing.
+   They accuse whoever else has the most against them, the latest note settles a tie, and with nothing
+   against anyone else they abstain. You have one vote too. The most votes convict, and a tie convicts
+   nobody.
+9. **Friends and enemies never sway a guess, and nothing but the clues hints at the kettle's owner,**
+   who follows the same rules as everyone else.
 
 The brief left the rest open, and these are the choices made.
 
@@ -44,11 +61,19 @@ The brief left the rest open, and these are the choices made.
 - Residents guess at their own notes by the same rule, since keeping quiet would give them away. The
   reveal doesn't count those guesses. One who is taken in by a forgery of their own hand concludes
   that they wrote it in their sleep, and acts accordingly.
-- At the meeting, each resident accuses whoever else they blame for the most pro-kettle notes, with
-  a confession counting as three. One who suspects people equally accuses the one whom they blame for
-  the latest of those notes. You have one vote too, and a tied vote convicts nobody.
-- At the reveal, each vote lists the notes that the voter holds against the accused, by their day and
-  their first words. Each opens that voter's guess.
+- Each morning announces the pairs who became friends or enemies, or stopped being friends. Enemies
+  never make up, since no cake passes between them. Eating a cake isn't retaliating, so it doesn't
+  spoil "A quiet word".
+- Neighbors draws who is friends or enemies with whom, and each card has that person's standings. A
+  standing opens to its cakes and pranks, and each of those opens the guess that led to it.
+- Until the accusation, Neighbors says how each resident would vote on the notes so far, whichever seat
+  is chosen, and marks your friends. The meeting says how they'd vote with the chosen seat, and what
+  the verdict would be. The reveal's votes are the same as that last forecast.
+- At the reveal, a vote says that it followed yours, or else lists the notes that the voter holds
+  against the accused, by their day, their first words and what they counted for. Each opens that
+  voter's guess. A voter who went by the notes, even to abstain, names the friends whom they blamed
+  for a pro-kettle note and spared.
+- A game that was saved before there were standings is counted by these rules, even at its reveal.
 - The seafarer and the phantom have faces of their own at the desk. Everywhere else there's one attic
   tenant, with one face, and a line for each rumor about them.
 - The tenant can be given any name, even a neighbor's, so "(attic)" follows it everywhere but on their
