@@ -1,0 +1,43 @@
+// Weeks that make friends and enemies, for the tests of the rules and of the page.
+import ./kettle { Kettle }
+import ./messages { Message }
+import ./people { Landing, Resident, phantom_style, your_style }
+import ./style { Style }
+import ./week { Move, Week }
+
+pub const grimsbys_kettle = Kettle { owner: :grimsby, tell: :paper }
+
+pub fn week_of(moves: [Move]) -> Week {
+  var week = Week(grimsbys_kettle)
+  for move in moves { week.play(move) catch _ { panic("a plot's moves are all allowed") } }
+  week
+}
+
+pub fn written(messages: [Message], style: Style, landing: Landing = :lobby) -> List<Move> {
+  messages.map(message => Move { message, style, landing })
+}
+
+// Dex makes two enemies and a friend in two nights, and loses the friend on the third.
+pub const framing_dex = written([:praise, :request, :complain], Resident.dex.style())
+
+// On the second morning, Dex's cake for Mr. Grimsby crosses with his second prank.
+pub const crossed_deeds = written([:praise], Resident.dex.style())
+  + written([:request], Style { ..Resident.dex.style(), paper: :letterhead, pen: :typewriter })
+
+// Mrs. Pym and Dr. Rao are your friends, and Dex is your enemy.
+pub const two_allies = written([:invite, :earplugs], your_style)
+  + written([:comfort], Resident.dex.style(), landing: :top)
+  + written([:complain, :threaten, :insinuate, :praise], phantom_style, landing: :top)
+
+// Mr. Grimsby is friends with you, Mrs. Pym and Dr. Rao.
+pub const popular_owner = written([:complain, :threaten], your_style)
+  + written([:invite, :earplugs], Resident.grimsby.style())
+  + written([:comfort, :insinuate, :praise], phantom_style, landing: :top)
+
+// Dr. Rao seems to confess, and has no enemies.
+pub const lone_confession = written(Message.all[..6], phantom_style, landing: :top)
+  + written([:confess], Resident.rao.style())
+
+// She seems to confess after making enemies of Mrs. Pym and Madame Valeska.
+pub const enemys_confession = written([:complain, :threaten], Resident.rao.style())
+  + lone_confession[2..]
