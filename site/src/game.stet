@@ -1,6 +1,7 @@
 // The game in progress, which is kept in the browser and shared by its tabs.
 import storage
 import ./draft { Draft }
+import ./rules/deeds { all_deeds }
 import ./rules/kettle { Kettle }
 import ./rules/mischief { earned }
 import ./rules/people { Person, Resident }
@@ -20,6 +21,7 @@ live saved_draft = storage.slot("draft", Draft())
 
 pub live draft = @saved_draft.value
 pub live week = @saved.value.week()
+pub live deeds = all_deeds(@week)
 pub live stage = @saved.value.stage()
 pub live solution = @saved.value.solution()
 pub live tenant_name = @saved.value.tenant_name

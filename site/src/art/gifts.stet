@@ -2,9 +2,10 @@
 import ../rules/messages { Reaction }
 import ../rules/people { Resident }
 
-pub view GiftIcon(doer: Resident, reaction: Reaction) {
+pub view GiftIcon(doer: Resident, reaction: Reaction, is_eaten: Bool = false) {
   <svg class="gift-icon" viewBox="-17 -31 34 34" aria-hidden="true">
     match reaction {
+      :cake if is_eaten => <Crumbs baker={doer}/>
       :cake => <g transform="translate(0 -4)"><Cake baker={doer}/></g>
       :prank => <Prank prankster={doer}/>
       :answer => <Scribble/>
@@ -29,6 +30,19 @@ pub view Cake(baker: Resident) {
     <path d="M-12 -10v-2q0-3 3-3h18q3 0 3 3v2q-3 4-6 0q-3 4-6 0q-3 4-6 0q-3 4-6 0" fill={icing}/>
     <circle cy="-17" r="2.4" fill="#d6283b"/>
     <rect x="-15" y="-2" width="30" height="2.4" rx="1.2" fill="#fff"/>
+  </g>
+}
+
+view Crumbs(baker: Resident) {
+  <g class="crumbs" stroke-linecap="round">
+    <ellipse cy="-11" rx="15" ry="7" fill="#fff" stroke="#4a2c1c" stroke-width="0.7"/>
+    <path d="M-8 -12h1M-3 -8h0M-2 -14h0M8 -9h0" stroke={recipe(baker).0} stroke-width="2.6"/>
+    <path
+      d="M13 -24l-8 9M0 -13l3-4 4 4-3 3M5 -15l-3 3.5"
+      fill="none"
+      stroke="#6b6f76"
+      stroke-width="1.2"
+    />
   </g>
 }
 

@@ -2,9 +2,11 @@
 import ./board { Pinned }
 import ./messages { Reaction, Response, response, temper }
 import ./people { Person, Resident }
-import ./week { Move, Week }
+import ./standing { standing, terms }
+import ./week { Move, Origin, Week }
 
-pub data Deed { note: Size, doer: Resident, door: Person, response: Response }
+// `door` is the suspect's. A cake that's eaten never gets there.
+pub data Deed { note: Size, doer: Resident, door: Person, response: Response, is_eaten: Bool }
 
 // Each reader does one thing about each of the player's notes. Other notes are only guessed at.
 pub fn deeds_over(week: Week, pinned: Pinned) -> List<Deed> {
@@ -23,13 +25,36 @@ pub fn deeds_over(week: Week, pinned: Pinned) -> List<Deed> {
     result.is_empty()
   }
 
-  :yours(message) = week.origins[pinned.id] else return []
+  // All that's eaten is a cake for someone who was an enemy before the note went up.
+  claim every deed in result {
+    deed.is_eaten
+      == (deed.response is :cake(_)
+        and standing(deeds_before(week, pinned.id), :neighbor(deed.doer), deed.door) <= -2)
+  }
+
+  react(week.origins[pinned.id], pinned, deeds_before(week, pinned.id))
+}
+
+// Every reader goes by the same earlier deeds, so it doesn't matter who gets up first.
+fn react(origin: Origin, pinned: Pinned, earlier: [Deed]) -> List<Deed> {
+  :yours(message) = origin else return []
   pinned.readings.map(reading => Deed {
     note: pinned.id,
     doer: reading.reader,
     door: reading.guess.suspect,
     response: response(reading.reader, message),
+    is_eaten: temper(reading.reader, message.tone) == :cake
+      and terms(earlier, :neighbor(reading.reader), reading.guess.suspect) == :enemies,
   })
+}
+
+// All that was done over the notes before this one.
+pub fn deeds_before(week: Week, id: Size) -> List<Deed> {
+  require id <= week.origins.size
+
+  if id == 0 { return [] }
+  earlier = deeds_before(week, id - 1)
+  earlier + react(week.origins[id - 1], week.board.notes[id - 1], earlier)
 }
 
 // The morning never says that someone pins up an answer unless it's on the board, in their words.
@@ -49,12 +74,16 @@ pub proof fn answers_go_up(earlier: Week, move: Move, week: Week, deed: Deed) {
 }
 
 pub fn all_deeds(week: Week) -> List<Deed> {
-  week.board.notes.flat_map(pinned => deeds_over(week, pinned))
+  claim result == week.board.notes.flat_map(pinned => deeds_over(week, pinned))
+
+  deeds_before(week, week.origins.size)
 }
 
 // Who has left a cake, or a prank, at one door. A resident is listed once for each that they left.
 pub fn left_at(deeds: [Deed], door: Person, reaction: Reaction) -> List<Resident> {
   deeds
-    .filter(deed => deed.door == door and deed.response.reaction() == reaction)
+    .filter(
+      deed => deed.door == door and deed.response.reaction() == reaction and not deed.is_eaten
+    )
     .map(deed => deed.doer)
 }

@@ -45,3 +45,55 @@ test "three suspects aren't utter confusion" (kettle: Kettle) {
   expect gains(edit week, :praise, three_ways).is_empty()
   expect Set.of(suspects(week.board.notes[6])).size == 3
 }
+
+test "an eaten cake earns no mischief" (kettle: Kettle) {
+  // Madame Valeska is your enemy by Wednesday, and Dex isn't.
+  var week = Week(kettle)
+  week.play(Move { message: :complain, style: your_style, landing: :top })
+  week.play(Move { message: :threaten, style: your_style, landing: :top })
+  expect gains(edit week, :praise, your_style, landing: :top).is_empty()
+  expect all_deeds(week).last()?.is_eaten == true
+  expect gains(edit week, :request, your_style, landing: :middle) == [:just_desserts]
+}
+
+test "a cake that's eaten doesn't return one that was left" (kettle: Kettle) {
+  var week = Week(kettle)
+  week.play(Move { message: :invite, style: Resident.valeska.style(), landing: :top })
+  pranks = each(2, 3)
+  for message in Message.all[..pranks] {
+    week.play(Move { message, style: Resident.rao.style(), landing: :top })
+  }
+
+  expect gains(edit week, :praise, Resident.rao.style(), landing: :top).has(:romance)
+    == (pranks == 2)
+}
+
+test "a week with friends and enemies in it earns all the mischief too, whoever owns the kettle" {
+  kettle = Kettle { owner: Resident.all[each(0..5)], tell: Trait.all[each(0..5)] }
+  diva = Style { ..Resident.valeska.style(), paper: :notepad, punctuation: :tidy }
+  clerk = Style {
+    ..Resident.grimsby.style(),
+    paper: :pizza_box,
+    pen: :cuttings,
+    greeting: :dearest,
+  }
+
+  var week = Week(kettle)
+  for move in [
+    Move { message: :complain, style: patchwork, landing: :lobby },
+    Move { message: :invite, style: diva, landing: :top },
+    Move {
+      message: :insinuate,
+      style: Style { ..Resident.pym.style(), paper: :notepad },
+      landing: :lobby,
+    },
+    Move { message: :praise, style: clerk, landing: :lobby },
+    Move { message: :threaten, style: Resident.valeska.style(), landing: :lobby },
+    Move { message: :request, style: seafarer_style, landing: :lobby },
+    Move { message: :confess, style: phantom_style, landing: :lobby },
+  ] {
+    week.play(move)
+  }
+
+  expect managed(week, :neighbor(kettle.owner)) == Mischief.all
+}

@@ -1,15 +1,19 @@
 // Weeks that make friends and enemies, for the tests of the rules and of the page.
+import random
 import ./kettle { Kettle }
 import ./messages { Message }
 import ./people { Landing, Resident, phantom_style, your_style }
-import ./style { Style }
+import ./style { Style, Trait }
 import ./week { Move, Week }
 
 pub const grimsbys_kettle = Kettle { owner: :grimsby, tell: :paper }
 
 pub fn week_of(moves: [Move]) -> Week {
   var week = Week(grimsbys_kettle)
-  for move in moves { week.play(move) catch _ { panic("a plot's moves are all allowed") } }
+  for move in moves {
+    week.play(move) catch _ { panic("a plot's moves are all allowed") }
+  }
+
   week
 }
 
@@ -39,5 +43,24 @@ pub const lone_confession = written(Message.all[..6], phantom_style, landing: :t
   + written([:confess], Resident.rao.style())
 
 // She seems to confess after making enemies of Mrs. Pym and Madame Valeska.
-pub const enemys_confession = written([:complain, :threaten], Resident.rao.style())
-  + lone_confession[2..]
+pub const enemys_confession =
+  written([:complain, :threaten], Resident.rao.style()) + lone_confession[2..]
+
+// A week to generate. Most of its notes are in two hands, so that cakes and pranks pile up.
+pub data Plot { kettle: Kettle, seed: u32 }
+
+pub fn Plot.week(self) -> Week {
+  var rng = random.new(@seed)
+  var hands = Resident.all.map(it => it.style()) + [your_style, phantom_style]
+  var messages = Message.all.map(it => it)
+  rng.shuffle(edit hands)
+  rng.shuffle(edit messages)
+  var week = Week(@kettle)
+  for message in messages[..7] {
+    style = hands[rng.below(2)].borrowing(Trait.all[rng.below(5)], hands[rng.below(4)])
+    landing = Landing.all[max(0, rng.below(6) - 3)]
+    week.play(Move { message, style, landing }) catch _ { panic("no message is used twice") }
+  }
+
+  week
+}

@@ -18,7 +18,7 @@ pub fn left_between(deeds: [Deed], one: Person, other: Person) -> List<Deed> {
 
 // What a deed adds to the standing between its doer and their suspect.
 pub fn goodwill(deed: Deed) -> Int {
-  if deed.door == :neighbor(deed.doer) { return 0 }
+  if deed.is_eaten or deed.door == :neighbor(deed.doer) { return 0 }
   match deed.response {
     :cake(_) => 1
     :prank(_) => -1
@@ -30,6 +30,7 @@ pub fn goodwill(deed: Deed) -> Int {
 spec fn is_left(deed: Deed, thing: Reaction, one: Person, other: Person) -> Bool {
   one != other
     and deed.response.reaction() == thing
+    and not deed.is_eaten
     and ((one == :neighbor(deed.doer) and other == deed.door)
       or (other == :neighbor(deed.doer) and one == deed.door))
 }

@@ -1,6 +1,7 @@
 import ./deeds { all_deeds }
 import ./people { everyone }
-import ./plots { crossed_deeds, framing_dex, lone_confession, two_allies, week_of }
+import ./plain { plain_standings }
+import ./plots { Plot, crossed_deeds, framing_dex, lone_confession, two_allies, week_of }
 
 const dex = Person.neighbor(:dex)
 
@@ -33,4 +34,21 @@ test "you and the tenant have standings too" {
   expect everyone.map(other => standing(yours, :you, other)) == [0, 0, 2, -2, 2, 0, 0]
   tenants = all_deeds(week_of(lone_confession))
   expect everyone.map(other => standing(tenants, :tenant, other)) == [0, 0, 0, 0, 3, -3, 0]
+}
+
+test "an eaten cake changes no standing, and a prank can end a friendship" {
+  deeds = all_deeds(week_of(framing_dex))
+  expect deeds.filter(it => it.is_eaten).map(it => it.doer) == [:grimsby]
+  expect everyone.map(other => standing(deeds, dex, other)) == [0, -2, -1, 0, -2, 1, 0]
+  expect left_between(deeds, dex, :neighbor(:grimsby)).size == 2
+}
+
+test "every standing in any week matches the plain account" (plot: Plot) {
+  week = plot.week()
+  (deeds, scores) = (all_deeds(week), plain_standings(week))
+  for one in everyone {
+    for other in everyone {
+      expect standing(deeds, one, other) == scores.get((one, other))
+    }
+  }
 }

@@ -4,13 +4,11 @@ import ../art/house { House, Quaver, SingingKettle, attic_floor, floor_of }
 import ../art/paper { Stationery }
 import ../draft
 import ../game
-import ../rules/deeds { Deed, all_deeds, left_at }
+import ../rules/deeds { Deed, left_at }
 import ../rules/people { Landing, Person, Resident }
 import ../rules/tenant { believers }
 import ./doorway { Doorway, Occupant, ShutDoor, Thought }
 import ./phrases { name_on_bell }
-
-live deeds = all_deeds(game.week)
 
 pub view Building() {
   <svg
@@ -106,8 +104,8 @@ view Doorstep(person: Person, sign: Str, side: Int, children: view()) {
     person={person}
     sign={sign}
     side={side}
-    cakes={left_at(@deeds, person, :cake)}
-    pranks={left_at(@deeds, person, :prank)}
+    cakes={left_at(game.deeds, person, :cake)}
+    pranks={left_at(game.deeds, person, :prank)}
   >
     children()
   </Doorway>
@@ -146,7 +144,7 @@ view ResidentsFlat(resident: Resident) {
 
 fn latest_deed(resident: Resident) -> Deed? {
   if game.stage != :morning { return none }
-  @deeds.first_where(
+  game.deeds.first_where(
     deed => deed.doer == resident and game.week.board.notes[deed.note].note.night == game.night
   )
 }

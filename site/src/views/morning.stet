@@ -54,10 +54,14 @@ view Reaction(pinned: Pinned, deed: Deed, order: Int) {
     <div class="account">
       <strong>{conclusion(deed.doer, deed.door, true)}</strong>
       <span class="deed">{describe(deed)}</span>
-      if deed.response is :cake(remark) | :prank(remark) { <q>{remark}</q> }
+      if deed.is_eaten {
+        <q>{character(deed.doer).mouthful}</q>
+      } else if deed.response is :cake(remark) | :prank(remark) {
+        <q>{remark}</q>
+      }
     </div>
     <span class="delivery">
-      <GiftIcon doer={deed.doer} reaction={deed.response.reaction()}/>
+      <GiftIcon doer={deed.doer} reaction={deed.response.reaction()} is_eaten={deed.is_eaten}/>
       <Portrait person={deed.door}/>
     </span>
     <button
@@ -75,6 +79,7 @@ fn describe(deed: Deed) -> Text {
   who = character(deed.doer)
   door = if deed.door == :neighbor(deed.doer) { "{who.their} own door" } else { door_of(deed.door) }
   match deed.response {
+    :cake(_) if deed.is_eaten => "Eats {who.cake} rather than leave it for an enemy."
     :cake(_) => "Leaves {who.cake} at {door}."
     :prank(_) => "Retaliates with {who.prank} at {door}."
     :answer(_) => "Pins up an answer."

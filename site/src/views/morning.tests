@@ -1,5 +1,6 @@
-import test_tabs { css, open_tab }
-import ../helpers { spend_night, write }
+import test_tabs { css, open_tab, role }
+import ../helpers { open_game, played, spend_night, write }
+import ../rules/plots { crossed_deeds, enemys_confession, framing_dex, grimsbys_kettle }
 
 with test_tabs
 
@@ -48,4 +49,34 @@ test "the kettle's owner writes on the second night" {
   expect tab.is_visible("Wednesday morning")
   expect tab.texts(css("figcaption"))
     == ["Mrs. Pym's answer", "From the kettle's owner, in disguise"]
+}
+
+test "a cake for an enemy is eaten, and is on no doorstep" {
+  tab = open_game(played(grimsbys_kettle, framing_dex))
+  expect tab.texts(css(".reaction:first-child .account > *")) == [
+    "Mr. Grimsby thinks it's from Dex",
+    "Eats a regulation fruitcake rather than leave it for an enemy.",
+    "The recipient is not in good standing. I have disposed of it internally.",
+  ]
+  expect tab.count(css(".reaction:first-child .crumbs")) == 1
+  expect tab.count(css(".doorway .cake")) == 4
+  tab.click(role(:tab, "Neighbors"))
+  expect tab.texts(css("[data-person=dex] .doorstep")) == ["On the doorstep: 4 cakes and 6 pranks."]
+  expect tab.texts(css("[data-person=grimsby] .doorstep")) == ["Nothing on the doorstep."]
+}
+
+test "a cake that crosses with a second prank is delivered" {
+  tab = open_game(played(grimsbys_kettle, crossed_deeds))
+  expect tab.texts(css(".deed"))[..3] == [
+    "Retaliates with a traffic cone at Dex's door.",
+    "Pins up an answer.",
+    "Leaves an experimental brownie at Mr. Grimsby's door.",
+  ]
+  expect tab.count(css(".crumbs")) == 0
+}
+
+test "of two who bake for one suspect, only the enemy eats theirs" {
+  tab = open_game(played(grimsbys_kettle, enemys_confession))
+  expect tab.texts(css(".deed"))[2] == "Leaves an experimental brownie at Dr. Rao's door."
+  expect tab.texts(css(".deed"))[4] == "Eats a red velvet cake rather than leave it for an enemy."
 }

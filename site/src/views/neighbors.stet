@@ -2,7 +2,7 @@
 import ../art/faces { Portrait }
 import ../art/gifts { GiftIcon }
 import ../game
-import ../rules/deeds { all_deeds, left_at }
+import ../rules/deeds { left_at }
 import ../rules/guess { convincing, full_marks }
 import ../rules/messages { Reaction, Tone, temper }
 import ../rules/people { Person, Resident }
@@ -60,8 +60,8 @@ table verb(reaction: Reaction) -> Str {
 }
 
 fn doorstep(person: Person) -> Text {
-  deeds = all_deeds(game.week)
-  (cakes, pranks) = (left_at(deeds, person, :cake).size, left_at(deeds, person, :prank).size)
+  cakes = left_at(game.deeds, person, :cake).size
+  pranks = left_at(game.deeds, person, :prank).size
   if cakes + pranks == 0 { return "Nothing on the doorstep." }
   "On the doorstep: {cakes.with_noun("cake", "cakes")} and {pranks.with_noun("prank", "pranks")}."
 }
