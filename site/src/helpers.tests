@@ -1,6 +1,7 @@
 import json
 import test_tabs { BrowserTab, open_blank_tab }
 import ./rules/kettle { Kettle }
+import ./rules/plots { grimsbys_kettle }
 import ./rules/progress { Progress }
 import ./rules/week { Move }
 
@@ -12,6 +13,13 @@ pub fn played(kettle: Kettle, moves: [Move]) -> Progress {
     progress.pin(move)
   }
 
+  progress
+}
+
+// The meeting of a week in which the kettle is Mr. Grimsby's, and the giveaway is his paper.
+pub fn grimsbys_meeting(moves: [Move]) -> Progress {
+  var progress = played(grimsbys_kettle, moves)
+  progress.end_morning()
   progress
 }
 

@@ -7,13 +7,15 @@ import ./style { Style }
 // What a note says, as two bare clauses. A style adds the rest.
 pub data Words { first: Text, second: Text }
 
+// Whether a note takes the kettle's side, and how.
+pub type Stance = neutral | fond | confession
+
 pub data Note {
   night: Int,
   landing: Landing,
   style: Style,
   words: Words,
-  // How strongly the note takes the kettle's side.
-  sympathy: u8 = 0,
+  stance: Stance = :neutral,
   // Only the notes from before the kettle have a name on them.
   signature: Person? = none,
 }

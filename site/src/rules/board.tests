@@ -37,9 +37,13 @@ test "a reader learns from their own mistakes, and makes more" {
   expect board.notes[2].blamed_by(:dex) == :tenant
 }
 
-test "what a note says makes no difference to a guess" (style: Style, words: Words, sympathy: u8) {
+test "what a note says makes no difference to a guess" (
+  style: Style,
+  words: Words,
+  stance: Stance,
+) {
   var plain = board_with_pyms_card(), reworded = board_with_pyms_card()
   plain.pin(note_in(style))
-  reworded.pin(Note { ..note_in(style), words, sympathy })
+  reworded.pin(Note { ..note_in(style), words, stance })
   expect plain.notes[1].readings == reworded.notes[1].readings
 }

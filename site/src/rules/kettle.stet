@@ -18,7 +18,7 @@ pub fn Kettle.note(self, taunt: Taunt) -> Note {
     landing: :lobby,
     style: @disguise(taunt),
     words: Words { first: taunt.first, second: taunt.second },
-    sympathy: 1,
+    stance: :fond,
   }
 }
 

@@ -1,6 +1,8 @@
-// The residents' meeting votes on whose kettle it is, going by nothing but the board.
-import ./board { Board, Pinned }
+// The residents' meeting votes on whose kettle it is, going by nothing but the board and the deeds.
+import ./board { Board, Pinned, Stance }
+import ./deeds { Deed }
 import ./people { Person, Resident, everyone }
+import ./standing { Terms, standing, terms }
 
 // The notes that take the kettle's side, and that a reader blames on one person.
 pub fn case_against(board: Board, reader: Resident, accused: Person) -> List<Pinned> {
@@ -9,32 +11,66 @@ pub fn case_against(board: Board, reader: Resident, accused: Person) -> List<Pin
   }
 
   claim every pinned in board.notes {
-    result.has(pinned) == (pinned.note.sympathy > 0 and pinned.blamed_by(reader) == accused)
+    result.has(pinned) == (pinned.note.stance != :neutral and pinned.blamed_by(reader) == accused)
   }
 
-  board.notes.filter(pinned => pinned.note.sympathy > 0 and pinned.blamed_by(reader) == accused)
+  board.notes.filter(
+    pinned => pinned.note.stance != :neutral and pinned.blamed_by(reader) == accused
+  )
 }
 
-pub fn suspicion(board: Board, reader: Resident, accused: Person) -> Int {
+// What a note counts for, by the terms that the voter is on with whoever they blame for it.
+pub table worth(stance: Stance, with_author: Terms) -> Int {
+  :neutral    | _        => 0
+  _           | :friends => 0
+  _           | :neutral => 1
+  :fond       | :enemies => 2
+  :confession | :enemies => 3
+}
+
+// The count as README.md gives it. It shares no code with the table, so a slip can't be in both.
+spec fn counts_as(stance: Stance, score: Int) -> Int {
+  if stance == :neutral or score >= 2 { return 0 }
+  if score > -2 { 1 } else if stance == :confession { 3 } else { 2 }
+}
+
+pub fn suspicion(board: Board, deeds: [Deed], reader: Resident, accused: Person) -> Int {
   claim result == board.notes.sum(pinned => if pinned.blamed_by(reader) == accused {
-    Int(pinned.note.sympathy)
+    counts_as(pinned.note.stance, standing(deeds, :neighbor(reader), accused))
   } else {
     0
   })
 
-  case_against(board, reader, accused).sum(pinned => Int(pinned.note.sympathy))
+  with_author = terms(deeds, :neighbor(reader), accused)
+  case_against(board, reader, accused).sum(pinned => worth(pinned.note.stance, with_author))
+}
+
+// The friends whom a voter blames for a pro-kettle note, and holds nothing against.
+pub fn spared_by(board: Board, deeds: [Deed], voter: Resident) -> List<Person> {
+  claim every person: Person {
+    result.has(person)
+      == (standing(deeds, :neighbor(voter), person) >= 2
+        and board.notes.any(
+          pinned => pinned.note.stance != :neutral and pinned.blamed_by(voter) == person
+        ))
+  }
+
+  everyone.filter(
+    person => terms(deeds, :neighbor(voter), person) == :friends
+      and not case_against(board, voter, person).is_empty()
+  )
 }
 
 // A resident votes against whoever else they suspect most. In a tie, the latest note decides.
-pub fn vote(board: Board, voter: Resident) -> Person? {
+pub fn vote(board: Board, deeds: [Deed], voter: Resident) -> Person? {
   claim if result is some(accused) {
-    accused != :neighbor(voter) and suspicion(board, voter, accused) > 0
+    accused != :neighbor(voter) and suspicion(board, deeds, voter, accused) > 0
   }
 
   claim every other: Person {
     other == :neighbor(voter)
-      or suspicion(board, voter, other) <= match result {
-        some(accused) => suspicion(board, voter, accused)
+      or suspicion(board, deeds, voter, other) <= match result {
+        some(accused) => suspicion(board, deeds, voter, accused)
         none => 0
       }
   }
@@ -44,7 +80,7 @@ pub fn vote(board: Board, voter: Resident) -> Person? {
     if result is some(accused)
         and rival != accused
         and rival != :neighbor(voter)
-        and suspicion(board, voter, rival) == suspicion(board, voter, accused) {
+        and suspicion(board, deeds, voter, rival) == suspicion(board, deeds, voter, accused) {
       every earlier in case_against(board, voter, rival) {
         any later in case_against(board, voter, accused) { earlier.id < later.id }
       }
@@ -60,10 +96,10 @@ pub fn vote(board: Board, voter: Resident) -> Person? {
   }
 
   everyone
-    .filter(person => person != :neighbor(voter) and suspicion(board, voter, person) > 0)
+    .filter(person => person != :neighbor(voter) and suspicion(board, deeds, voter, person) > 0)
     .max_by(
       person => (
-        suspicion(board, voter, person),
+        suspicion(board, deeds, voter, person),
         case_against(board, voter, person).last()?.id else 0,
       )
     )
@@ -76,29 +112,29 @@ proof fn last_is_latest(board: Board, reader: Resident, accused: Person) {
 }
 
 // The player's accusation counts as one vote, like anybody else's.
-pub fn ballots(board: Board, accusation: Person) -> List<Person> {
+pub fn ballots(board: Board, deeds: [Deed], accusation: Person) -> List<Person> {
   // No vote is lost, made up or counted twice.
   claim every person: Person {
     result.count(ballot => ballot == person)
-      == Resident.all.count(voter => vote(board, voter) == person)
+      == Resident.all.count(voter => vote(board, deeds, voter) == person)
         + if accusation == person { 1 } else { 0 }
   }
 
   prove every person: Person {
-    Resident.all.filter_map(voter => vote(board, voter)).count(ballot => ballot == person)
-      == Resident.all.count(voter => vote(board, voter) == person)
+    Resident.all.filter_map(voter => vote(board, deeds, voter)).count(ballot => ballot == person)
+      == Resident.all.count(voter => vote(board, deeds, voter) == person)
   } by {
-    votes_are_kept(board, Resident.all, person)
+    votes_are_kept(board, deeds, Resident.all, person)
   }
 
-  Resident.all.filter_map(voter => vote(board, voter)) + [accusation]
+  Resident.all.filter_map(voter => vote(board, deeds, voter)) + [accusation]
 }
 
-proof fn votes_are_kept(board: Board, voters: [Resident], person: Person) {
-  claim voters.filter_map(voter => vote(board, voter)).count(ballot => ballot == person)
-    == voters.count(voter => vote(board, voter) == person)
+proof fn votes_are_kept(board: Board, deeds: [Deed], voters: [Resident], person: Person) {
+  claim voters.filter_map(voter => vote(board, deeds, voter)).count(ballot => ballot == person)
+    == voters.count(voter => vote(board, deeds, voter) == person)
 
-  if not voters.is_empty() { votes_are_kept(board, voters[1..], person) }
+  if not voters.is_empty() { votes_are_kept(board, deeds, voters[1..], person) }
 }
 
 pub fn votes_for(cast: [Person], person: Person) -> Int { cast.count(ballot => ballot == person) }

@@ -1,5 +1,5 @@
 // What the player can say, and what each resident does about it.
-import ./board { Words }
+import ./board { Stance, Words }
 import ./people { Resident }
 
 pub table Tone | label: Str {
@@ -8,22 +8,22 @@ pub table Tone | label: Str {
   fond         | "Pro-kettle"
 }
 
-// `sympathy` is how much the meeting will hold a message against its supposed author.
-pub table Message | label: Str       | tone: Tone | sympathy: u8 | first: Str                         | second: Str {
-  complain        | "Complain"       | :cross     | 0            | "the kettle sang Tosca until four" | "it has to stop"
-  threaten        | "Threaten"       | :cross     | 0            | "I own a bottle of descaler"       | "I am prepared to use it"
-  insinuate       | "Insinuate"      | :cross     | 0            | "I know whose kettle it is"        | "I will be naming names"
-  invite          | "Invite to tea"  | :kind      | 0            | "we are all up at three anyway"    | "you must come for tea"
-  earplugs        | "Offer earplugs" | :kind      | 0            | "there are earplugs on the stairs" | "you may take a pair"
-  comfort         | "Sympathize"     | :kind      | 0            | "you all look so very tired"       | "you deserve a lie-in"
-  praise          | "Review it"      | :fond      | 1            | "the kettle's high C made me weep" | "it deserves a bigger stage"
-  request         | "Request Wagner" | :fond      | 1            | "the kettle is ready for Wagner"   | "I want all fifteen hours"
-  confess         | "Confess"        | :fond      | 3            | "the kettle is mine"               | "I regret nothing"
+pub table Message | label: Str       | tone: Tone | stance: Stance | first: Str                         | second: Str {
+  complain        | "Complain"       | :cross     | :neutral       | "the kettle sang Tosca until four" | "it has to stop"
+  threaten        | "Threaten"       | :cross     | :neutral       | "I own a bottle of descaler"       | "I am prepared to use it"
+  insinuate       | "Insinuate"      | :cross     | :neutral       | "I know whose kettle it is"        | "I will be naming names"
+  invite          | "Invite to tea"  | :kind      | :neutral       | "we are all up at three anyway"    | "you must come for tea"
+  earplugs        | "Offer earplugs" | :kind      | :neutral       | "there are earplugs on the stairs" | "you may take a pair"
+  comfort         | "Sympathize"     | :kind      | :neutral       | "you all look so very tired"       | "you deserve a lie-in"
+  praise          | "Review it"      | :fond      | :fond          | "the kettle's high C made me weep" | "it deserves a bigger stage"
+  request         | "Request Wagner" | :fond      | :fond          | "the kettle is ready for Wagner"   | "I want all fifteen hours"
+  confess         | "Confess"        | :fond      | :confession    | "the kettle is mine"               | "I regret nothing"
 }
 
-// A confession counts as three pro-kettle notes, and the other tones count for nothing.
+// The meeting counts just the messages that the desk calls pro-kettle.
 claim every message: Message {
-  message.sympathy == if message == :confess { 3 } else if message.tone == :fond { 1 } else { 0 }
+  (message.stance != :neutral) == (message.tone == :fond)
+    and (message.stance == :confession) == (message == :confess)
 }
 
 pub fn Message.words(self) -> Words { Words { first: @first, second: @second } }

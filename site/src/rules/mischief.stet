@@ -42,7 +42,8 @@ internal fn managed(week: Week, accusation: Person?) -> List<Mischief> {
     :feud => is_mutual(deeds, :prank)
     :romance => is_mutual(deeds, :cake)
     :whispers => yours.any(is_blamed_without_likeness)
-    :scapegoat => accusation is some(person) and verdict(ballots(week.board, person)) == :tenant
+    :scapegoat =>
+      accusation is some(person) and verdict(ballots(week.board, deeds, person)) == :tenant
     :detective => accusation == :neighbor(week.kettle.owner)
   })
 }

@@ -18,7 +18,7 @@ fn gains(
 
 const patchwork = Style { ..seafarer_style, paper: :floral, pen: :marker, punctuation: :semicolons }
 
-test "all the mischief can be managed in one week, whoever owns the kettle" {
+test "each kind of mischief comes on the night that earns it, whoever owns the kettle" {
   kettle = Kettle { owner: Resident.all[each(0..5)], tell: Trait.all[each(0..5)] }
   var week = Week(kettle)
   expect gains(edit week, :complain, patchwork) == [:confusion]
@@ -28,7 +28,10 @@ test "all the mischief can be managed in one week, whoever owns the kettle" {
   expect gains(edit week, :praise, Resident.grimsby.style()) == [:romance]
   expect gains(edit week, :invite, your_style, landing: :top) == [:just_desserts, :quiet_word]
   expect gains(edit week, :confess, phantom_style) == [:lodger]
-  expect managed(week, :neighbor(kettle.owner)) == Mischief.all
+
+  // A confession alone needn't convict the tenant.
+  expect managed(week, :neighbor(kettle.owner)).filter(it => it != :scapegoat)
+    == Mischief.all.filter(it => it != :scapegoat)
 }
 
 test "near misses earn nothing" (kettle: Kettle) {
@@ -68,7 +71,7 @@ test "a cake that's eaten doesn't return one that was left" (kettle: Kettle) {
     == (pranks == 2)
 }
 
-test "a week with friends and enemies in it earns all the mischief too, whoever owns the kettle" {
+test "all the mischief can be managed in one week, whoever owns the kettle" {
   kettle = Kettle { owner: Resident.all[each(0..5)], tell: Trait.all[each(0..5)] }
   diva = Style { ..Resident.valeska.style(), paper: :notepad, punctuation: :tidy }
   clerk = Style {

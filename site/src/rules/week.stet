@@ -11,13 +11,7 @@ pub const nights = 7
 pub data Move { message: Message, style: Style, landing: Landing }
 
 pub fn Move.note(self, night: Int) -> Note {
-  Note {
-    night,
-    landing: @landing,
-    style: @style,
-    words: @message.words(),
-    sympathy: @message.sympathy,
-  }
+  Note { night, landing: @landing, style: @style, words: @message.words(), stance: @message.stance }
 }
 
 // An answer is in its writer's own style, except that they pick up the habit they never notice.
@@ -92,17 +86,17 @@ spec fn comes_of(move: Move, note: Note, origin: Origin) -> Bool {
     :yours(_) => note.landing == move.landing
       and note.style == move.style
       and note.words == Words { first: move.message.first, second: move.message.second }
-      and note.sympathy == move.message.sympathy
+      and note.stance == move.message.stance
     :answer(writer) => note.landing == move.landing
       and response(writer, move.message) == :answer(note.words)
-      and note.sympathy == 0
+      and note.stance == :neutral
       and every feature: Trait {
         note.style.shares(
           if feature == writer.blind_to { move.style } else { writer.style() },
           feature,
         )
       }
-    :taunt => note.landing == :lobby and note.sympathy == 1
+    :taunt => note.landing == :lobby and note.stance == :fond
     :notice(_) => false
   }
 }

@@ -35,7 +35,7 @@ test "a message can be used once, and there are seven nights" {
   expect week.play(in_lobby(:confess, your_style)) fails :week_is_over
   expect Solution(week, :you)
       .written_by(:neighbor(:rao))
-      .filter(it => it.note.sympathy > 0)
+      .filter(it => it.note.stance != :neutral)
       .map(it => it.note.night)
     == [2, 4, 6]
 }

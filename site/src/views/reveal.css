@@ -19,10 +19,13 @@ h3 { margin: 0; font-size: 1.3rem }
 .culprit { display: flex; align-items: end; justify-content: center; gap: 0.5rem }
 .culprit > svg { width: 4.2rem }
 
-.votes { --portrait: 1.8rem; display: grid; grid-template-columns: repeat(auto-fit, minmax(min(260px, 100%), 1fr)); gap: 0.7rem 1rem; margin: 0; padding: 0; font-size: 0.88rem }
+.votes { --portrait: 1.8rem; display: grid; grid-template-columns: repeat(auto-fit, minmax(min(330px, 100%), 1fr)); gap: 0.7rem 2rem; margin: 0; padding: 0; font-size: 0.88rem }
 .votes li { display: grid; grid-template-columns: auto minmax(0, 1fr); align-content: start; align-items: center; gap: 0 0.5rem; margin: 0 }
 .votes span { font-weight: 700 }
-.grounds { grid-column: 2; display: grid; justify-items: start; color: var(--faded); font-size: 0.8rem }
+.grounds, .spared { grid-column: 2; color: var(--faded); font-size: 0.8rem }
+.grounds { display: grid; grid-template-columns: minmax(0, 1fr) auto; place-items: baseline start; gap: 0 0.5rem }
+.grounds p { grid-column: 1 / -1 }
+.grounds small { font-size: inherit; white-space: nowrap }
 .grounds button { padding-block: 0.2rem; font-size: inherit; text-align: start; white-space: normal }
 
 .credit { font-weight: 700 }

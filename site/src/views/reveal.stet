@@ -3,20 +3,23 @@ import ../art/faces { Portrait }
 import ../art/house { SingingKettle }
 import ../game
 import ../rules/board { Pinned }
-import ../rules/meeting { ballots, case_against, fooled_by, verdict, vote, votes_for }
+import ../rules/meeting {
+  ballots, case_against, fooled_by, spared_by, verdict, vote, votes_for, worth,
+}
 import ../rules/mischief { Mischief }
 import ../rules/people { Person, Resident }
 import ../rules/solution { Solution }
+import ../rules/standing { terms }
 import ../rules/wording { capitalized }
 import ./cast { character }
 import ./hall { Hall }
 import ./magnifier { NoteButton, inspect_guess }
 import ./stamps { Stamps }
-import ./phrases { day, name_of }
+import ./phrases { day, listed, name_of }
 
 pub view Reveal(solution: Solution) {
   var author = Person.you
-  live cast = ballots(game.week.board, solution.accusation)
+  live cast = ballots(game.week.board, game.deeds, solution.accusation)
   live guilty = verdict(@cast)
 
   <div class="reveal">
@@ -83,21 +86,33 @@ view Truth(solution: Solution) {
 }
 
 view Vote(voter: Resident) {
+  live spared = spared_by(game.week.board, game.deeds, voter)
+
   <li>
     <Portrait person={:neighbor(voter)}/>
-    if vote(game.week.board, voter) is some(accused) {
+    if vote(game.week.board, game.deeds, voter) is some(accused) {
       <span>"{voter.title} accused {name_of(accused)}"</span>
       <Grounds voter={voter} accused={accused}/>
-    } else {
+    } else if @spared.is_empty() {
       <span>"{voter.title} suspected nobody else, and abstained"</span>
+    } else {
+      <span>"{voter.title} abstained"</span>
+    }
+    if not @spared.is_empty() {
+      <p class="spared">"Spared {listed(@spared.map(it => name_of(it)))}, out of friendship."</p>
     }
   </li>
 }
 
 // No two pro-kettle notes begin with the same words, though two can share a night.
 view Grounds(voter: Resident, accused: Person) {
+  live with_author = terms(game.deeds, :neighbor(voter), accused)
+
   <div class="grounds">
-    <p>"Pro-kettle notes held against {name_of(accused)}:"</p>
+    <p>
+      "Pro-kettle notes held against {name_of(accused)}"
+      if @with_author == :enemies { ", an enemy:" } else { ":" }
+    </p>
     for pinned in case_against(game.week.board, voter, accused) {
       <button
         class="link"
@@ -106,6 +121,7 @@ view Grounds(voter: Resident, accused: Person) {
       >
         "{day(pinned.note.night).first_chars(3)}: “{pinned.note.words.first}”"
       </button>
+      <small>"counted as {worth(pinned.note.stance, @with_author)}"</small>
     }
   </div>
 }

@@ -1,9 +1,10 @@
 import test_tabs { BrowserTab, css, open_tab, role }
 import ../drawn { expect_drawn, expect_sheet, motley_week }
-import ../helpers { open_game, play_week, played }
+import ../helpers { grimsbys_meeting, open_game, play_week, played }
 import ../rules/kettle { Kettle, Taunt }
 import ../rules/messages { Message }
 import ../rules/people { Landing, Resident, phantom_style, your_style }
+import ../rules/plots { enemys_confession, lone_confession, popular_owner, written }
 import ../rules/progress { Progress }
 import ../rules/style { Style, Trait }
 import ../rules/week { Move }
@@ -40,11 +41,15 @@ test "the clues lead to the owner, and nothing is given away until the accusatio
   expect tab.texts(css(".tell"))
     == ["You were right. The giveaway was the {tell.name}: {owner.style().describe(tell)}."]
   expect tab.texts(css("h2")) == ["The meeting blames the attic tenant"]
-  expect tab.has_text(css(".outcome"), "With 5 of the 6 votes.")
-  expect tab.texts(css(".votes span"))[4..]
-    == ["Madame Valeska accused the attic tenant", "You accused {owner.title}"]
-  tab.click("Dex's evidence: the kettle is mine")
-  expect tab.texts(css(".evidence h3")) == ["Dex thinks it's from the attic tenant"]
+
+  // Dex and Madame Valeska have baked their way into the tenant's friendship.
+  expect tab.has_text(css(".outcome"), "With 3 of the 6 votes.")
+  expect tab.texts(css(".spared"))
+    == List.filled(2, Text("Spared the attic tenant, out of friendship."))
+  votes = tab.texts(css(".votes span"))
+  expect votes[3] == "Dr. Rao accused the attic tenant" and votes[5] == "You accused {owner.title}"
+  tab.click("Dr. Rao's evidence: the kettle is mine")
+  expect tab.texts(css(".evidence h3")) == ["Dr. Rao thinks it's from the attic tenant"]
 }
 
 test "the reveal gives every note to its true author" {
@@ -72,12 +77,12 @@ test "the reveal gives every note to its true author" {
     (Resident.rao, 3),
     (Resident.valeska, 3),
   ] {
-    written = own + if resident == owner { 3 } else { 0 }
+    total = own + if resident == owner { 3 } else { 0 }
     tab.click(role(:radio, resident.title))
-    expect tab.has_text(css(".credit"), "{resident.title} wrote {written} notes")
-    expect tab.count(css(".works figure")) == written
-    expect tab.count(css(".string[data-author={resident.name}]")) == written
-    expect tab.count(css(".works [aria-label*='my kettle' i]")) == written - own
+    expect tab.has_text(css(".credit"), "{resident.title} wrote {total} notes")
+    expect tab.count(css(".works figure")) == total
+    expect tab.count(css(".string[data-author={resident.name}]")) == total
+    expect tab.count(css(".works [aria-label*='my kettle' i]")) == total - own
   }
 
   tab.click(role(:radio, "The attic tenant"))
@@ -85,15 +90,15 @@ test "the reveal gives every note to its true author" {
     == ["The attic tenant wrote nothing at all. The attic has been empty for years."]
 }
 
-// Opens the end of a week in which the kettle is Dex's, and the player's last note is a confession.
-fn open_ending(style: Style, landing: Landing = :lobby) -> BrowserTab {
-  moves = Message.all[..6].map(message => Move { message, style: your_style, landing: :top })
-  var progress =
-    played(Kettle { owner: :dex, tell: :pen }, moves + [Move { message: :confess, style, landing }])
+// Opens the end of a week in which the kettle is Dex's, and the player has owned up.
+fn open_ending(moves: [Move]) -> BrowserTab {
+  var progress = played(Kettle { owner: :dex, tell: :pen }, moves)
   progress.end_morning()
   progress.accuse(:you)
   open_game(progress)
 }
+
+const own_confession = upstairs(Message.all[..6]) + written([:confess], your_style)
 
 test "the verdict says whether justice was done" {
   (style, heading, ending) = each(
@@ -101,13 +106,22 @@ test "the verdict says whether justice was done" {
     (Resident.pym.style(), "The meeting blames Mrs. Pym", "a grave injustice"),
     (your_style, "The meeting blames you", "a kettle that you do not own"),
   )
-  tab = open_ending(style)
+  tab = open_ending(
+    written([:complain, :threaten], style)
+      + upstairs([:invite, :earplugs])
+      + written([:praise, :request, :confess], style)
+  )
   expect tab.texts(css("h2")) == [heading] and tab.has_text(css(".outcome"), ending)
   expect tab.is_visible("The kettle is Dex's")
 }
 
 test "a confession that few have read can leave the vote tied" {
-  tab = open_ending(Resident.pym.style(), landing: :top)
+  pyms = Resident.pym.style()
+  tab = open_ending(
+    written([:complain, :threaten, :insinuate], pyms, landing: :top)
+      + upstairs([:invite, :earplugs, :comfort])
+      + written([:confess], pyms, landing: :top)
+  )
   expect tab.texts(css(".votes span")) == [
     "Mr. Grimsby accused Dr. Rao",
     "Mrs. Pym accused Dr. Rao",
@@ -121,7 +135,7 @@ test "a confession that few have read can leave the vote tied" {
 }
 
 test "an author's strings end at their own seat, and they aren't counted as a reader" {
-  tab = open_ending(your_style)
+  tab = open_ending(own_confession)
   tab.click(role(:radio, "Mr. Grimsby"))
 
   // His is the second of seven seats, in a picture that's 840 wide.
@@ -178,7 +192,7 @@ test "each string runs from a note's own pin to its true author, who is shown wi
 }
 
 test "each seat has its own person's face, and so does the kettle's owner" {
-  tab = open_ending(your_style)
+  tab = open_ending(own_confession)
   for seat, mark in [
     "path[fill='#f4cf55']",     // Your sleep mask
     "path[fill='#8e8b8d']",     // Mr. Grimsby's mustache
@@ -212,13 +226,6 @@ fn upstairs(messages: [Message]) -> List<Move> {
   messages.map(message => Move { message, style: your_style, landing: :top })
 }
 
-// The meeting of a week in which the kettle is Mr. Grimsby's, and the giveaway is his paper.
-fn grimsbys_meeting(moves: [Move]) -> Progress {
-  var progress = played(Kettle { owner: :grimsby, tell: :paper }, moves)
-  progress.end_morning()
-  progress
-}
-
 // A phantom takes the kettle's side on Monday and on Sunday.
 fn haunted_meeting() -> Progress {
   grimsbys_meeting(
@@ -235,8 +242,10 @@ test "a resident who suspects two people equally accuses the one with the latest
   expect case_against(board, :pym, :neighbor(:dex)).map(it => it.note.night) == [2, 4]
   progress.accuse(:you)
   tab = open_game(progress)
+
+  // Dex has two notes against each of two people as well, but is the tenant's friend.
   expect tab.texts(css(".votes span"))[1..3]
-    == ["Mrs. Pym accused the attic tenant", "Dex accused the attic tenant"]
+    == ["Mrs. Pym accused the attic tenant", "Dex accused Mrs. Pym"]
 }
 
 test "a note on the board opens at the meeting and at the reveal, and the chosen seat stays" {
@@ -290,7 +299,72 @@ test "a vote says what its notes are, tells two of one night apart, and opens th
 }
 
 test "no two notes that a voter could hold against anyone begin with the same words" {
-  openings = Message.all.filter(it => it.sympathy > 0).map(it => Text(it.first))
+  openings = Message.all.filter(it => it.stance != :neutral).map(it => Text(it.first))
     + Taunt.all.map(it => Text(it.first))
   expect openings.size == 6 and Set.of(openings).size == 6
+}
+
+fn open_reveal(moves: [Move], accused: Person) -> BrowserTab {
+  var progress = grimsbys_meeting(moves)
+  progress.accuse(accused)
+  open_game(progress)
+}
+
+// All that the reveal says of one resident's vote.
+fn vote_of(tab: BrowserTab, voter: Resident) -> List<Text> {
+  tab.texts(css(".votes li:nth-child({Int(voter) + 1}) :is(span, p, button, small)"))
+}
+
+test "a confession counts as one against someone who isn't an enemy" {
+  tab = open_reveal(lone_confession, :neighbor(:rao))
+  expect vote_of(tab, :pym) == [
+    "Mrs. Pym accused Dex",
+    "Pro-kettle notes held against Dex:",
+    "Tue: “my kettle has a gift”",
+    "counted as 1",
+    "Thu: “my kettle has read your notes”",
+    "counted as 1",
+  ]
+  expect vote_of(tab, :valeska).join(" ").ends_with("Sun: “the kettle is mine” counted as 1")
+}
+
+test "against an enemy, a note counts as two and a confession as three, even after a reload" {
+  tab = open_game(grimsbys_meeting(enemys_confession))
+  tab.click(role(:radio, "Dr. Rao"))
+  tab.click("Accuse Dr. Rao")
+  for _ in 0..2 {
+    expect vote_of(tab, :pym) == [
+      "Mrs. Pym accused Dr. Rao",
+      "Pro-kettle notes held against Dr. Rao, an enemy:",
+      "Sun: “the kettle is mine”",
+      "counted as 3",
+    ]
+    expect vote_of(tab, :valeska)[2..] == [
+      "Tue: “my kettle has a gift”",
+      "counted as 2",
+      "Sun: “the kettle is mine”",
+      "counted as 3",
+    ]
+    expect vote_of(tab, :grimsby)[..2]
+      == ["Mr. Grimsby accused Dr. Rao", "Pro-kettle notes held against Dr. Rao:"]
+    expect tab.texts(css("h2")) == ["The meeting blames Dr. Rao"]
+    expect tab.has_text(css(".outcome"), "With 5 of the 6 votes.")
+    tab.reload()
+  }
+}
+
+test "a vote names the friends who were blamed for a pro-kettle note and spared" {
+  expect case_against(grimsbys_meeting(popular_owner).week().board, :rao, :neighbor(:grimsby)).size
+    == 3
+  tab = open_reveal(popular_owner, :neighbor(:rao))
+  (grimsbys, raos) = (vote_of(tab, :grimsby), vote_of(tab, :rao))
+  expect grimsbys[0] == "Mr. Grimsby accused Madame Valeska"
+  expect grimsbys.last() == "Spared you and Dr. Rao, out of friendship."
+  expect raos[0] == "Dr. Rao accused the attic tenant"
+  expect raos.last() == "Spared Mr. Grimsby, out of friendship."
+}
+
+test "a resident who blames only a friend abstains, and names them" {
+  tab = open_reveal(written(Message.all[..7], Resident.grimsby.style()), :you)
+  expect vote_of(tab, :rao) == ["Dr. Rao abstained", "Spared Mr. Grimsby, out of friendship."]
 }
