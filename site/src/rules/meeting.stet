@@ -61,8 +61,9 @@ pub fn spared_by(board: Board, deeds: [Deed], voter: Resident) -> List<Person> {
   )
 }
 
-// A resident votes against whoever else they suspect most. In a tie, the latest note decides.
-pub fn vote(board: Board, deeds: [Deed], voter: Resident) -> Person? {
+// By the notes, a resident accuses whoever else they suspect most. In a tie, the latest note
+// decides.
+fn vote_on_notes(board: Board, deeds: [Deed], voter: Resident) -> Person? {
   claim if result is some(accused) {
     accused != :neighbor(voter) and suspicion(board, deeds, voter, accused) > 0
   }
@@ -111,30 +112,78 @@ proof fn last_is_latest(board: Board, reader: Resident, accused: Person) {
   claim every pinned in notes { notes.last() is some(last) and pinned.id <= last.id }
 }
 
+// A friend of the player's votes as they do, but not against themselves or a friend of their own.
+pub fn follows(deeds: [Deed], voter: Resident, accusation: Person) -> Bool {
+  claim result
+    == (standing(deeds, :neighbor(voter), :you) >= 2
+      and accusation != :you
+      and accusation != :neighbor(voter)
+      and standing(deeds, :neighbor(voter), accusation) < 2)
+
+  terms(deeds, :neighbor(voter), :you) == :friends
+    and accusation != :neighbor(voter)
+    and terms(deeds, :neighbor(voter), accusation) != :friends
+}
+
+// With no accusation to follow, everyone goes by the notes.
+pub fn vote(board: Board, deeds: [Deed], voter: Resident, accusation: Person?) -> Person? {
+  claim if accusation is some(accused) and follows(deeds, voter, accused) {
+    result == accused
+  } else {
+    result == vote_on_notes(board, deeds, voter)
+  }
+
+  // Whatever the player does, nobody is turned against themselves or a friend.
+  claim if result is some(accused) {
+    accused != :neighbor(voter) and standing(deeds, :neighbor(voter), accused) < 2
+  }
+
+  // Nobody is accused out of spite alone.
+  claim if result is some(accused)
+      and not (accusation == accused and follows(deeds, voter, accused)) {
+    not case_against(board, voter, accused).is_empty()
+  }
+
+  if accusation is some(accused) and follows(deeds, voter, accused) { return accused }
+  vote_on_notes(board, deeds, voter)
+}
+
 // The player's accusation counts as one vote, like anybody else's.
 pub fn ballots(board: Board, deeds: [Deed], accusation: Person) -> List<Person> {
   // No vote is lost, made up or counted twice.
   claim every person: Person {
     result.count(ballot => ballot == person)
-      == Resident.all.count(voter => vote(board, deeds, voter) == person)
+      == Resident.all.count(voter => vote(board, deeds, voter, accusation) == person)
         + if accusation == person { 1 } else { 0 }
   }
 
   prove every person: Person {
-    Resident.all.filter_map(voter => vote(board, deeds, voter)).count(ballot => ballot == person)
-      == Resident.all.count(voter => vote(board, deeds, voter) == person)
+    Resident.all
+        .filter_map(voter => vote(board, deeds, voter, accusation))
+        .count(ballot => ballot == person)
+      == Resident.all.count(voter => vote(board, deeds, voter, accusation) == person)
   } by {
-    votes_are_kept(board, deeds, Resident.all, person)
+    votes_are_kept(board, deeds, accusation, Resident.all, person)
   }
 
-  Resident.all.filter_map(voter => vote(board, deeds, voter)) + [accusation]
+  Resident.all.filter_map(voter => vote(board, deeds, voter, accusation)) + [accusation]
 }
 
-proof fn votes_are_kept(board: Board, deeds: [Deed], voters: [Resident], person: Person) {
-  claim voters.filter_map(voter => vote(board, deeds, voter)).count(ballot => ballot == person)
-    == voters.count(voter => vote(board, deeds, voter) == person)
+proof fn votes_are_kept(
+  board: Board,
+  deeds: [Deed],
+  accusation: Person,
+  voters: [Resident],
+  person: Person,
+) {
+  claim voters
+      .filter_map(voter => vote(board, deeds, voter, accusation))
+      .count(ballot => ballot == person)
+    == voters.count(voter => vote(board, deeds, voter, accusation) == person)
 
-  if not voters.is_empty() { votes_are_kept(board, deeds, voters[1..], person) }
+  if not voters.is_empty() {
+    votes_are_kept(board, deeds, accusation, voters[1..], person)
+  }
 }
 
 pub fn votes_for(cast: [Person], person: Person) -> Int { cast.count(ballot => ballot == person) }

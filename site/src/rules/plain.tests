@@ -1,4 +1,4 @@
-// A second account of standings, which is worked out from the guesses and shares no counting code.
+// A second account of standings and votes. It starts from the guesses, and shares no counting code.
 import ./messages { temper }
 import ./people { Person, Resident, everyone }
 import ./week { Week }
@@ -28,4 +28,25 @@ pub fn plain_standings(week: Week) -> Map<(Person, Person), Int> {
   }
 
   scores
+}
+
+pub fn plain_vote(week: Week, voter: Resident, accusation: Person?) -> Person? {
+  (scores, themselves) = (plain_standings(week), Person.neighbor(voter))
+  safe = everyone.filter(it => it == themselves or scores[(themselves, it)] >= 2)
+  if accusation is some(accused) and safe.has(:you) and not safe.has(accused) { return accused }
+
+  // Whoever draws level has the latest note, so takes the lead.
+  var totals = Map<Person, Int>(), leader: Person? = none, most = 0
+  for pinned in week.board.notes {
+    suspect = pinned.blamed_by(voter) else continue
+    origin = week.origins[pinned.id]
+    is_pro_kettle = origin == :taunt or (origin is :yours(message) and message.tone == :fond)
+    if not is_pro_kettle or safe.has(suspect) { continue }
+    is_enemy = scores[(themselves, suspect)] <= -2
+    count = if not is_enemy { 1 } else if origin == :yours(:confess) { 3 } else { 2 }
+    totals.get_or_insert(suspect, 0) += count
+    if totals[suspect] >= most { (leader, most) = (some(suspect), totals[suspect]) }
+  }
+
+  leader
 }

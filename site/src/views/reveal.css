@@ -22,7 +22,7 @@ h3 { margin: 0; font-size: 1.3rem }
 .votes { --portrait: 1.8rem; display: grid; grid-template-columns: repeat(auto-fit, minmax(min(330px, 100%), 1fr)); gap: 0.7rem 2rem; margin: 0; padding: 0; font-size: 0.88rem }
 .votes li { display: grid; grid-template-columns: auto minmax(0, 1fr); align-content: start; align-items: center; gap: 0 0.5rem; margin: 0 }
 .votes span { font-weight: 700 }
-.grounds, .spared { grid-column: 2; color: var(--faded); font-size: 0.8rem }
+.grounds, .followed, .spared { grid-column: 2; color: var(--faded); font-size: 0.8rem }
 .grounds { display: grid; grid-template-columns: minmax(0, 1fr) auto; place-items: baseline start; gap: 0 0.5rem }
 .grounds p { grid-column: 1 / -1 }
 .grounds small { font-size: inherit; white-space: nowrap }

@@ -4,7 +4,7 @@ import ../art/house { SingingKettle }
 import ../game
 import ../rules/board { Pinned }
 import ../rules/meeting {
-  ballots, case_against, fooled_by, spared_by, verdict, vote, votes_for, worth,
+  ballots, case_against, follows, fooled_by, spared_by, verdict, vote, votes_for, worth,
 }
 import ../rules/mischief { Mischief }
 import ../rules/people { Person, Resident }
@@ -37,7 +37,7 @@ pub view Reveal(solution: Solution) {
     <div class="findings">
       <Truth solution={solution}/>
       <ul class="votes">
-        for voter in Resident.all { <Vote voter={voter}/> }
+        for voter in Resident.all { <Vote voter={voter} accusation={solution.accusation}/> }
         <li>
           <Portrait person={:you}/><span>"You accused {accused_name(solution.accusation)}"</span>
         </li>
@@ -85,20 +85,25 @@ view Truth(solution: Solution) {
   </div>
 }
 
-view Vote(voter: Resident) {
+view Vote(voter: Resident, accusation: Person) {
+  live is_following = follows(game.deeds, voter, accusation)
   live spared = spared_by(game.week.board, game.deeds, voter)
 
   <li>
     <Portrait person={:neighbor(voter)}/>
-    if vote(game.week.board, game.deeds, voter) is some(accused) {
+    if vote(game.week.board, game.deeds, voter, accusation) is some(accused) {
       <span>"{voter.title} accused {name_of(accused)}"</span>
-      <Grounds voter={voter} accused={accused}/>
+      if @is_following {
+        <p class="followed">"Followed your vote, as your friend."</p>
+      } else {
+        <Grounds voter={voter} accused={accused}/>
+      }
     } else if @spared.is_empty() {
       <span>"{voter.title} suspected nobody else, and abstained"</span>
     } else {
       <span>"{voter.title} abstained"</span>
     }
-    if not @spared.is_empty() {
+    if not @is_following and not @spared.is_empty() {
       <p class="spared">"Spared {listed(@spared.map(it => name_of(it)))}, out of friendship."</p>
     }
   </li>

@@ -4,7 +4,7 @@ import ../helpers { grimsbys_meeting, open_game, play_week, played }
 import ../rules/kettle { Kettle, Taunt }
 import ../rules/messages { Message }
 import ../rules/people { Landing, Resident, phantom_style, your_style }
-import ../rules/plots { enemys_confession, lone_confession, popular_owner, written }
+import ../rules/plots { enemys_confession, lone_confession, popular_owner, two_allies, written }
 import ../rules/progress { Progress }
 import ../rules/style { Style, Trait }
 import ../rules/week { Move }
@@ -367,4 +367,23 @@ test "a vote names the friends who were blamed for a pro-kettle note and spared"
 test "a resident who blames only a friend abstains, and names them" {
   tab = open_reveal(written(Message.all[..7], Resident.grimsby.style()), :you)
   expect vote_of(tab, :rao) == ["Dr. Rao abstained", "Spared Mr. Grimsby, out of friendship."]
+}
+
+test "two friends who follow you are enough to convict" {
+  tab = open_reveal(two_allies, :neighbor(:grimsby))
+  for friend in [Resident.pym, Resident.rao] {
+    expect vote_of(tab, friend)
+      == ["{friend.title} accused Mr. Grimsby", "Followed your vote, as your friend."]
+  }
+
+  expect tab.texts(css("h2")) == ["The meeting blames Mr. Grimsby"]
+  expect tab.has_text(css(".outcome"), "With 3 of the 6 votes.")
+}
+
+test "the kettle's owner follows you like any friend, and then names nobody as spared" {
+  tab = open_reveal(popular_owner, :neighbor(:dex))
+  expect vote_of(tab, :grimsby)
+    == ["Mr. Grimsby accused Dex", "Followed your vote, as your friend."]
+  expect tab.texts(css("h2")) == ["The meeting blames Dex"]
+  expect tab.has_text(css(".outcome"), "With 3 of the 6 votes.")
 }
