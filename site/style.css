@@ -11,6 +11,7 @@
   --ink: #2e2420;
   --faded: #6b5b4d;
   --red: #a8352b;
+  --green: #1f6b45;
   --gold: #f2c14e;
 }
 

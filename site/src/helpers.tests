@@ -1,5 +1,5 @@
 import json
-import test_tabs { BrowserTab, open_blank_tab }
+import test_tabs { BrowserTab, open_blank_tab, role }
 import ./rules/kettle { Kettle }
 import ./rules/plots { grimsbys_kettle }
 import ./rules/progress { Progress }
@@ -27,6 +27,13 @@ pub fn open_game(progress: Progress, browser: Str = "tab") -> BrowserTab {
   tab = open_blank_tab(browser: browser)
   tab.store(:local, "game", json.encode(progress))
   tab.visit("/")
+  tab
+}
+
+// Opens Neighbors on the morning after these moves.
+pub fn open_neighbors(moves: [Move]) -> BrowserTab {
+  tab = open_game(played(grimsbys_kettle, moves))
+  tab.click(role(:tab, "Neighbors"))
   tab
 }
 

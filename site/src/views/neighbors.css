@@ -20,4 +20,4 @@ h3 small { display: block; color: var(--faded); font: 0.78rem var(--font-sans) }
 .temper li { display: flex; align-items: center; gap: 0.4rem }
 .temper :global(svg) { width: 1.35rem }
 .dossier .doorstep { margin-top: auto; padding-top: 0.35rem; border-top: 1px solid rgb(0 0 0 / 0.1); color: var(--faded) }
-.your-doorstep { --portrait: 1.8rem; display: flex; align-items: center; gap: 0.5rem; font-size: 0.9rem }
+.dossier[data-person="you"] { grid-column: 1 / -1 }

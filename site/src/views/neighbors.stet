@@ -10,6 +10,7 @@ import ../rules/tenant { believers, rumors }
 import ../rules/wording { capitalized }
 import ./cast { character }
 import ./phrases { listed, name_of }
+import ./standings { Standings }
 
 pub view Neighbors() {
   <div class="brief">
@@ -21,8 +22,8 @@ pub view Neighbors() {
   <ul class="dossiers">
     for resident in Resident.all { <Dossier resident={resident}/> }
     <TenantsDossier/>
+    <YourDossier/>
   </ul>
-  <p class="your-doorstep"><Portrait person={:you}/>"You're in Flat 3. {doorstep(:you)}"</p>
 }
 
 view Dossier(resident: Resident) {
@@ -49,6 +50,7 @@ view Dossier(resident: Resident) {
         </li>
       }
     </ul>
+    <Standings person={:neighbor(resident)}/>
     <p class="doorstep">{doorstep(:neighbor(resident))}</p>
   </li>
 }
@@ -93,6 +95,15 @@ view TenantsDossier() {
     <ul class="sketch rumors" aria-label="Rumors">
       for rumor in rumors(game.week.board) { <li>{rumor}</li> }
     </ul>
+    <Standings person={:tenant}/>
     <p class="doorstep">{doorstep(:tenant)}</p>
+  </li>
+}
+
+view YourDossier() {
+  <li class="dossier" data-person="you">
+    <header><Portrait person={:you}/><h3>"You"</h3></header>
+    <Standings person={:you}/>
+    <p class="doorstep">"You're in Flat 3. {doorstep(:you)}"</p>
   </li>
 }

@@ -11,7 +11,8 @@ test "a dossier says what its resident notices and does, and what's at their doo
   expect tab.texts(css("[data-person=dex] .temper li"))
     == ["Cross: answers", "Kind: retaliates", "Pro-kettle: bakes"]
   expect tab.texts(css("[data-person=dex] .doorstep")) == ["On the doorstep: 1 cake and 2 pranks."]
-  expect tab.texts(css(".your-doorstep")) == ["You're in Flat 3. Nothing on the doorstep."]
+  expect tab.texts(css("[data-person=you] .doorstep"))
+    == ["You're in Flat 3. Nothing on the doorstep."]
   expect tab.has_text(css(".believers"), "Nobody believes in them yet.")
 }
 
