@@ -57,6 +57,12 @@ pub fn deeds_before(week: Week, id: Size) -> List<Deed> {
   earlier + react(week.origins[id - 1], week.board.notes[id - 1], earlier)
 }
 
+// No cake passes between enemies, in either direction, so they stay enemies.
+pub proof fn enemies_never_make_up(week: Week, id: Size, one: Person, other: Person) {
+  require id < week.origins.size and standing(deeds_before(week, id), one, other) <= -2
+  claim standing(deeds_before(week, id + 1), one, other) <= -2
+}
+
 // The morning never says that someone pins up an answer unless it's on the board, in their words.
 pub proof fn answers_go_up(earlier: Week, move: Move, week: Week, deed: Deed) {
   require week.follows(earlier, move)

@@ -1,7 +1,7 @@
 // How two people stand with each other, going by what they've left at each other's doors.
 import ./deeds { Deed }
 import ./messages { Reaction }
-import ./people { Person }
+import ./people { Person, everyone }
 
 pub type Terms = friends | neutral | enemies
 
@@ -54,4 +54,36 @@ pub fn terms(deeds: [Deed], one: Person, other: Person) -> Terms {
 pub proof fn standings_are_mutual(deeds: [Deed], one: Person, other: Person) {
   claim standing(deeds, one, other) == standing(deeds, other, one)
   claim standing(deeds, one, one) == 0
+}
+
+pub data Pair { one: Person, other: Person }
+
+const pairs: List<Pair> = pair_up(everyone)
+
+fn pair_up(group: [Person]) -> List<Pair> {
+  var found = List<Pair>()
+  for at, one in group {
+    for other in group[at + 1..] { found.push(Pair { one, other }) }
+  }
+
+  found
+}
+
+// Any two people are a pair just once.
+claim every one: Person {
+  every other: Person {
+    pairs.count(it => it == Pair { one, other } or it == Pair { one: other, other: one })
+      == if one == other { 0 } else { 1 }
+  }
+}
+
+// The pairs whom some more deeds leave on different terms.
+pub fn changed_pairs(earlier: [Deed], now: [Deed]) -> List<Pair> {
+  claim every pair: Pair {
+    result.has(pair)
+      == (pairs.has(pair)
+        and terms(earlier, pair.one, pair.other) != terms(now, pair.one, pair.other))
+  }
+
+  pairs.filter(pair => terms(earlier, pair.one, pair.other) != terms(now, pair.one, pair.other))
 }

@@ -1,5 +1,5 @@
 .morning { display: grid; grid-template-columns: 240px minmax(0, 1fr); gap: 0.8rem 1.4rem }
-header, .new-notes { grid-column: 1 / -1 }
+header, .gossip, .new-notes { grid-column: 1 / -1 }
 header { display: flex; flex-wrap: wrap; align-items: center; justify-content: space-between; gap: 0.6rem }
 .yours { display: grid; gap: 1rem; rotate: -2deg; align-self: start; margin-top: 0.4rem }
 
@@ -22,6 +22,8 @@ header { display: flex; flex-wrap: wrap; align-items: center; justify-content: s
 .delivery { --portrait: 2rem; display: flex; align-items: center }
 .delivery :global(.gift-icon) { width: 2.4rem }
 .why { flex-direction: column; gap: 3px; height: auto; padding: 0.4rem 0.5rem 0.25rem; font-size: 0.8rem }
+
+.gossip { display: grid; gap: 4px; padding: 0.5rem; border-radius: 8px; background: var(--parchment); font-size: 0.9rem; line-height: 1.25 }
 
 .new-notes { display: flex; flex-wrap: wrap; justify-content: center; gap: 1rem 1.6rem; padding: 0.9rem 0.9rem 0.5rem; border-radius: 8px; background: var(--parchment) }
 figure { width: 232px; margin: 0 }

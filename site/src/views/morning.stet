@@ -4,13 +4,15 @@ import ../art/faces { Portrait, mood_for }
 import ../art/gifts { GiftIcon }
 import ../game
 import ../rules/board { Pinned }
-import ../rules/deeds { Deed, deeds_over }
+import ../rules/deeds { Deed, deeds_before, deeds_over }
 import ../rules/people { Landing, Resident }
+import ../rules/standing { Terms, changed_pairs, terms }
 import ./cast { character }
 import ./magnifier { NoteButton, inspect_guess }
 import ./stamps { Stamps }
-import ./phrases { conclusion, day, door_of, listed }
+import ./phrases { conclusion, day, door_of, listed, names_of }
 import ./pips { Pips }
+import ./standings { Standing }
 
 pub view Morning() {
   // The player's note is always the night's first.
@@ -35,6 +37,7 @@ pub view Morning() {
         <Reaction pinned={yours} deed={deed} order={index}/>
       }
     </ul>
+    <Gossip yours={yours}/>
     if @notes.size > 1 { <NewNotes notes={@notes[1..]}/> }
   </div>
 }
@@ -84,6 +87,28 @@ fn describe(deed: Deed) -> Text {
     :prank(_) => "Retaliates with {who.prank} at {door}."
     :answer(_) => "Pins up an answer."
   }
+}
+
+view Gossip(yours: Pinned) {
+  live changed = changed_pairs(deeds_before(game.week, yours.id), game.deeds)
+
+  if @changed.is_empty() { return }
+  <section class="gossip" aria-label="Friends and enemies">
+    for index, pair in @changed key index {
+      <Standing one={pair.one} other={pair.other}>
+        <Portrait person={pair.one}/>
+        <Portrait person={pair.other}/>
+        <strong>"{names_of(pair)} {news(terms(game.deeds, pair.one, pair.other))}"</strong>
+      </Standing>
+    }
+  </section>
+}
+
+// Enemies never make up, so a pair who are newly neutral were friends.
+table news(now: Terms) -> Str {
+  :friends => "are now friends"
+  :neutral => "are no longer friends"
+  :enemies => "are now enemies"
 }
 
 view NewNotes(notes: [Pinned]) {

@@ -1,6 +1,6 @@
-import test_tabs { css, open_tab, role }
+import test_tabs { BrowserTab, css, open_tab, role }
 import ../helpers { open_game, played, spend_night, write }
-import ../rules/plots { crossed_deeds, enemys_confession, framing_dex, grimsbys_kettle }
+import ../rules/plots { crossed_deeds, enemys_confession, framing_dex, grimsbys_kettle, two_allies }
 
 with test_tabs
 
@@ -79,4 +79,41 @@ test "of two who bake for one suspect, only the enemy eats theirs" {
   tab = open_game(played(grimsbys_kettle, enemys_confession))
   expect tab.texts(css(".deed"))[2] == "Leaves an experimental brownie at Dr. Rao's door."
   expect tab.texts(css(".deed"))[4] == "Eats a red velvet cake rather than leave it for an enemy."
+}
+
+fn gossip(tab: BrowserTab) -> List<Text> { tab.texts(css(".gossip summary")) }
+
+test "a morning announces just the pairs whose terms it changed" {
+  set_time_limit(120s)
+  tab = open_game(played(grimsbys_kettle, []))
+  write(tab, ["Review it", "Write like Dex"])
+  expect tab.is_visible("Tuesday morning") and tab.count(css(".gossip")) == 0
+  tab.click("Wait for nightfall")
+  write(tab, ["Request Wagner"])
+  expect gossip(tab) == [
+    "Mr. Grimsby and Dex are now enemies −2",
+    "Dex and Dr. Rao are now enemies −2",
+    "Dex and Madame Valeska are now friends +2",
+  ]
+  tab.click("Wait for nightfall")
+  write(tab, ["Complain"])
+  expect gossip(tab) == ["Dex and Madame Valeska are no longer friends +1"]
+}
+
+test "a prank and a cake on one morning are counted together, and make no enemies" {
+  tab = open_game(played(grimsbys_kettle, crossed_deeds))
+  expect gossip(tab) == ["Dex and Madame Valeska are now friends +2"]
+}
+
+test "the last morning can still end a friendship" {
+  tab = open_game(played(grimsbys_kettle, enemys_confession))
+  expect gossip(tab) == ["Mr. Grimsby and Dr. Rao are no longer friends +1"]
+}
+
+test "your pairs are announced, and so are the tenant's" {
+  tab = open_game(played(grimsbys_kettle, two_allies[..2]))
+  expect gossip(tab)[..2]
+    == ["You and Mrs. Pym are now friends +2", "You and Dex are now enemies −2"]
+  other = open_game(played(grimsbys_kettle, two_allies[..5]), browser: "other")
+  expect gossip(other) == ["Madame Valeska and the attic tenant are now enemies −2"]
 }

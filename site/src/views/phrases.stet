@@ -3,6 +3,8 @@ import unicode
 import ../game
 import ../rules/board { Note }
 import ../rules/people { Person, Resident }
+import ../rules/standing { Pair }
+import ../rules/wording { capitalized }
 import ./cast { character }
 
 const days: List<Text> = [
@@ -18,6 +20,9 @@ pub fn title_of(note: Note) -> Text {
 }
 
 pub fn name_of(person: Person) -> Text { person.called(name_on_bell()) }
+
+// This begins a sentence.
+pub fn names_of(pair: Pair) -> Text { "{capitalized(name_of(pair.one))} and {name_of(pair.other)}" }
 
 // The name that the player has given the tenant, if any.
 pub fn name_on_bell() -> Text? {
