@@ -58,7 +58,7 @@ pub proof fn standings_are_mutual(deeds: [Deed], one: Person, other: Person) {
 
 pub data Pair { one: Person, other: Person }
 
-const pairs: List<Pair> = pair_up(everyone)
+pub const pairs: List<Pair> = pair_up(everyone)
 
 fn pair_up(group: [Person]) -> List<Pair> {
   var found = List<Pair>()

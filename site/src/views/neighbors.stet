@@ -9,10 +9,20 @@ import ../rules/people { Person, Resident }
 import ../rules/tenant { believers, rumors }
 import ../rules/wording { capitalized }
 import ./cast { character }
+import ./circle { SocialCircle }
 import ./phrases { listed, name_of }
 import ./standings { Standings }
 
 pub view Neighbors() {
+  <div class="alliances">
+    <div class="brief">
+      <h2>"Friends and enemies"</h2>
+      <p>
+        "A pair's standing is the cakes that either has left at the other's door, less the pranks. Open one on the cards below to see what's behind it."
+      </p>
+    </div>
+    <SocialCircle/>
+  </div>
   <div class="brief">
     <h2>"The neighbors"</h2>
     <p>
