@@ -5,6 +5,8 @@ import ./helpers { open_game, played }
 import ./rules/kettle { Kettle }
 import ./rules/messages { Message }
 import ./rules/people { Resident, everyone, your_style }
+import ./rules/plain { plain_forecast }
+import ./rules/plots { popular_owner }
 import ./rules/progress { Progress }
 import ./rules/style { Trait }
 import ./rules/week { Move }
@@ -36,6 +38,9 @@ fn look(tab: BrowserTab, progress: Progress) -> Look {
     screen = screen.replace(habits, "HABITS")
   }
 
+  // The guesses at the clues sway the forecast, which may differ only as those guesses call for.
+  for line in plain_forecast(progress.week(), none) { screen = screen.replace(line, "FORECAST") }
+
   Look {
     lines: screen.lines().filter(line => not may_differ(line)).map(line => Text(line)),
     signs: tab.texts(css(".doorway text")),
@@ -59,9 +64,19 @@ fn looks_in_each_section(progress: Progress, browser: Str) -> List<Look> {
 test "the page is the same whoever owns the kettle, apart from the clues' habits" {
   set_time_limit(120s)
   (nights, is_morning) = each((1, true), (2, true), (3, false), (4, true), (6, true), (7, false))
+  expect_same_looks(moves[..nights], is_morning)
+}
+
+test "an owner makes friends and enemies just as an innocent resident would" {
+  set_time_limit(120s)
+  (nights, is_morning) = each((4, true), (7, false))
+  expect_same_looks(popular_owner[..nights], is_morning)
+}
+
+fn expect_same_looks(so_far: [Move], is_morning: Bool) {
   var seen = List<List<Look>>()
   for at, owner in Resident.all {
-    var progress = played(Kettle { owner, tell: Trait.all[(at + nights) % 5] }, moves[..nights])
+    var progress = played(Kettle { owner, tell: Trait.all[(at + so_far.size) % 5] }, so_far)
     if not is_morning { progress.end_morning() }
     seen.push(looks_in_each_section(progress, owner.name))
     expect seen[at] == seen[0]

@@ -50,3 +50,11 @@ pub fn plain_vote(week: Week, voter: Resident, accusation: Person?) -> Person? {
 
   leader
 }
+
+// Those votes, as the page words them.
+pub fn plain_forecast(week: Week, accusation: Person?) -> List<Text> {
+  Resident.all.map(voter => match plain_vote(week, voter, accusation) {
+    some(accused) => "{voter.title} would accuse {accused.called(none)}"
+    none => "{voter.title} would abstain"
+  })
+}

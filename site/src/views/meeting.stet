@@ -2,6 +2,7 @@
 import ../draft
 import ../game
 import ../rules/style { Trait }
+import ./forecast { Forecast }
 import ./hall { Hall }
 import ./magnifier { NoteButton }
 import ./phrases { name_of }
@@ -20,6 +21,7 @@ pub view Meeting() {
       chosen={draft.accused}
       on.choose={draft.choose_accused(value)}
     />
+    <Forecast accusation={draft.accused}/>
     <div class="clues">
       <div class="hint">
         <p>

@@ -10,6 +10,7 @@ import ../rules/tenant { believers, rumors }
 import ../rules/wording { capitalized }
 import ./cast { character }
 import ./circle { SocialCircle }
+import ./forecast { Forecast }
 import ./phrases { listed, name_of }
 import ./standings { Standings }
 
@@ -22,6 +23,7 @@ pub view Neighbors() {
       </p>
     </div>
     <SocialCircle/>
+    if game.stage != :reveal { <Forecast accusation={none}/> }
   </div>
   <div class="brief">
     <h2>"The neighbors"</h2>

@@ -1,0 +1,107 @@
+import test_tabs { BrowserTab, css, role }
+import ../helpers { grimsbys_meeting, open_game, open_neighbors, played }
+import ../rules/kettle { Kettle }
+import ../rules/people { everyone }
+import ../rules/plain { plain_forecast }
+import ../rules/plots { crossed_deeds, framing_dex, popular_owner, two_allies }
+import ../rules/wording { capitalized }
+
+with test_tabs
+
+fn forecast(tab: BrowserTab) -> List<Text> { tab.texts(css(".forecast span")) }
+
+// What's written under each resident's forecast.
+fn marks(tab: BrowserTab) -> List<Text> {
+  [1, 2, 3, 4, 5].map(row => tab.texts(css(".forecast li:nth-child({row}) small")).join(""))
+}
+
+test "Neighbors says whom each resident would accuse" {
+  expect forecast(open_neighbors(framing_dex[..2])) == [
+    "Mr. Grimsby would accuse Dex",
+    "Mrs. Pym would accuse Dex",
+    "Dex would accuse Mrs. Pym",
+    "Dr. Rao would accuse Dex",
+    "Madame Valeska would accuse Dr. Rao",
+  ]
+}
+
+test "a resident spares a friend only while the friendship lasts" {
+  expect forecast(open_neighbors(framing_dex))[4] == "Madame Valeska would accuse Dex"
+}
+
+test "with no notes, or only a friend's, a resident would abstain" {
+  expect forecast(open_neighbors(crossed_deeds[..each(0, 2)]))[4] == "Madame Valeska would abstain"
+}
+
+test "with no seat chosen the meeting goes by the notes, as Neighbors does until the accusation" {
+  set_time_limit(120s)
+  on_the_notes: List<Text> = [
+    "Mr. Grimsby would accuse Mrs. Pym",
+    "Mrs. Pym would accuse Dex",
+    "Dex would accuse Mrs. Pym",
+    "Dr. Rao would accuse Mr. Grimsby",
+    "Madame Valeska would accuse the attic tenant",
+  ]
+  tab = open_game(grimsbys_meeting(two_allies))
+  expect forecast(tab) == on_the_notes and tab.texts(css(".prospect")).join("") == ""
+  tab.click(role(:radio, "Madame Valeska"))
+  expect forecast(tab) != on_the_notes
+  tab.click(role(:tab, "Neighbors"))
+  expect forecast(tab) == on_the_notes
+  expect marks(tab) == ["", "Your friend", "", "Your friend", ""]
+  tab.click(role(:tab, "Meeting"))
+  tab.click("Accuse Madame Valeska")
+  tab.click(role(:tab, "Neighbors"))
+  expect tab.count(css(".forecast")) == 0 and tab.count(css(".ring")) == 1
+}
+
+test "the meeting forecasts the votes and the verdict for the chosen seat" {
+  set_time_limit(120s)
+  (follower, loner) = ("Your friend, following you", "Your friend, but going by the notes")
+  tab = open_game(grimsbys_meeting(two_allies))
+  for (seat, pyms, pyms_mark, raos_mark, outcome) in [
+    (
+      "Mr. Grimsby",
+      "Mr. Grimsby",
+      follower,
+      follower,
+      "The meeting would blame Mr. Grimsby, with 3 of the 6 votes.",
+    ),
+    ("Dr. Rao", "Dr. Rao", follower, loner, "The vote would be tied."),
+    ("You", "Dex", loner, loner, "The meeting would blame Mrs. Pym, with 2 of the 6 votes."),
+  ] {
+    tab.click(role(:radio, seat))
+    expect forecast(tab) == [
+      "Mr. Grimsby would accuse Mrs. Pym",
+      "Mrs. Pym would accuse {pyms}",
+      "Dex would accuse Mrs. Pym",
+      "Dr. Rao would accuse Mr. Grimsby",
+      "Madame Valeska would accuse the attic tenant",
+    ]
+    expect marks(tab) == ["", pyms_mark, "", raos_mark, ""]
+    expect tab.texts(css(".prospect")) == [outcome]
+  }
+}
+
+test "for any seat, and whoever owns the kettle, the reveal is the same as the last forecast" {
+  set_time_limit(120s)
+  seat = each(0..7)
+  var progress =
+    played(Kettle { owner: Resident.all[seat % 5], tell: :pen }, each(two_allies, popular_owner))
+  progress.end_morning()
+  tab = open_game(progress)
+  tab.click(role(:radio, capitalized(everyone[seat].called(none))))
+  (promised, outcome) = (forecast(tab), tab.texts(css(".prospect"))[0])
+  expect promised == plain_forecast(progress.week(), everyone[seat])
+
+  tab.click(css(".hint button"))
+  votes =
+    tab.texts(css(".votes span"))[..5].map(it => it.replace("suspected nobody else, and ", ""))
+  expect votes == promised.map(
+    it => it.replace("would accuse", "accused").replace("would abstain", "abstained")
+  )
+  (heading, count) = outcome.cut_text(", with ")
+  expect tab.texts(css("h2"))
+    == [heading.replace("would blame", "blames").replace("would be tied.", "is tied")]
+  if count is some(share) { expect tab.has_text(css(".outcome"), "With {share}") }
+}
