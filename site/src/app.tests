@@ -98,6 +98,28 @@ test "a game that the first version saved still opens on the same morning" {
   expect tab.texts(css("figcaption")) == ["Dex's answer", "Dr. Rao's answer"]
 }
 
+test "a game that a lone confession won, before there were standings, is counted by the new rules" {
+  phantoms = `{"paper":"mourning","pen":"cuttings","greeting":"mortals","phrasing":"ominous","punctuation":"shouting"}`
+  raos =
+    `{"paper":"graph","pen":"pencil","greeting":"fyi","phrasing":"clinical","punctuation":"dashes"}`
+  moves = ["complain", "threaten", "insinuate", "invite", "earplugs", "comfort"]
+      .map(message => `{"message":"` + message + `","style":` + phantoms + `,"landing":"top"},`)
+      .join("")
+    + `{"message":"confess","style":`
+    + raos
+    + `,"landing":"lobby"}`
+  tab = open_tab("/")
+  tab.store(
+    :local,
+    "game",
+    `{"kettle":{"owner":"grimsby","tell":"paper"},"moves":[`
+      + moves
+      + `],"is_morning":false,"accusation":"you","tenant_name":""}`,
+  )
+  tab.reload()
+  expect tab.is_visible("You accused yourself") and tab.is_visible("Mrs. Pym accused Dex")
+}
+
 test "when two tabs pin up a note at once, the first note stands" {
   kettle = Kettle { owner: :rao, tell: :pen }
   tab = open_game(played(kettle, []))
@@ -329,6 +351,20 @@ test "the desk suggests mischief that hasn't been managed yet" {
   expect tab.has_text(css(".idea"), "on the same real neighbor")
 }
 
+test "each night teaches one more thing about friends, enemies and the vote" {
+  (nights_played, lesson) = each(
+    (0, "Two more cakes than pranks make a pair friends"),
+    (1, "A friend of yours will vote as you do"),
+    (2, "Nobody leaves cake for an enemy"),
+    (3, "as two against an enemy, and for nothing against a friend"),
+    (4, "the latest note settles a tie"),
+    (5, "Being an enemy isn't enough"),
+    (6, "A confession counts as three with the enemies"),
+  )
+  tab = open_game(game_at(:night, motley_week(nights_played)))
+  expect tab.has_text(css(".politics"), lesson)
+}
+
 test "a double click pins one note, and doesn't skip its morning" {
   tab = open_tab("/")
 
@@ -414,7 +450,8 @@ const widest_name = "WWWWWWWWWWWWWWWWWWWWWW"
 
 fn expect_name_to_fit(tab: BrowserTab) {
   expect not tab.overflows_horizontally(css("html"))
-  holders = css(":is(.panel, dialog) :is(h2, h3, p, li, label, button, .account)", showing: "WWW")
+  holders =
+    css(":is(.panel, dialog) :is(h2, h3, p, li, label, button, summary, .account)", showing: "WWW")
   expect tab.count(holders) == 0 or not tab.overflows_horizontally(holders)
 }
 

@@ -1,4 +1,5 @@
 .desk { display: grid; grid-template-columns: minmax(0, 1fr) 290px; gap: 0.7rem 1.5rem }
+.brief .politics { margin-top: 0.4rem; color: var(--ink) }
 .preview { grid-area: 1 / 2 / 3; rotate: 1.5deg }
 .style, .send, .idea { grid-column: 1 / -1 }
 

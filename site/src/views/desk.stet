@@ -20,6 +20,7 @@ pub view Desk() {
         <h2>"{day(game.night)} night, 3 a.m."</h2><ListenButton night={game.night}/>
       </div>
       <p>{advice(game.night)}</p>
+      <p class="politics">{politics(game.night)}</p>
     </div>
     <div class="preview"><Sheet note={draft.move.note(game.night)}/></div>
     <Messages/>
@@ -48,8 +49,18 @@ table advice(night: Int) -> Str {
   3    => "Mozart, with all the high notes. The attic is empty, but a note that looks like nobody's has to have come from somewhere."
   4    => "Bizet again, but louder. Your neighbors remember every note under the name that they gave it, so one wrong guess can lead to another."
   5    => "Wagner. The windows are humming. People only read as far as their own landing, so pin a note higher to keep it from those below."
-  6    => "Puccini: none shall sleep. At the meeting, everyone will vote against whoever they think has been taking the kettle's side."
-  else => "Verdi, and an encore. This is your last note before the residents' meeting, and a confession counts three times over, whoever seems to have made it."
+  6    => "Puccini: none shall sleep. At the meeting, each neighbor has one vote, and so do you. The most votes convict, and a tie convicts nobody."
+  else => "Verdi, and an encore. This is your last note before the residents' meeting, and the morning's cakes and pranks will come in time to count."
+}
+
+table politics(night: Int) -> Str {
+  1    => "Cakes and pranks add up. Two more cakes than pranks make a pair friends, and two more pranks than cakes make them enemies."
+  2    => "A friend of yours will vote as you do at the meeting, unless you accuse them or one of their friends, yourself included. To get cake, write like yourself."
+  3    => "Pranks can end a friendship, but enemies never make up. Nobody leaves cake for an enemy: they eat it."
+  4    => "A neighbor who isn't following you will vote by the pro-kettle notes. Each counts as one against whoever they blame for it, as two against an enemy, and for nothing against a friend."
+  5    => "By the notes, a neighbor accuses whoever else has the most against them, and the latest note settles a tie. Neighbors says whom each would accuse so far."
+  6    => "Being an enemy isn't enough without a pro-kettle note, so you may have to forge one. With nothing against anyone else, a neighbor abstains."
+  else => "A confession counts as three with the enemies of whoever seems to have made it. With their friends it counts for nothing, and with anyone else as one."
 }
 
 view Messages() {
