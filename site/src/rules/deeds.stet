@@ -2,7 +2,7 @@
 import ./board { Pinned }
 import ./messages { Reaction, Response, response, temper }
 import ./people { Person, Resident }
-import ./standing { standing, terms }
+import ./standing { is_left, standing, standings_are_mutual, terms }
 import ./week { Move, Origin, Week }
 
 // `door` is the suspect's. A cake that's eaten never gets there.
@@ -61,6 +61,24 @@ pub fn deeds_before(week: Week, id: Size) -> List<Deed> {
 pub proof fn enemies_never_make_up(week: Week, id: Size, one: Person, other: Person) {
   require id < week.origins.size and standing(deeds_before(week, id), one, other) <= -2
   claim standing(deeds_before(week, id + 1), one, other) <= -2
+
+  (earlier, latest) = (deeds_before(week, id), deeds_over(week, week.board.notes[id]))
+  standings_are_mutual(earlier, one, other)
+  prove deeds_before(week, id + 1) == earlier + latest
+  prove every deed in latest { not is_left(deed, :cake, one, other) }
+  prove latest.count(deed => is_left(deed, :cake, one, other)) == 0
+}
+
+// A later night changes nothing that was done, so a note's earlier deeds are last night's.
+pub proof fn deeds_stay_done(earlier: Week, week: Week, id: Size) {
+  require week.keeps(earlier) and id <= earlier.origins.size
+  claim deeds_before(week, id) == deeds_before(earlier, id)
+
+  if id > 0 {
+    deeds_stay_done(earlier, week, id - 1)
+    prove week.origins[id - 1] == earlier.origins[id - 1]
+    prove week.board.notes[id - 1] == earlier.board.notes[id - 1]
+  }
 }
 
 // The morning never says that someone pins up an answer unless it's on the board, in their words.
@@ -82,7 +100,19 @@ pub proof fn answers_go_up(earlier: Week, move: Move, week: Week, deed: Deed) {
 pub fn all_deeds(week: Week) -> List<Deed> {
   claim result == week.board.notes.flat_map(pinned => deeds_over(week, pinned))
 
+  proof deeds_go_note_by_note(week, week.origins.size)
   deeds_before(week, week.origins.size)
+}
+
+proof fn deeds_go_note_by_note(week: Week, id: Size) {
+  require id <= week.origins.size
+  claim deeds_before(week, id)
+    == week.board.notes[..id].flat_map(pinned => deeds_over(week, pinned))
+
+  if id > 0 {
+    deeds_go_note_by_note(week, id - 1)
+    prove week.board.notes[..id] == week.board.notes[..id - 1] + [week.board.notes[id - 1]]
+  }
 }
 
 // Who has left a cake, or a prank, at one door. A resident is listed once for each that they left.

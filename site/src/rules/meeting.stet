@@ -55,6 +55,14 @@ pub fn spared_by(board: Board, deeds: [Deed], voter: Resident) -> List<Person> {
         ))
   }
 
+  prove every person: Person {
+    if case_against(board, voter, person).first() is some(pinned) {
+      board.notes.has(pinned)
+        and pinned.note.stance != :neutral
+        and pinned.blamed_by(voter) == person
+    }
+  }
+
   everyone.filter(
     person => terms(deeds, :neighbor(voter), person) == :friends
       and not case_against(board, voter, person).is_empty()

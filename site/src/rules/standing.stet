@@ -27,7 +27,7 @@ pub fn goodwill(deed: Deed) -> Int {
 }
 
 // Whether a deed is one of these two leaving such a thing for the other, as README.md has it.
-spec fn is_left(deed: Deed, thing: Reaction, one: Person, other: Person) -> Bool {
+pub spec fn is_left(deed: Deed, thing: Reaction, one: Person, other: Person) -> Bool {
   one != other
     and deed.response.reaction() == thing
     and not deed.is_eaten
