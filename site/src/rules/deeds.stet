@@ -65,7 +65,6 @@ pub proof fn enemies_never_make_up(week: Week, id: Size, one: Person, other: Per
   (earlier, latest) = (deeds_before(week, id), deeds_over(week, week.board.notes[id]))
   standings_are_mutual(earlier, one, other)
   prove deeds_before(week, id + 1) == earlier + latest
-  prove every deed in latest { not is_left(deed, :cake, one, other) }
   prove latest.count(deed => is_left(deed, :cake, one, other)) == 0
 }
 
@@ -74,11 +73,7 @@ pub proof fn deeds_stay_done(earlier: Week, week: Week, id: Size) {
   require week.keeps(earlier) and id <= earlier.origins.size
   claim deeds_before(week, id) == deeds_before(earlier, id)
 
-  if id > 0 {
-    deeds_stay_done(earlier, week, id - 1)
-    prove week.origins[id - 1] == earlier.origins[id - 1]
-    prove week.board.notes[id - 1] == earlier.board.notes[id - 1]
-  }
+  if id > 0 { deeds_stay_done(earlier, week, id - 1) }
 }
 
 // The morning never says that someone pins up an answer unless it's on the board, in their words.
@@ -109,10 +104,7 @@ proof fn deeds_go_note_by_note(week: Week, id: Size) {
   claim deeds_before(week, id)
     == week.board.notes[..id].flat_map(pinned => deeds_over(week, pinned))
 
-  if id > 0 {
-    deeds_go_note_by_note(week, id - 1)
-    prove week.board.notes[..id] == week.board.notes[..id - 1] + [week.board.notes[id - 1]]
-  }
+  if id > 0 { deeds_go_note_by_note(week, id - 1) }
 }
 
 // Who has left a cake, or a prank, at one door. A resident is listed once for each that they left.
