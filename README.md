@@ -94,7 +94,8 @@ lives, what they notice, how they write and what their temper is.
 
 - Everyone who passes an unsigned note makes one guess about it. Nobody reads above their own landing.
 - Only the styles and signatures that a reader has seen sway their guess. Changing what any note
-  says, or anything about a note that's upstairs or still to come, leaves the guess the same.
+  says, or anything about a note that's upstairs or still to come, leaves the guess the same. So no
+  standing sways one.
 - Every guess points to an earlier note that its reader passed, scored as rule 1 says. No note that
   they had passed scores higher, and no later one ties. With two points or more, the suspect is
   whoever they blamed for that note. Otherwise it's the attic tenant.
@@ -105,8 +106,8 @@ lives, what they notice, how they write and what their temper is.
   one, then on nights 2, 4 and 6 the owner's note, and nothing else.
 - An answer is its writer's reply to that night's message, on the same landing. It's in their own
   style, apart from the habit that they never notice, which is your note's.
-- Each reader of your note does one thing about it, as their temper says, at their suspect's door. If
-  that's to answer, the answer is on the board.
+- Each reader of your note does one thing about it, as their temper says, and means it for their
+  suspect. If that's to answer, the answer is on the board.
 - Each note has one author. Yours is you, an answer's is its writer, a disguised note's is the owner,
   and a signature is never false. The tenant is never an author. The reveal's list for a person has
   each of their notes once, and no others.
@@ -117,6 +118,16 @@ lives, what they notice, how they write and what their temper is.
 - The compiler refuses any view but the "Pin it up" button that asks the game to pin a note, and any
   but the accusation's button that asks it to accuse. Which presses set those off is only tested.
 
+**Friends and enemies**
+
+- A standing is the cakes less the pranks that either has left at the other's door, and is the same from
+  both sides. Answers, eaten cakes and things at one's own door aren't in it. The list behind it has
+  just those cakes and pranks, in order. Friends are at 2 or more, and enemies at −2 or less.
+- A cake is eaten exactly when its baker and their suspect were enemies before that note went up.
+  Nothing else is eaten, no later night changes what was done, and enemies stay enemies.
+- Given the deeds before a morning and after it, the pairs to announce are just those whose terms
+  differ. That the morning compares the right two lists is only tested.
+
 **The mystery and the meeting**
 
 - By the meeting, all three of the owner's notes are up. Exactly one habit is in all three, and the
@@ -125,10 +136,15 @@ lives, what they notice, how they write and what their temper is.
   never before. The compiler refuses a view that reads the owner out of the week or the save. It
   doesn't stop one that works the owner out, from the clues or by comparing the week with ones that it
   builds.
-- No resident accuses themselves, or anyone they suspect less than somebody else, and they abstain
-  only if they suspect nobody else. A confession counts as three notes. Between equal suspects, the
-  accused is the one whom they blame for the latest pro-kettle note.
+- No resident votes against themselves or a friend, whomever you accuse. Unless they're following you,
+  they accuse nobody without a pro-kettle note, not even an enemy.
+- A resident follows your vote exactly when they're your friend, and you accuse neither them nor a
+  friend of theirs. Otherwise they go by the notes, each of which counts as rule 8 says.
+- By the notes, nobody accuses someone they suspect less than somebody else, and they abstain only if
+  they have nothing against anyone else. Between equal suspects, the accused is the one whom they blame
+  for the latest pro-kettle note.
 - A voter's evidence is the pro-kettle notes that they passed and blamed on the accused, and no others.
+  Those whom they spared are just the friends whom they blamed for such a note.
 - Each resident's vote, and yours, is counted once. Whoever has more than anyone else is convicted, and
   a tie convicts nobody.
 
@@ -143,7 +159,12 @@ lives, what they notice, how they write and what their temper is.
   follows each reader's guesses back to a signed note.
 - That the reveal shows the proved authors, at both ends of every string, for one whole week.
 - That nothing but the clues hints at the owner. Games with different owners are compared for their
-  words and faces, and a resident who sees their own hand says the same whether guilty or not.
+  words and faces, and a resident who sees their own hand says the same whether guilty or not. The
+  forecast may differ, but only as the guesses at the clues call for.
+- That the page shows the proved standings, from 0 in a new week. For two whole weeks, every one is
+  opened and added up. The picture's lines are traced to their faces, and its names measured on a phone.
+- That the reveal's votes and verdict are the last forecast's, for every seat in two weeks. Both call
+  the same proved functions.
 - That a note on the meeting's board tells just what it does on the Noticeboard, for one whole week.
 - That a new week can have any owner and any giveaway, for a newcomer and after starting over.
 - That Enter on a tile or a seat only chooses it, and that "Start over" asks first.
@@ -153,7 +174,8 @@ lives, what they notice, how they write and what their temper is.
   saving, reloading, two tabs at once, a tab that has fallen behind, the fit of the sections and of a
   long name on a phone, and that the keyboard's focus stays in sight at the desk.
 
-Generated weeks are also compared with a second version of guessing that's written separately.
+Generated weeks are also compared with second versions of guessing, standings and voting, which are
+written separately.
 
 The tests check that the arias play and are in a kettle's range. Nobody has listened to them.
 
@@ -165,5 +187,6 @@ handwriting is the page's own, drawn from the strokes in art/alphabet.txt, so it
 A view is given the owner only by `game.solution`, and only game.stet may use the browser's storage.
 
 The page uses Stet's look, icons, tabs, dialogs and tooltips. It leaves out extra/data_table, since
-its only grid is a set of radio buttons and has no records to sort or filter. It also leaves out
-toasts, since a morning's news should stay until it has been read.
+its only grid is a set of radio buttons and has no records to sort or filter. The standings and the
+forecast are short lists with no columns, and a standing opens as the browser's own `<details>`. It also
+leaves out toasts, since a morning's news should stay until it has been read.
