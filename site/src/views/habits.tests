@@ -31,5 +31,9 @@ test "away from the desk, either of them has the tenant's face" {
   write(tab, [each("Write like A seafarer", "Write like A phantom")])
   expect tab.count(css(".delivery {shadow}")) == 5
   tab.click(role(:tab, "Neighbors"))
-  expect tab.count(css(".dossier {shadow}")) == 1 and tab.count(css("[data-guise]")) == 0
+
+  // It's on their own card, by the standings of a cake and two pranks, and in the picture.
+  expect [".dossier header", ".standing", ".ring"].map(it => tab.count(css("{it} {shadow}")))
+    == [1, 3, 1]
+  expect tab.count(css("[data-guise]")) == 0
 }
