@@ -7,6 +7,7 @@ pranks make enemies, and both decide how the building votes.
 
 - **At night,** choose a message, a paper, a pen, a greeting, a phrasing and a way to punctuate, and
   a landing to pin it on. Copy a neighbor, mix several, or invent a tenant for the empty attic.
+  "Think it over" says what the note would do to the vote.
 - **In the morning,** see who blamed whom. "Why?" lays your note beside the one it reminded them of.
 - **At the meeting,** everyone votes on whose kettle it is, and every note's true author is revealed.
   The real owner has left three disguised notes, and one habit gives them away.
@@ -52,6 +53,11 @@ It's written in Stet, whose pages are experimental. It has been tried only in Ch
    nobody.
 9. **Friends and enemies never sway a guess, and nothing but the clues hints at the kettle's owner,**
    who follows the same rules as everyone else.
+10. **Thinking it over changes nothing, and counts by the meeting's rules.** It gives a line for each
+    resident: whom they'd accuse by the notes if the note on the desk were pinned, with the cakes and
+    pranks that it would bring. Where Neighbors now says otherwise, the line gives both. It marks those
+    who would be your friend, and those who would stop being one. Nobody is shown accusing themselves
+    or someone who would be their friend, and no line says whom anyone would blame for the note.
 
 The brief left the rest open, and these are the choices made.
 
@@ -69,6 +75,11 @@ The brief left the rest open, and these are the choices made.
 - Until the accusation, Neighbors says how each resident would vote on the notes so far, whichever seat
   is chosen, and marks your friends. The meeting says how they'd vote with the chosen seat, and what
   the verdict would be. The reveal's votes are the same as that last forecast.
+- The lines of "Think it over" start folded each night and after a reload. A look at another section
+  leaves them as they were.
+- Those lines leave out the note that the owner is about to pin on nights 2, 4 and 6, since the guesses
+  at it would hint at the owner before the clue is up (rule 9). So on those nights the morning's votes
+  can differ from the lines, and the desk says so.
 - At the reveal, a vote says that it followed yours, or else lists the notes that the voter holds
   against the accused, by their day, their first words and what they counted for. Each opens that
   voter's guess. A voter who went by the notes, even to abstain, names the friends whom they blamed
