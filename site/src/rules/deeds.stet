@@ -36,7 +36,7 @@ pub fn deeds_over(week: Week, pinned: Pinned) -> List<Deed> {
 }
 
 // Every reader goes by the same earlier deeds, so it doesn't matter who gets up first.
-fn react(origin: Origin, pinned: Pinned, earlier: [Deed]) -> List<Deed> {
+internal fn react(origin: Origin, pinned: Pinned, earlier: [Deed]) -> List<Deed> {
   :yours(message) = origin else return []
   pinned.readings.map(reading => Deed {
     note: pinned.id,

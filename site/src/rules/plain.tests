@@ -30,7 +30,13 @@ pub fn plain_standings(week: Week) -> Map<(Person, Person), Int> {
   scores
 }
 
-pub fn plain_vote(week: Week, voter: Resident, accusation: Person?) -> Person? {
+// The voter can be made to overlook one of the owner's notes, by its night.
+pub fn plain_vote(
+  week: Week,
+  voter: Resident,
+  accusation: Person?,
+  without_clue_of: Int? = none,
+) -> Person? {
   (scores, themselves) = (plain_standings(week), Person.neighbor(voter))
   safe = everyone.filter(it => it == themselves or scores[(themselves, it)] >= 2)
   if accusation is some(accused) and safe.has(:you) and not safe.has(accused) { return accused }
@@ -40,6 +46,7 @@ pub fn plain_vote(week: Week, voter: Resident, accusation: Person?) -> Person? {
   for pinned in week.board.notes {
     suspect = pinned.blamed_by(voter) else continue
     origin = week.origins[pinned.id]
+    if origin == :taunt and pinned.note.night == without_clue_of { continue }
     is_pro_kettle = origin == :taunt or (origin is :yours(message) and message.tone == :fond)
     if not is_pro_kettle or safe.has(suspect) { continue }
     is_enemy = scores[(themselves, suspect)] <= -2

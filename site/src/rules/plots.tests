@@ -8,8 +8,8 @@ import ./week { Move, Week }
 
 pub const grimsbys_kettle = Kettle { owner: :grimsby, tell: :paper }
 
-pub fn week_of(moves: [Move]) -> Week {
-  var week = Week(grimsbys_kettle)
+pub fn week_of(moves: [Move], kettle: Kettle = grimsbys_kettle) -> Week {
+  var week = Week(kettle)
   for move in moves {
     week.play(move) catch _ { panic("a plot's moves are all allowed") }
   }
@@ -49,18 +49,20 @@ pub const enemys_confession =
 // A week to generate. Most of its notes are in two hands, so that cakes and pranks pile up.
 pub data Plot { kettle: Kettle, seed: u32 }
 
-pub fn Plot.week(self) -> Week {
+pub fn Plot.moves(self) -> List<Move> {
   var rng = random.new(@seed)
   var hands = Resident.all.map(it => it.style()) + [your_style, phantom_style]
   var messages = Message.all.map(it => it)
   rng.shuffle(edit hands)
   rng.shuffle(edit messages)
-  var week = Week(@kettle)
+  var moves = List<Move>()
   for message in messages[..7] {
     style = hands[rng.below(2)].borrowing(Trait.all[rng.below(5)], hands[rng.below(4)])
     landing = Landing.all[max(0, rng.below(6) - 3)]
-    week.play(Move { message, style, landing }) catch _ { panic("no message is used twice") }
+    moves.push(Move { message, style, landing })
   }
 
-  week
+  moves
 }
+
+pub fn Plot.week(self) -> Week { week_of(@moves(), kettle: @kettle) }
