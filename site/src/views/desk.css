@@ -1,14 +1,17 @@
 .desk { display: grid; grid-template-columns: minmax(0, 1fr) 290px; gap: 0.7rem 1.5rem }
 .brief .politics { margin-top: 0.4rem; color: var(--ink) }
 .preview { grid-area: 1 / 2 / 3; rotate: 1.5deg }
-.style, .send, .idea { grid-column: 1 / -1 }
+.style, .send, .thoughts, .idea { grid-column: 1 / -1 }
 
 .messages, .landings { display: grid; grid-template-columns: 5.2rem repeat(3, minmax(0, 1fr)); gap: 5px }
 .messages { align-self: end; grid-auto-rows: minmax(2.15rem, auto) }
 .tone { align-self: center; color: var(--faded); font-size: 0.8rem; font-weight: 700 }
 
 .send { display: grid; grid-template-columns: subgrid; padding-top: 0.7rem; border-top: 1px solid var(--rule) }
-.send button { width: 100%; height: auto; min-height: 3rem; font-size: 1.1rem }
+.decide { display: flex; gap: 0.5rem }
+.decide button { height: auto; min-height: 3rem }
+.decide .primary { flex: 1; font-size: 1.1rem }
+.thoughts { scroll-margin-bottom: 0.7rem }
 .landings .landing { flex-direction: column; gap: 3px }
 .readers { --portrait: clamp(0.9rem, 7cqw - 2.1rem, 1.35rem); display: flex; gap: 1px }
 .idea { display: flex; align-items: center; gap: 0.5rem; padding: 0.5rem 0.7rem; border-radius: 7px; background: var(--parchment); font-size: 0.88rem }

@@ -9,8 +9,18 @@ import ../rules/mischief { Mischief }
 import ../rules/people { Landing, readers_of }
 import ./aria { ListenButton }
 import ./choice { Choice }
+import ./forecast { NoteForecast }
 import ./habits { Habits }
 import ./phrases { day }
+
+// This isn't in the desk's view, so that it outlasts a look at Neighbors.
+var is_thinking = false
+
+task fold_for_each_night {
+  restart on game.week
+
+  @is_thinking = false
+}
 
 // This isn't a form, since Enter on any tile would submit one.
 pub view Desk() {
@@ -27,8 +37,11 @@ pub view Desk() {
     <div class="style"><Habits/></div>
     <div class="send">
       <Landings/>
-      <PinButton/>
+      <div class="decide"><PinButton/><ThinkButton/></div>
     </div>
+    if @is_thinking {
+      <div class="thoughts" id="thoughts"><NoteForecast move={draft.move}/></div>
+    }
     if Mischief.all.first_where(it => not game.mischief.has(it)) is some(next) {
       <p class="idea">
         <Icon name={icons.lightbulb}/><span><b>"Some mischief to try. "</b>{next.goal}</span>
@@ -40,6 +53,24 @@ pub view Desk() {
 pub view PinButton() {
   <button class="primary" on.click={game.pin(draft.move)}>
     <Icon name={icons.pin}/>"Pin it up"
+  </button>
+}
+
+view ThinkButton() {
+  // The game and the desk are both kept in storage, so this can't change either.
+  claim never uses Storage
+
+  fn fold_or_unfold() {
+    @is_thinking = not @is_thinking
+    if not @is_thinking { return }
+
+    // The lines are brought into sight, but not so far that the button leaves it.
+    Window.scroll_into_view("thoughts")
+    Window.scroll_into_view("think")
+  }
+
+  <button id="think" aria-expanded={@is_thinking} on.click={fold_or_unfold()}>
+    "Think it over"<Icon name={if @is_thinking { icons.chevron_up } else { icons.chevron_down }}/>
   </button>
 }
 

@@ -1,9 +1,12 @@
 // How the residents would vote, by the same functions that count the real vote.
 import ../art/faces { Portrait }
 import ../game
+import ../rules/kettle { Taunt }
 import ../rules/meeting { ballots, follows, verdict, vote, votes_for }
+import ../rules/outlook { Outlook, outlook }
 import ../rules/people { Person, Resident }
 import ../rules/standing { terms }
+import ../rules/week { Move }
 import ./phrases { name_of }
 
 pub view Forecast(accusation: Person?) {
@@ -29,13 +32,7 @@ view Intention(voter: Resident, accusation: Person?) {
     <Portrait person={:neighbor(voter)}/>
     <div>
       <span>
-        if vote(game.week.board, game.deeds, voter, accusation) is some(accused) {
-          "{voter.title} would accuse "
-          <b>{name_of(accused)}</b>
-        } else {
-          "{voter.title} would "
-          <b>"abstain"</b>
-        }
+        <Vote voter={voter} accused={vote(game.week.board, game.deeds, voter, accusation)}/>
       </span>
       if terms(game.deeds, :neighbor(voter), :you) == :friends {
         <small>
@@ -50,8 +47,57 @@ view Intention(voter: Resident, accusation: Person?) {
   </li>
 }
 
+view Vote(voter: Resident, accused: Person?) {
+  if accused is some(person) {
+    "{voter.title} would accuse "
+    <b>{name_of(person)}</b>
+  } else {
+    "{voter.title} would "
+    <b>"abstain"</b>
+  }
+}
+
 fn prospect(accusation: Person) -> Text {
   cast = ballots(game.week.board, game.deeds, accusation)
   guilty = verdict(cast) else return "The vote would be tied."
   "The meeting would blame {name_of(guilty)}, with {votes_for(cast, guilty)} of the {cast.size} votes."
+}
+
+// The votes as they'd be with tonight's note on the board.
+pub view NoteForecast(move: Move) {
+  <section class="forecast" aria-label="If you pin this note">
+    <h3>"By the notes, if you pin this one"</h3>
+    <ul>
+      for voter in Resident.all {
+        <Swing voter={voter} line={outlook(game.week.board, game.deeds, move, game.night, voter)}/>
+      }
+    </ul>
+    if Taunt.all.any(taunt => taunt.night == game.night) {
+      <p class="caveat">
+        "The kettle's owner will write tonight too. That note isn't counted here, and may turn a vote."
+      </p>
+    }
+  </section>
+}
+
+view Swing(voter: Resident, line: Outlook) {
+  <li>
+    <Portrait person={:neighbor(voter)}/>
+    <div>
+      <span>
+        <Vote voter={voter} accused={line.accused}/>
+        if line.accused != line.accused_now { ", " <em>"instead of {former_vote(line)}"</em> }
+      </span>
+      match line.friendship {
+        :friend => <small>"Would be your friend"</small>
+        :lost_friend => <small class="lost">"Would stop being your friend"</small>
+        :no_friend => {}
+      }
+    </div>
+  </li>
+}
+
+fn former_vote(line: Outlook) -> Text {
+  person = line.accused_now else return "abstaining"
+  if line.accused is none { "accusing {name_of(person)}" } else { name_of(person) }
 }
