@@ -83,6 +83,24 @@ fn expect_same_looks(so_far: [Move], is_morning: Bool) {
   }
 }
 
+test "thinking over Tuesday's note tells nothing of the clue that's about to go up" {
+  set_time_limit(120s)
+  var thoughts = Set<Text>(), mornings = Set<List<Text>>()
+  for at, owner in Resident.all {
+    tab = open_game(played(Kettle { owner, tell: Trait.all[at] }, moves[..1]), browser: owner.name)
+    for press in ["Wait for nightfall", "Review it", "Think it over"] { tab.click(press) }
+    expect tab.count(css(".forecast li")) == 5
+    thoughts.add(tab.screen())
+    tab.click("Pin it up")
+    tab.click(role(:tab, "Neighbors"))
+    mornings.add(tab.texts(css(".forecast li")))
+    tab.close()
+  }
+
+  // The clue does turn votes, so counting it would have told the owners apart.
+  expect thoughts.size == 1 and mornings.size > 1
+}
+
 test "a resident who sees their own hand in a note says the same, whether or not they wrote it" {
   set_time_limit(120s)
   var guilty = 0, innocent = 0
