@@ -65,7 +65,7 @@ h2, h3 { font-family: var(--font-heading) }
 }
 
 .toolbar { display: flex; align-items: center; border-bottom: 1px solid var(--rule) }
-.panel [role="tablist"] { flex: 1; min-width: 0; border: 0; box-shadow: none }
+.panel [role="tablist"] { flex: 1; flex-wrap: wrap; min-width: 0; border: 0; box-shadow: none }
 .panel [role="tab"] { font-size: 0.95rem }
 .panel [role="tabpanel"] { padding-top: 0.7rem }
 
@@ -84,6 +84,10 @@ h2, h3 { font-family: var(--font-heading) }
   .masthead { position: static }
   .panel { padding-inline: 0.75rem }
   .panel h2 { font-size: 1.35rem }
+
+  /* The four tabs need nearly all of a phone's width. Where they still don't fit, they wrap. */
+  .toolbar { margin-inline: -0.5rem }
+  .toolbar > button { padding-inline: 0.5rem }
   .panel [role="tablist"] { justify-content: space-between; gap: 0 }
   .panel [role="tab"] { padding-inline: 0.2rem; font-size: 0.8rem }
 }

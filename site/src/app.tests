@@ -5,6 +5,7 @@ import ./helpers { open_game, play_week, played, spend_night, write }
 import ./rules/kettle { Kettle }
 import ./rules/messages { Message }
 import ./rules/people { Resident, your_style }
+import ./rules/plots { all_the_mischief, grimsbys_kettle }
 import ./rules/progress { Progress, Stage }
 import ./rules/style { Trait }
 import ./rules/week { Move }
@@ -434,6 +435,27 @@ test "every section fits a phone" {
   for section in ["Neighbors", "Noticeboard", "Mischief 1/10", "Night 1 of 7"] {
     tab.click(role(:tab, section))
     expect not tab.overflows_horizontally(css("html"))
+  }
+}
+
+test "all four tabs are whole on a phone, and in one row from 360 pixels" {
+  set_time_limit(120s)
+  (nights_played, story, mischief) =
+    each((6, "Night 7 of 7", "Mischief 7/10"), (7, "Meeting", "Mischief 10/10"))
+  var progress = played(grimsbys_kettle, all_the_mischief[..nights_played])
+  progress.end_morning()
+  progress.accuse(:neighbor(:grimsby))
+  tab = open_game(progress)
+  names = [story, "Noticeboard", "Neighbors", mischief]
+  for width in [360, 320] {
+    tab.resize(width, 740)
+    for name in names {
+      tab.click(role(:tab, name))
+      expect not tab.overflows_horizontally(css("html, [role=tablist], [role=tab]"))
+      boxes = tab.bounding_boxes(css(".toolbar [role=tab]"))
+      expect boxes.size == 4 and not boxes.any(box => box.overlaps(tab.bounding_box("Start over")))
+      if width == 360 { expect boxes.all(box => box.y == boxes[0].y) }
+    }
   }
 }
 

@@ -1,6 +1,7 @@
 import ./kettle { Kettle }
 import ./messages { Message }
 import ./people { Landing, phantom_style, seafarer_style, your_style }
+import ./plots { all_the_mischief, patchwork, week_of }
 import ./style { Style }
 import ./week { Move }
 
@@ -15,8 +16,6 @@ fn gains(
   week.play(Move { message, style, landing })
   managed(week, none).filter(mischief => not before.has(mischief))
 }
-
-const patchwork = Style { ..seafarer_style, paper: :floral, pen: :marker, punctuation: :semicolons }
 
 test "each kind of mischief comes on the night that earns it, whoever owns the kettle" {
   kettle = Kettle { owner: Resident.all[each(0..5)], tell: Trait.all[each(0..5)] }
@@ -73,30 +72,6 @@ test "a cake that's eaten doesn't return one that was left" (kettle: Kettle) {
 
 test "all the mischief can be managed in one week, whoever owns the kettle" {
   kettle = Kettle { owner: Resident.all[each(0..5)], tell: Trait.all[each(0..5)] }
-  diva = Style { ..Resident.valeska.style(), paper: :notepad, punctuation: :tidy }
-  clerk = Style {
-    ..Resident.grimsby.style(),
-    paper: :pizza_box,
-    pen: :cuttings,
-    greeting: :dearest,
-  }
-
-  var week = Week(kettle)
-  for move in [
-    Move { message: :complain, style: patchwork, landing: :lobby },
-    Move { message: :invite, style: diva, landing: :top },
-    Move {
-      message: :insinuate,
-      style: Style { ..Resident.pym.style(), paper: :notepad },
-      landing: :lobby,
-    },
-    Move { message: :praise, style: clerk, landing: :lobby },
-    Move { message: :threaten, style: Resident.valeska.style(), landing: :lobby },
-    Move { message: :request, style: seafarer_style, landing: :lobby },
-    Move { message: :confess, style: phantom_style, landing: :lobby },
-  ] {
-    week.play(move)
-  }
-
+  week = week_of(all_the_mischief, kettle: kettle)
   expect managed(week, :neighbor(kettle.owner)) == Mischief.all
 }

@@ -2,7 +2,7 @@
 import random
 import ./kettle { Kettle }
 import ./messages { Message }
-import ./people { Landing, Resident, phantom_style, your_style }
+import ./people { Landing, Resident, phantom_style, seafarer_style, your_style }
 import ./style { Style, Trait }
 import ./week { Move, Week }
 
@@ -45,6 +45,20 @@ pub const lone_confession = written(Message.all[..6], phantom_style, landing: :t
 // She seems to confess after making enemies of Mrs. Pym and Madame Valeska.
 pub const enemys_confession =
   written([:complain, :threaten], Resident.rao.style()) + lone_confession[2..]
+
+pub const patchwork = Style { ..seafarer_style, paper: :floral, pen: :marker, punctuation: :semicolons }
+
+const diva = Style { ..Resident.valeska.style(), paper: :notepad, punctuation: :tidy }
+const clerk = Style { ..Resident.grimsby.style(), paper: :pizza_box, pen: :cuttings, greeting: :dearest }
+
+// This earns all ten kinds of mischief, once the owner is accused.
+pub const all_the_mischief = written([:complain], patchwork)
+  + written([:invite], diva, landing: :top)
+  + written([:insinuate], Style { ..Resident.pym.style(), paper: :notepad })
+  + written([:praise], clerk)
+  + written([:threaten], Resident.valeska.style())
+  + written([:request], seafarer_style)
+  + written([:confess], phantom_style)
 
 // A week to generate. Most of its notes are in two hands, so that cakes and pranks pile up.
 pub data Plot { kettle: Kettle, seed: u32 }
