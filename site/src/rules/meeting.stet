@@ -156,6 +156,30 @@ pub fn vote(board: Board, deeds: [Deed], voter: Resident, accusation: Person?) -
   vote_on_notes(board, deeds, voter)
 }
 
+// With the same deeds, more notes that take no side leave a vote as it was.
+pub proof fn neutral_notes_sway_no_vote(
+  earlier: Board,
+  board: Board,
+  deeds: [Deed],
+  voter: Resident,
+) {
+  spec first_new = earlier.notes.size
+
+  require first_new <= board.notes.size and board.notes[..first_new] == earlier.notes
+  require every pinned in board.notes[first_new..] { pinned.note.stance == :neutral }
+
+  claim vote(board, deeds, voter, none) == vote(earlier, deeds, voter, none)
+
+  prove board.notes == earlier.notes + board.notes[first_new..]
+  prove every person: Person {
+    case_against(board, voter, person) == case_against(earlier, voter, person)
+  }
+
+  prove every person: Person {
+    suspicion(board, deeds, voter, person) == suspicion(earlier, deeds, voter, person)
+  }
+}
+
 // The player's accusation counts as one vote, like anybody else's.
 pub fn ballots(board: Board, deeds: [Deed], accusation: Person) -> List<Person> {
   // No vote is lost, made up or counted twice.

@@ -1,11 +1,11 @@
 // What a note would do to the vote. Nothing here is given the kettle, so the owner's next note
 // isn't counted: the guesses at it would hint at the owner before that clue is up.
 import ./board { Board }
-import ./deeds { Deed, react }
-import ./meeting { vote }
+import ./deeds { Deed, all_deeds, deeds_stay_done, react }
+import ./meeting { neutral_notes_sway_no_vote, vote }
 import ./people { Person, Resident }
-import ./standing { terms }
-import ./week { Move }
+import ./standing { standing, terms }
+import ./week { Move, Week }
 
 // What a resident would be to the player.
 pub type Friendship = friend | lost_friend | no_friend
@@ -14,6 +14,12 @@ pub type Friendship = friend | lost_friend | no_friend
 pub data Outlook { accused: Person?, accused_now: Person?, friendship: Friendship }
 
 pub fn outlook(board: Board, deeds: [Deed], move: Move, night: Int, voter: Resident) -> Outlook {
+  claim result.accused_now == vote(board, deeds, voter, none)
+
+  // No line has someone accuse themselves, or accuse the player while it calls them a friend.
+  claim result.accused != :neighbor(voter)
+  claim not (result.accused == :you and result.friendship == :friend)
+
   (next_board, next_deeds) = if_pinned(board, deeds, move, night)
   Outlook {
     accused: vote(next_board, next_deeds, voter, none),
@@ -34,4 +40,50 @@ fn if_pinned(take board: Board, deeds: [Deed], move: Move, night: Int) -> (Board
   board.pin(move.note(night))
   brought = react(:yours(move.message), board.notes[id], deeds)
   (board, deeds + brought)
+}
+
+// The outlook for a note, in the week before it was pinned.
+spec fn foreseen(earlier: Week, move: Move, voter: Resident) -> Outlook {
+  outlook(earlier.board, all_deeds(earlier), move, earlier.said.size + 1, voter)
+}
+
+// On every night, the marks go by the standings that the morning really brings, and nobody is shown
+// accusing someone who is their friend by then.
+pub proof fn friendships_come_true(earlier: Week, move: Move, week: Week, voter: Resident) {
+  require week.follows(earlier, move)
+
+  spec line = foreseen(earlier, move, voter)
+  spec was_friend = standing(all_deeds(earlier), :neighbor(voter), :you) >= 2
+  spec is_friend = standing(all_deeds(week), :neighbor(voter), :you) >= 2
+  claim (line.friendship == :friend) == is_friend
+  claim (line.friendship == :lost_friend) == (was_friend and not is_friend)
+  claim if line.accused is some(accused) {
+    standing(all_deeds(week), :neighbor(voter), accused) < 2
+  }
+
+  deeds_come_true(earlier, move, week)
+}
+
+// A line is the morning's vote by the notes. On even nights the owner's note goes up last, and
+// `board` is the morning's without it.
+pub proof fn votes_come_true(earlier: Week, move: Move, week: Week, board: Board, voter: Resident) {
+  require week.follows(earlier, move)
+  require board.notes
+    == week.board.notes[..week.board.notes.size - if week.said.size % 2 == 0 { 1 } else { 0 }]
+  claim foreseen(earlier, move, voter).accused == vote(board, all_deeds(week), voter, none)
+
+  deeds_come_true(earlier, move, week)
+  next_board = if_pinned(earlier.board, all_deeds(earlier), move, week.said.size).0
+  prove every id in next_board.notes.size..board.notes.size { week.origins[id] is :answer(_) }
+  neutral_notes_sway_no_vote(next_board, board, all_deeds(week), voter)
+}
+
+proof fn deeds_come_true(earlier: Week, move: Move, week: Week) {
+  require week.follows(earlier, move)
+
+  spec pinned = if_pinned(earlier.board, all_deeds(earlier), move, week.said.size)
+  claim pinned.0.notes == week.board.notes[..earlier.origins.size + 1]
+  claim pinned.1 == all_deeds(week)
+
+  deeds_stay_done(earlier, week, earlier.origins.size)
 }

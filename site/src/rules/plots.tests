@@ -46,10 +46,21 @@ pub const lone_confession = written(Message.all[..6], phantom_style, landing: :t
 pub const enemys_confession =
   written([:complain, :threaten], Resident.rao.style()) + lone_confession[2..]
 
-pub const patchwork = Style { ..seafarer_style, paper: :floral, pen: :marker, punctuation: :semicolons }
+pub const patchwork = Style {
+  ..seafarer_style,
+  paper: :floral,
+  pen: :marker,
+  punctuation: :semicolons,
+}
 
 const diva = Style { ..Resident.valeska.style(), paper: :notepad, punctuation: :tidy }
-const clerk = Style { ..Resident.grimsby.style(), paper: :pizza_box, pen: :cuttings, greeting: :dearest }
+
+const clerk = Style {
+  ..Resident.grimsby.style(),
+  paper: :pizza_box,
+  pen: :cuttings,
+  greeting: :dearest,
+}
 
 // This earns all ten kinds of mischief, once the owner is accused.
 pub const all_the_mischief = written([:complain], patchwork)
