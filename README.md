@@ -159,6 +159,17 @@ lives, what they notice, how they write and what their temper is.
 - Each resident's vote, and yours, is counted once. Whoever has more than anyone else is convicted, and
   a tie convicts nobody.
 
+**Thinking it over**
+
+- On nights 1, 3, 5 and 7, a line's vote is the one that its resident would cast by the notes once the
+  note is pinned. On the other nights it's the one that they'd cast without the owner's new note. The
+  vote that it's compared with is their vote by the notes so far.
+- On every night, a resident is marked as a friend exactly when they're yours in the morning, and as
+  lost exactly when they are tonight and aren't then. No line has anyone accuse themselves, or someone
+  who is their friend in the morning.
+- The compiler refuses a "Think it over" button that touches the browser's storage, where the game and
+  the desk are kept.
+
 ## What's only tested
 
 - That a note is drawn in the style that it's guessed from. The tests read the paper, the ink and the
@@ -176,17 +187,20 @@ lives, what they notice, how they write and what their temper is.
   opened and added up. The picture's lines are traced to their faces, and its names measured on a phone.
 - That the reveal's votes and verdict are the last forecast's, for every seat in two weeks. Both call
   the same proved functions.
+- That the desk shows the proved lines for the note that's on it, says "instead" only where a vote
+  differs, and starts them folded each night. On a Tuesday, they're compared for all five owners.
 - That a note on the meeting's board tells just what it does on the Noticeboard, for one whole week.
 - That a new week can have any owner and any giveaway, for a newcomer and after starting over.
 - That Enter on a tile or a seat only chooses it, and that "Start over" asks first.
 - That a vote's links read differently, the count of readers who were fooled, and the piles at each door.
 - The mischief, including one week that earns all ten with each of the 25 possible kettles.
 - Everything else that the page draws and says, and that its buttons make the moves they name. So are
-  saving, reloading, two tabs at once, a tab that has fallen behind, the fit of the sections and of a
-  long name on a phone, and that the keyboard's focus stays in sight at the desk.
+  saving, reloading, two tabs at once, a tab that has fallen behind, the fit of the sections, the four
+  tabs, the desk's lines and a long name on a phone, and that the keyboard's focus stays in sight at the
+  desk.
 
 Generated weeks are also compared with second versions of guessing, standings and voting, which are
-written separately.
+written separately. So is what thinking it over says on each of their nights.
 
 The tests check that the arias play and are in a kettle's range. Nobody has listened to them.
 

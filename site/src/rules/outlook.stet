@@ -74,6 +74,8 @@ pub proof fn votes_come_true(earlier: Week, move: Move, week: Week, board: Board
 
   deeds_come_true(earlier, move, week)
   next_board = if_pinned(earlier.board, all_deeds(earlier), move, week.said.size).0
+
+  // All that the outlook's board lacks is the night's answers.
   prove every id in next_board.notes.size..board.notes.size { week.origins[id] is :answer(_) }
   neutral_notes_sway_no_vote(next_board, board, all_deeds(week), voter)
 }
