@@ -97,9 +97,12 @@ The brief left the rest open, and these are the choices made.
 
 ## What's proved
 
-These hold for every game that can be played. They're about the values that the page is given to
-draw, and say nothing of a call that panics. They take as given the tables of where each resident
-lives, what they notice, how they write and what their temper is.
+These hold for every game that can be played, unless a step stops with an error. They take as given
+where each resident lives, what they notice, how they write and what their temper is.
+
+The proofs cover the rules. Of the page around them, the compiler checks just the few things named below.
+It's only tested that the page passes on the note and the seat that you chose, saves the game, and shows
+what the rules worked out.
 
 **Guesses**
 
@@ -107,27 +110,28 @@ lives, what they notice, how they write and what their temper is.
 - Only the styles and signatures that a reader has seen sway their guess. Changing what any note
   says, or anything about a note that's upstairs or still to come, leaves the guess the same. So no
   standing sways one.
-- Every guess points to an earlier note that its reader passed, scored as rule 1 says. No note that
-  they had passed scores higher, and no later one ties. With two points or more, the suspect is
-  whoever they blamed for that note. Otherwise it's the attic tenant.
+- Every guess points to the best match among the earlier notes that its reader passed, scored as rule 1
+  says, or to the latest of them in a tie. With two points or more, the suspect is whoever they blamed
+  for that note. Otherwise it's the attic tenant.
 
 **Notes and their authors**
 
-- A night puts up your note as you chose it, then an answer from each reader whose temper calls for
+- A night puts up your note unchanged, then an answer from each reader whose temper calls for
   one, then on nights 2, 4 and 6 the owner's note, and nothing else.
 - An answer is its writer's reply to that night's message, on the same landing. It's in their own
   style, apart from the habit that they never notice, which is your note's.
-- Each reader of your note does one thing about it, as their temper says, and means it for their
-  suspect. If that's to answer, the answer is on the board.
+- Each reader of your note answers, retaliates or bakes, as their temper says. A prank or a cake is meant
+  for whoever they blame, and an answer always goes up on the board.
 - Each note has one author. Yours is you, an answer's is its writer, a disguised note's is the owner,
   and a signature is never false. The tenant is never an author. The reveal's list for a person has
   each of their notes once, and no others.
 - No two people go by one name, whatever is on the doorbell. Only the tenant's has the word "attic".
-- No move in a saved game changes an earlier note, a guess about it or its author, though the week is
-  rebuilt from the save each time. At night, a note with an unused message is always accepted.
-  Starting over replaces the whole game, and is only tested.
-- The compiler refuses any view but the "Pin it up" button that asks the game to pin a note, and any
-  but the accusation's button that asks it to accuse. Which presses set those off is only tested.
+- No move changes an earlier note, a guess about it or its author. Starting over replaces the whole game,
+  and is only tested.
+- At night, the rules accept any note with an unused message. Before that, the page checks that your tab
+  hasn't fallen behind another, and that check is only tested.
+- The compiler lets only "Pin it up" ask the game to pin a note, and only the accusation's button ask it
+  to accuse. Which presses set those buttons off is only tested.
 
 **Friends and enemies**
 
@@ -136,17 +140,17 @@ lives, what they notice, how they write and what their temper is.
   just those cakes and pranks, in order. Friends are at 2 or more, and enemies at −2 or less.
 - A cake is eaten exactly when its baker and their suspect were enemies before that note went up.
   Nothing else is eaten, no later night changes what was done, and enemies stay enemies.
-- Given the deeds before a morning and after it, the pairs to announce are just those whose terms
-  differ. That the morning compares the right two lists is only tested.
+- Comparing two days finds just the pairs who became, or stopped being, friends or enemies. That the
+  morning's news compares the right two days is only tested.
 
 **The mystery and the meeting**
 
 - By the meeting, all three of the owner's notes are up. Exactly one habit is in all three, and the
   owner is the only resident whose signed note has it.
-- The solution is handed to the page after the seventh night and your accusation, which is final, and
-  never before. The compiler refuses a view that reads the owner out of the week or the save. It
-  doesn't stop one that works the owner out, from the clues or by comparing the week with ones that it
-  builds.
+- The solution is given out after the seventh night and your accusation, and never before. The
+  accusation is final.
+- The compiler refuses a screen that reads the owner straight from the game or the save. A screen could
+  still work the owner out, so it's only tested that none gives a hint.
 - No resident votes against themselves or a friend, whomever you accuse. Unless they're following you,
   they accuse nobody without a pro-kettle note, not even an enemy.
 - A resident follows your vote exactly when they're your friend, and you accuse neither them nor a
@@ -161,14 +165,16 @@ lives, what they notice, how they write and what their temper is.
 
 **Thinking it over**
 
-- On nights 1, 3, 5 and 7, a line's vote is the one that its resident would cast by the notes once the
-  note is pinned. On the other nights it's the one that they'd cast without the owner's new note. The
-  vote that it's compared with is their vote by the notes so far.
-- On every night, a resident is marked as a friend exactly when they're yours in the morning, and as
-  lost exactly when they are tonight and aren't then. No line has anyone accuse themselves, or someone
-  who is their friend in the morning.
-- The compiler refuses a "Think it over" button that touches the browser's storage, where the game and
-  the desk are kept.
+- On nights 1, 3, 5 and 7, each line gives the vote that its resident will have by the notes in the
+  morning, if you pin the note.
+- On nights 2, 4 and 6, it gives that vote without the owner's new note, so the morning's vote may differ.
+  REVIEWS.md found that at least one usually does.
+- The vote after "instead of" is the resident's vote by the notes so far.
+- On every night, "Would be your friend" marks just those who will be your friends in the morning.
+  "Would stop being your friend" marks just those who are your friends now, and won't be then.
+- No line has anyone accuse themselves, or someone who will be their friend in the morning.
+- The compiler refuses a "Think it over" button that changes the game or the note on the desk. That the
+  unfolded lines don't change them is only tested.
 
 ## What's only tested
 
