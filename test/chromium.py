@@ -80,7 +80,7 @@ class Page:
         """Calls a function in the page, such as one from measures.js, and returns its answer."""
         call = f"({function})(...{json.dumps(arguments)})"
         reply = self.send("Runtime.evaluate", expression=call, awaitPromise=True, returnByValue=True)
-        assert "exceptionDetails" not in reply, reply["result"]
+        assert "exceptionDetails" not in reply, reply["exceptionDetails"]["text"]
         return reply["result"].get("value")
 
     def set_window(self, width, height=800, font_size=16, is_touch=False):
@@ -119,6 +119,7 @@ class Page:
 
     def photograph(self, name):
         """Takes a picture of the window, which the page keeps under this name to be measured."""
+        self.run("settle")
         picture = self.send("Page.captureScreenshot", optimizeForSpeed=True)["data"]
         self.run("keepPicture", name, picture)
 

@@ -11,6 +11,12 @@ async function drawn() {
   do await nextFrame(); while (!document.querySelector(".page"))
 }
 
+// The kettle never stops singing, but every other animation has an end.
+const passingAnimations = () =>
+  document.getAnimations().filter(animation => isFinite(animation.effect.getComputedTiming().endTime))
+
+const settle = () => passingAnimations().forEach(animation => animation.finish())
+
 function control(label) {
   const found = all("button, input, [role=button]").filter(it => nameOf(it) == label)
   if (found.length != 1) throw Error(`${found.length} controls are called "${label}"`)
@@ -22,13 +28,44 @@ async function press(label) {
   await nextFrame()
 }
 
+const focusOn = label => control(label).focus({ focusVisible: true })
+
+function nameTenant(name) {
+  const doorbell = document.querySelector(".dossier input")
+  doorbell.value = name
+  doorbell.dispatchEvent(new InputEvent("input", { bubbles: true }))
+}
+
+const openStandings = () => all("details").forEach(standing => standing.open = true)
+
+// An open dialog is all that a player can use, and the rest is dimmed.
+const screenOnShow = () => document.querySelector("dialog[open]") ?? document.body
+
+// Each word on show, with its element and a box for each line that it's on.
+function words() {
+  const found = [], texts = document.createTreeWalker(screenOnShow(), NodeFilter.SHOW_TEXT)
+  while (texts.nextNode()) {
+    const text = texts.currentNode, element = text.parentElement
+    if (!element.checkVisibility() || element.closest(".sr-only")) continue
+    for (const { 0: word, index } of text.data.matchAll(/[^\s-]+/g)) {
+      const range = new Range()
+      range.setStart(text, index)
+      range.setEnd(text, index + word.length)
+      found.push({ word, element, boxes: [...range.getClientRects()] })
+    }
+  }
+  return found
+}
+
 // Colors. These go by a picture of the window, so they see just what a player does.
 
 const pictures = {}
 
 async function keepPicture(name, png) {
-  const image = await createImageBitmap(new Blob([Uint8Array.from(atob(png), c => c.charCodeAt(0))]))
-  const canvas = new OffscreenCanvas(image.width, image.height).getContext("2d")
+  const text = atob(png), bytes = new Uint8Array(text.length)
+  for (let at = 0; at < text.length; at++) bytes[at] = text.charCodeAt(at)
+  const image = await createImageBitmap(new Blob([bytes]))
+  const canvas = new OffscreenCanvas(image.width, image.height).getContext("2d", { willReadFrequently: true })
   canvas.drawImage(image, 0, 0)
   pictures[name] = canvas.getImageData(0, 0, image.width, image.height)
 }
@@ -40,7 +77,9 @@ function colorAt(name, x, y) {
 
 function colorsIn(name, { left, top, right, bottom }) {
   const colors = []
-  for (let y = top; y < bottom; y++) for (let x = left; x < right; x++) colors.push(colorAt(name, x, y))
+  for (let y = top; y < bottom; y++) {
+    for (let x = left; x < right; x++) colors.push(colorAt(name, x, y))
+  }
   return colors
 }
 
@@ -61,10 +100,11 @@ function contrasts(one, other) {
   return ratio >= 3 || ratio <= 1 / 3
 }
 
-// How many of a box's pixels stand out from its background.
-function inkIn(name, box) {
-  const colors = colorsIn(name, box), background = commonest(colors)
-  return colors.filter(color => contrasts(color, background)).length
+// How many of a box's pixels stand out from one that's a little further along.
+function inkIn(name, { left, top, right, bottom }) {
+  const further = colorsIn(name, { left: left + 2, top, right, bottom })
+  return colorsIn(name, { left, top, right: right - 2, bottom })
+    .filter((color, at) => contrasts(color, further[at])).length
 }
 
 const canBeSeen = (name, selector) => all(selector).map(it => inkIn(name, it.getBoundingClientRect()) >= 10)
@@ -85,3 +125,40 @@ function filledTiles(name) {
     return contrasts(commonest(colorsIn(name, { left, right, top: bottom - 3, bottom: bottom - 2 })), panel)
   }).map(tile => nameOf(tile.querySelector("input")))
 }
+
+// How much of each word and drawing on show stands out from what's behind it. A note counts as
+// one drawing, since its smallest words blur.
+function inkOfEverything(name) {
+  const drawings = all("svg", screenOnShow()).map(drawing =>
+    [`<svg class="${drawing.classList}">`, drawing.getBoundingClientRect()])
+  return words().filter(({ element }) => !element.closest(".sheet, .hall > svg"))
+    .map(({ word, boxes }) => [word, boxes[0]]).concat(drawings)
+    .map(([what, box]) => [what, inkIn(name, box)])
+}
+
+// A mark is a class or a state that sets an element apart, given as a selector. This takes one off
+// every element that has it, until the function that it returns is called.
+function takeOff(mark) {
+  const marked = all(mark, screenOnShow())
+  const set = isOn => marked.forEach(element => {
+    if (mark == ":checked") element.checked = isOn
+    else if (mark.startsWith(".")) element.classList.toggle(mark.slice(1), isOn)
+    else element.setAttribute(mark.match(/[\w-]+/)[0], isOn)
+  })
+  set(false)
+  return () => set(true)
+}
+
+// How much an element differs between two pictures. A black line around it, one pixel wide on
+// white, would give 1.
+function difference(one, other, element) {
+  const { left, top, right, bottom, width, height } = element.getBoundingClientRect()
+  const around = { left: left - 6, top: top - 6, right: right + 6, bottom: bottom + 6 }
+  const before = colorsIn(one, around), after = colorsIn(other, around)
+  const gap = (at, shift) => Math.abs((before[at] >> shift & 255) - (after[at] >> shift & 255))
+  const total = before.reduce((sum, _, at) => sum + Math.max(gap(at, 0), gap(at, 8), gap(at, 16)), 0)
+  return total / (255 * 2 * (width + height))
+}
+
+const markStrengths = (marked, unmarked, mark) =>
+  all(mark, screenOnShow()).map(element => difference(marked, unmarked, element))
