@@ -91,3 +91,10 @@ h2, h3 { font-family: var(--font-heading) }
   .panel [role="tablist"] { justify-content: space-between; gap: 0 }
   .panel [role="tab"] { padding-inline: 0.2rem; font-size: 0.8rem }
 }
+
+/* High-contrast mode drops backgrounds and shadows, and leaves the colors in a drawing alone. So in
+   each sheet, a mark takes the theme's own colors, and a drawing keeps the ground that it needs. */
+@media (forced-colors: active) {
+  .masthead .ink.ink-fountain { stroke: CanvasText }
+  .gift-icon { border-radius: 4px; background: var(--cream) }
+}

@@ -9,3 +9,7 @@
 @media (width < 860px) {
   .building { max-height: 58dvh; min-height: 20rem }
 }
+
+@media (forced-colors: active) {
+  .building { border-radius: 8px; background: var(--window) }
+}

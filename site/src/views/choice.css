@@ -23,3 +23,7 @@
 
 input { position: absolute; inset: 0; z-index: 1; width: 100%; height: 100%; margin: 0; opacity: 0; cursor: pointer }
 input:disabled { cursor: not-allowed }
+
+@media (forced-colors: active) {
+  .choice:has(:checked) { forced-color-adjust: none; border-color: Highlight; outline-color: CanvasText; background: Highlight; box-shadow: none; color: HighlightText }
+}

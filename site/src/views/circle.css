@@ -7,3 +7,8 @@
 figcaption { display: flex; flex-wrap: wrap; justify-content: center; gap: 0.1rem 0.8rem; margin-top: 0.3rem; color: var(--faded); font-size: 0.8rem }
 figcaption span { display: flex; align-items: center; gap: 0.3rem }
 figcaption svg { width: 34px; height: 8px }
+
+@media (forced-colors: active) {
+  .name { fill: CanvasText }
+  .tie[data-terms] { stroke: CanvasText }
+}

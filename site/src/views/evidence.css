@@ -32,3 +32,7 @@ small { color: var(--faded); font-size: 0.75rem; font-style: italic; line-height
   figure { grid-row: 3 }
   .comparison { grid-column: 1 / -1 }
 }
+
+@media (forced-colors: active) {
+  .comparison .scored, .line-up .chosen { outline: 2px solid Highlight; outline-offset: -2px }
+}

@@ -34,3 +34,9 @@
   .habit-row .habit { min-height: 2.9rem }
   .owner { display: flex }
 }
+
+@media (forced-colors: active) {
+  .model[aria-pressed="true"] { forced-color-adjust: none; outline-color: CanvasText; background: Highlight; color: HighlightText }
+  .model[aria-pressed="true"] :global(.portrait) { box-shadow: 0 0 0 2px HighlightText }
+  .pen :global(svg) { border-radius: 3px; background: var(--cream) }
+}

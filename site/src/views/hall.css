@@ -15,3 +15,7 @@ g:focus-visible { outline: 14px solid #0b57f0 }  /* This shrinks with the note. 
   .seats { --portrait: 2.2rem; gap: 3px }
   .seats .seat { padding-inline: 0; font-size: 0.62rem; font-weight: 400 }
 }
+
+@media (forced-colors: active) {
+  svg { background: var(--cream) }
+}

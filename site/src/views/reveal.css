@@ -34,3 +34,7 @@ figure { margin: 0 }
 figcaption { margin-top: 0.3rem; color: var(--faded); font-size: 0.8rem; text-align: center }
 
 .summary { display: grid; justify-items: center; gap: 1rem; margin-top: 1.2rem; padding: 1.2rem; border-radius: 10px; background: var(--parchment); text-align: center }
+
+@media (forced-colors: active) {
+  .culprit > svg { border-radius: 8px; background: var(--night) }
+}

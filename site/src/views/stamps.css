@@ -22,3 +22,7 @@ ul, li { margin: 0; padding: 0; list-style: none }
 .stamps .stamp:nth-child(even) { rotate: 3deg }
 
 @keyframes thump { from { opacity: 0; scale: 1.8 } }
+
+@media (forced-colors: active) {
+  .goals .done { outline: 3px solid Highlight; outline-offset: -1px }
+}
