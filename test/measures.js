@@ -162,3 +162,18 @@ function difference(one, other, element) {
 
 const markStrengths = (marked, unmarked, mark) =>
   all(mark, screenOnShow()).map(element => difference(marked, unmarked, element))
+
+// Layout.
+
+// A phone widens its window to take in whatever sticks out.
+const pageWidth = () => Math.max(innerWidth, document.documentElement.scrollWidth)
+
+// Each width that the page has, frame by frame, until its animations are over.
+async function widthsUntilSettled() {
+  const widths = new Set([pageWidth()])
+  do {
+    await nextFrame()
+    widths.add(pageWidth())
+  } while (passingAnimations().length)
+  return [...widths]
+}
