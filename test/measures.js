@@ -177,3 +177,18 @@ async function widthsUntilSettled() {
   } while (passingAnimations().length)
   return [...widths]
 }
+
+// The widest that the page gets as its animations are stepped through.
+function widestInMotion() {
+  const animations = document.getAnimations()
+  let widest = 0
+  for (let step = 0; step <= 10; step++) {
+    for (const animation of animations) {
+      const { delay, duration } = animation.effect.getComputedTiming()
+      animation.pause()
+      animation.currentTime = delay + duration * step / 10
+    }
+    widest = Math.max(widest, pageWidth())
+  }
+  return widest
+}

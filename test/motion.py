@@ -1,7 +1,7 @@
 #!/usr/bin/env python3
 """Checks that the page is never wider than a phone's screen, even while things are moving."""
 from chromium import Report, open_page
-from weeks import MISCHIEVOUS_WEEK, MIXED_WEEK
+from weeks import MISCHIEVOUS_WEEK, MIXED_WEEK, every_screen
 
 report = Report()
 
@@ -21,6 +21,20 @@ def check_reveal(page, week, accusation, stamps, widths):
         report.expect(f"widths with {stamps} stamps, reloaded", page.run("widthsUntilSettled"), [width])
 
 
+def check_every_screen(page):
+    for screen in every_screen(page):
+        too_narrow = []
+        for width in [360, 375, 390, 412, 430, 480, 600, 744, 844, 1024, 1280]:
+            # Turning motion off and on starts the screen's animations again.
+            page.set_media(is_still=True)
+            page.set_window(width, is_touch=True)
+            page.run("nextFrame")
+            page.set_media(is_still=False)
+            if page.run("widestInMotion") != width:
+                too_narrow.append(width)
+        report.expect(f"screens that {screen} outgrows", too_narrow, [])
+
+
 with open_page() as page:
     page.set_media(is_still=False)
     page.send("Animation.enable")
@@ -28,4 +42,5 @@ with open_page() as page:
     check_reveal(page, MIXED_WEEK, ["You", "Own up"], 3, [360, 390, 412, 430])
     accusation = ["Mr. Grimsby", "Accuse Mr. Grimsby"]
     check_reveal(page, MISCHIEVOUS_WEEK, accusation, 10, [360, 375, 390, 412, 430, 844])
+    check_every_screen(page)
 report.finish()
