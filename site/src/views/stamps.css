@@ -6,7 +6,8 @@ ul, li { margin: 0; padding: 0; list-style: none }
 .goals .done { background: #ffe9b0 }
 .goals .stamp { margin-left: auto }
 
-.stamps { display: flex; flex-wrap: wrap; justify-content: center; gap: 0.6rem }
+/* A stamp is oversized until it lands, and a phone would widen the page for good to take it in. */
+.stamps { display: flex; flex-wrap: wrap; justify-content: center; justify-self: stretch; gap: 0.6rem; margin-inline: -12px; padding-inline: 12px; overflow-x: clip }
 .stamp {
   flex: none;
   padding: 0.2rem 0.5rem;
