@@ -54,8 +54,8 @@ class Page:
         self.send("Page.enable")
         self.send("Page.addScriptToEvaluateOnNewDocument", source=MEASURES)
         self.send("Emulation.setFocusEmulationEnabled", enabled=True)
-        self.set_window(1280)
         self.reload()
+        self.set_window(1280)
 
     def send(self, method, **params):
         self.sent += 1
@@ -84,10 +84,11 @@ class Page:
         return reply["result"].get("value")
 
     def set_window(self, width, height=800, font_size=16, is_touch=False):
-        self.send("Page.setFontSizes", fontSizes={"standard": font_size})
         self.send("Emulation.setTouchEmulationEnabled", enabled=is_touch)
         size = {"width": width, "height": height, "deviceScaleFactor": 1}
         self.send("Emulation.setDeviceMetricsOverride", mobile=is_touch, **size)
+        self.send("Page.setFontSizes", fontSizes={"standard": font_size})
+        assert self.run("defaultFontSize") == font_size
 
     def set_media(self, forced_theme=None, is_still=True):
         """`forced_theme` is "dark" or "light", or None for ordinary colors."""

@@ -192,3 +192,36 @@ function widestInMotion() {
   }
   return widest
 }
+
+const fontSizeOf = element => parseFloat(getComputedStyle(element).fontSize)
+
+const defaultFontSize = () => fontSizeOf(document.documentElement)
+
+// These two overlook less than a pixel.
+const isInside = (box, frame) =>
+  box.left > frame.left - 1 && box.right < frame.right + 1 && box.top > frame.top - 1 && box.bottom < frame.bottom + 1
+
+const overlap = (one, other) =>
+  Math.min(one.right, other.right) - Math.max(one.left, other.left) > 1
+  && Math.min(one.bottom, other.bottom) - Math.max(one.top, other.top) > 1
+
+const scrollsSideways = element => element.scrollWidth > element.clientWidth
+
+// What the desk has to get right at any size of text.
+function deskFacts() {
+  const box = element => element.getBoundingClientRect(), onShow = words()
+  const boxesOf = wanted => onShow.find(({ word }) => word == wanted).boxes
+  const lobby = control("Lobby, 5 readers").parentElement
+  return {
+    "buttons in the panel": ["Pin it up", "Think it over"]
+      .every(label => isInside(box(control(label)), box(document.querySelector(".panel")))),
+    "whole words": ["Sympathize", "Letterhead", "Questioning"].every(word => boxesOf(word).length == 1),
+    "strangers apart": ["seafarer", "phantom"]
+      .every(word => isInside(boxesOf(word)[0], box(control(`Write like A ${word}`)))),
+    "five faces in the lobby": all(".portrait", lobby).filter(face => isInside(box(face), box(lobby))).length == 5,
+    "no scrolling sideways": !scrollsSideways(document.documentElement),
+  }
+}
+
+const textSizes = () =>
+  [...document.querySelectorAll(".panel :not(svg, svg *)")].filter(it => it.textContent).map(fontSizeOf)
