@@ -225,3 +225,58 @@ function deskFacts() {
 
 const textSizes = () =>
   [...document.querySelectorAll(".panel :not(svg, svg *)")].filter(it => it.textContent).map(fontSizeOf)
+
+// Whatever is out of place on the screen. Only the tenant's name may break in the middle of a word.
+function misfits(tenantName) {
+  scrollTo(0, 0)
+
+  // The box around a thing that's askew is larger than the thing, so the Noticeboard is straightened.
+  for (const note of all(".cork li")) note.style.rotate = "none"
+
+  const screen = document.querySelector("dialog[open]") ?? document.querySelector(".panel")
+  const found = [], box = element => element.getBoundingClientRect()
+  for (const element of [document.documentElement, screen, ...all(":not(svg, svg *)", screen)]) {
+    const scrolls = element == document.documentElement || /auto|scroll/.test(getComputedStyle(element).overflowX)
+    if (scrolls && scrollsSideways(element)) found.push(`<${element.localName}> scrolls sideways`)
+  }
+  if (box(screen).left < 0 || box(screen).right > document.documentElement.clientWidth) {
+    found.push("the screen leaves the window")
+  }
+
+  const pieces = all("button, .choice, svg", screen).map(element =>
+    ({ name: `<${element.localName} class="${element.classList}">`, frame: element.parentElement, element, box: box(element) }))
+  for (const { word, element, boxes } of words().filter(it => !it.element.closest("svg"))) {
+    if (boxes.length > 1 && !(tenantName && word.includes(tenantName))) found.push(`"${word}" breaks`)
+
+    // A word's box has room above and below its letters, which the next line may share.
+    for (const { x, y, width, height } of boxes) {
+      pieces.push({ name: `"${word}"`, frame: element, box: new DOMRect(x, y + height / 4, width, height / 2) })
+    }
+  }
+
+  for (const [at, piece] of pieces.entries()) {
+    if (!framesAround(piece.frame, screen).every(frame => isInside(piece.box, frame))) found.push(`${piece.name} spills`)
+    for (const other of pieces.slice(0, at)) {
+      if (overlap(piece.box, other.box) && !other.element?.contains(piece.frame) && !isStuckOn(piece, other)) {
+        found.push(`${piece.name} overlaps ${other.name}`)
+      }
+    }
+  }
+  return [...new Set(found)]
+}
+
+// The boxes that an element has to keep within: each control around it, and all that has a visible
+// edge or cuts things off. The screen itself can scroll up and down.
+function framesAround(element, screen) {
+  if (element.closest(".owner")) return []
+  const { left, right } = screen.getBoundingClientRect(), frames = [{ left, right, top: -Infinity, bottom: Infinity }]
+  for (let around = element; around != screen; around = around.parentElement) {
+    const { backgroundColor, borderLeftWidth, overflowX } = getComputedStyle(around)
+    const hasEdge = backgroundColor != "rgba(0, 0, 0, 0)" || borderLeftWidth != "0px" || overflowX != "visible"
+    if (hasEdge || around.matches("button, li")) frames.push(around.getBoundingClientRect())
+  }
+  return frames
+}
+
+// The small face on a tile's corner is meant to overlap the tile and its sample, but not its words.
+const isStuckOn = (...pieces) => pieces.some(it => it.frame.closest(".owner")) && pieces.every(it => it.element)

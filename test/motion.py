@@ -22,17 +22,19 @@ def check_reveal(page, week, accusation, stamps, widths):
 
 
 def check_every_screen(page):
+    windows = [(width, 16) for width in [360, 375, 390, 412, 430, 480, 600, 744, 844, 1024, 1280]]
+    windows += [(360, 20), (744, 20), (360, 24), (412, 24), (1180, 24)]
     for screen in every_screen(page):
         too_narrow = []
-        for width in [360, 375, 390, 412, 430, 480, 600, 744, 844, 1024, 1280]:
+        for width, font_size in windows:
             # Turning motion off and on starts the screen's animations again.
             page.set_media(is_still=True)
-            page.set_window(width, is_touch=True)
+            page.set_window(width, font_size=font_size, is_touch=True)
             page.run("nextFrame")
             page.set_media(is_still=False)
             if page.run("widestInMotion") != width:
-                too_narrow.append(width)
-        report.expect(f"screens that {screen} outgrows", too_narrow, [])
+                too_narrow.append(f"{width}/{font_size}")
+        report.expect(f"widths and font sizes that {screen} outgrows", too_narrow, [])
 
 
 with open_page() as page:
