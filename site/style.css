@@ -26,9 +26,10 @@
 
 body { background: var(--night) }
 
+/* In every sheet, the room for words is in rem, so larger text gets the layout of a narrower panel. */
 .page {
   display: grid;
-  grid-template-columns: clamp(240px, 100vw - 850px, 370px) minmax(0, 900px);
+  grid-template-columns: clamp(240px, 100vw - 850px, 370px) minmax(0, 56.25rem);
   align-content: start;
   justify-content: center;
   gap: 0 1.25rem;

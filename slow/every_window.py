@@ -1,7 +1,7 @@
 #!/usr/bin/env python3
 """Runs the checks of test/fit.py at each font size from 16 to 24, and at 31 widths for each.
 
-Run `stet build` first, and then this from the project's top. It takes about ten minutes.
+Run `stet build` first, and then this from the project's top. It takes about three minutes.
 """
 import sys
 

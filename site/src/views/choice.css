@@ -13,6 +13,7 @@
   font-weight: 400;
   line-height: 1.1;
   text-align: center;
+  overflow-wrap: normal;
   transition: background 0.12s, box-shadow 0.12s;
 
   &:hover { border-color: var(--faded) }

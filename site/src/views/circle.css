@@ -1,6 +1,7 @@
-.circle { width: 100%; max-width: 340px; margin: 0 auto }
+.circle { width: 100%; max-width: 21.25rem; margin: 0 auto }
 .ring { display: block; width: 100% }
 .name { fill: var(--ink); font: 700 15px/1.2 var(--font-heading); text-align: center; text-anchor: middle }
+p.name { font-size: 0.9375rem }
 .tie[data-terms="friends"] { stroke: var(--green); stroke-width: 5 }
 .tie[data-terms="enemies"] { stroke: var(--red); stroke-width: 3 }
 

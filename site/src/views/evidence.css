@@ -1,4 +1,4 @@
-.evidence { display: grid; grid-template-columns: minmax(0, 1fr) 250px minmax(0, 1fr); gap: 0.4rem 1.1rem }
+.evidence { display: grid; grid-template-columns: minmax(0, 1fr) 15.625rem minmax(0, 1fr); gap: 0.4rem 1.1rem }
 h3, .reason, .line-up { grid-column: 1 / -1; margin: 0 }
 h3 { font-size: 1.3rem }
 .reason { margin-bottom: 0.5rem }
@@ -27,7 +27,7 @@ small { color: var(--faded); font-size: 0.75rem; font-style: italic; line-height
 .line-up li { display: grid; place-items: center; gap: 3px; padding: 0.4rem 0.1rem; border-radius: 8px; font-size: 0.78rem; line-height: 1.15; text-align: center }
 .line-up .chosen { background: #ffe29a; font-weight: 700 }
 
-@media (width < 760px) {
+@media (width < 47.5rem) {
   .evidence { grid-template-columns: repeat(2, minmax(0, 1fr)); gap: 0.4rem 0.6rem }
   figure { grid-row: 3 }
   .comparison { grid-column: 1 / -1 }

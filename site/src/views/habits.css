@@ -23,12 +23,12 @@
 .swatch { width: 100%; max-width: 5.2rem; border-radius: 3px; box-shadow: 0 0 0 1px rgb(0 0 0 / 0.12) }
 .pen :global(svg) { display: block; height: 1.25rem }
 .marks { font: 700 0.9rem/1 var(--font-heading) }
-.owner { --portrait: 1.15rem; display: none; position: absolute; top: -4px; left: -3px }
+.owner { --portrait: 1.15rem; display: none; position: absolute; top: -0.45rem; left: -3px }
 
 /* The columns can't line up on a narrow screen, so each tile shows whose habit it is. */
-@container panel (width < 680px) {
+@container panel (width < 42.5rem) {
   .habits { gap: 0.7rem }
-  .habit-row { grid-template-columns: repeat(4, minmax(0, 1fr)); gap: 7px }
+  .habit-row { grid-template-columns: repeat(auto-fill, minmax(max(4.4rem, 21%), 1fr)); gap: 0.4375rem 7px }
   .row-name { grid-column: 1 / -1 }
   .row-name small { display: inline; margin-left: 0.5rem; font-size: 0.75rem }
   .habit-row .habit { min-height: 2.9rem }

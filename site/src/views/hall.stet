@@ -61,6 +61,13 @@ pub view Hall(purpose: Str, chosen: Person?, on.choose: Person) {
         }
       }
     </svg>
+
+    // Where the seats need more than one row, the strings end at these faces instead.
+    if game.solution is not none {
+      <div class="string-ends" aria-hidden="true">
+        for index, person in everyone key index { <Portrait person={person}/> }
+      </div>
+    }
     <div class="seats" role="radiogroup" aria-label={purpose}>
       for index, person in everyone key index {
         name = capitalized(name_of(person))

@@ -90,3 +90,24 @@ test "a finger reaches every note of the busiest board, through the strings and 
     tab.press("escape")
   }
 }
+
+test "each string ends just above its author's face, even where the seats take two rows" {
+  set_time_limit(120s)
+  var progress = busiest_meeting()
+  progress.accuse(:you)
+  tab = open_game(progress)
+  (window_width, rows) = each((1280, 1), (360, 1), (320, 2))
+  tab.resize(window_width, 740)
+  expect Set.of(tab.bounding_boxes(css(".seat")).map(seat => seat.y.to_fixed(0))).size == rows
+  board = tab.bounding_box(css(".hall > svg"))
+  for author in everyone.filter(person => person != :tenant) {
+    face = tab.bounding_boxes(css(".hall .portrait[data-person={slug(author)}]"))[0]
+    expect (face.y - board.y - board.height).abs() < 15.0
+
+    // A path ends with its last point.
+    strings = ".string[data-author={slug(author)}]"
+    path = tab.attribute(css(":nth-child(1 of {strings})"), "d") else panic("a string has no path")
+    end = path.words().list().reversed()[1].to_float() else panic("a string has no end")
+    expect face.x < board.x + end * board.width / F64(width) < face.x + face.width
+  }
+}

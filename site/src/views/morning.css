@@ -1,4 +1,4 @@
-.morning { display: grid; grid-template-columns: 240px minmax(0, 1fr); gap: 0.8rem 1.4rem }
+.morning { display: grid; grid-template-columns: 15rem minmax(0, 1fr); gap: 0.8rem 1.4rem }
 header, .gossip, .new-notes { grid-column: 1 / -1 }
 header { display: flex; flex-wrap: wrap; align-items: center; justify-content: space-between; gap: 0.6rem }
 .yours { display: grid; gap: 1rem; rotate: -2deg; align-self: start; margin-top: 0.4rem }
@@ -26,15 +26,23 @@ header { display: flex; flex-wrap: wrap; align-items: center; justify-content: s
 .gossip { display: grid; gap: 4px; padding: 0.5rem; border-radius: 8px; background: var(--parchment); font-size: 0.9rem; line-height: 1.25 }
 
 .new-notes { display: flex; flex-wrap: wrap; justify-content: center; gap: 1rem 1.6rem; padding: 0.9rem 0.9rem 0.5rem; border-radius: 8px; background: var(--parchment) }
-figure { width: 232px; margin: 0 }
+figure { width: min(14.5rem, 100%); margin: 0 }
 figcaption { margin-top: 0.35rem; color: var(--faded); font-size: 0.8rem; text-align: center }
 .clue { color: var(--red); font-weight: 700 }
 
-@container panel (width < 680px) {
+@container panel (width < 42.5rem) {
   .morning { grid-template-columns: minmax(0, 1fr) }
   header { display: contents }
   header button { order: 1; width: 100%; min-height: 3rem }
-  .yours { width: 240px; justify-self: center }
+  .yours { width: min(15rem, 100%); justify-self: center }
   .reaction { grid-template-columns: auto minmax(0, 1fr) auto }
   .reaction > :global(.portrait), .account { grid-row: span 2 }
+}
+
+@container panel (width < 19rem) {
+  .reaction > :global(.portrait) { grid-row: 1 }
+  .account { grid-area: 1 / 2 / auto / -1 }
+  .delivery { grid-column: 2 }
+  .gossip :global(summary) { flex-wrap: wrap }
+  .gossip strong { flex-basis: 100%; order: -1 }
 }

@@ -1,7 +1,7 @@
 ul, li { margin: 0; padding: 0; list-style: none }
-.alliances { display: grid; grid-template-columns: repeat(auto-fit, minmax(min(320px, 100%), 1fr)); align-items: center; gap: 0.8rem 1.4rem; margin-bottom: 1.2rem }
+.alliances { display: grid; grid-template-columns: repeat(auto-fit, minmax(min(20rem, 100%), 1fr)); align-items: center; gap: 0.8rem 1.4rem; margin-bottom: 1.2rem }
 .alliances .brief { grid-column: 1 / -1 }
-.dossiers { display: grid; grid-template-columns: repeat(auto-fill, minmax(240px, 1fr)); gap: 0.7rem; margin: 0.8rem 0 }
+.dossiers { display: grid; grid-template-columns: repeat(auto-fill, minmax(min(15rem, 100%), 1fr)); gap: 0.7rem; margin: 0.8rem 0 }
 
 .dossier {
   --portrait: 3rem;

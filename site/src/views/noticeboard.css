@@ -1,6 +1,6 @@
 .viewers { --portrait: 1.6rem; display: grid; grid-template-columns: repeat(auto-fit, minmax(7.5rem, 1fr)); grid-auto-rows: 2.3rem; gap: 5px; margin: 0.8rem 0 }
 
-.cork { display: grid; grid-template-columns: repeat(auto-fill, minmax(min(170px, 44%), 1fr)); gap: 1rem 0.7rem; margin: 0; padding: 1.2rem 0.9rem; list-style: none }
+.cork { display: grid; grid-template-columns: repeat(auto-fill, minmax(clamp(7rem, 44%, 10.625rem), 1fr)); gap: 1rem 0.7rem; margin: 0; padding: 1.2rem 0.9rem; list-style: none }
 li { position: relative; margin: 0 }
 li::before {
   content: "";

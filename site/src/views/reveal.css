@@ -19,7 +19,7 @@ h3 { margin: 0; font-size: 1.3rem }
 .culprit { display: flex; align-items: end; justify-content: center; gap: 0.5rem }
 .culprit > svg { width: 4.2rem }
 
-.votes { --portrait: 1.8rem; display: grid; grid-template-columns: repeat(auto-fit, minmax(min(330px, 100%), 1fr)); gap: 0.7rem 2rem; margin: 0; padding: 0; font-size: 0.88rem }
+.votes { --portrait: 1.8rem; display: grid; grid-template-columns: repeat(auto-fit, minmax(min(20.625rem, 100%), 1fr)); gap: 0.7rem 2rem; margin: 0; padding: 0; font-size: 0.88rem }
 .votes li { display: grid; grid-template-columns: auto minmax(0, 1fr); align-content: start; align-items: center; gap: 0 0.5rem; margin: 0 }
 .votes span { font-weight: 700 }
 .grounds, .followed, .spared { grid-column: 2; color: var(--faded); font-size: 0.8rem }
@@ -29,7 +29,7 @@ h3 { margin: 0; font-size: 1.3rem }
 .grounds button { padding-block: 0.2rem; font-size: inherit; text-align: start; white-space: normal }
 
 .credit { font-weight: 700 }
-.works { display: grid; grid-template-columns: repeat(auto-fill, minmax(min(170px, 44%), 1fr)); gap: 0.9rem; margin-top: 0.7rem }
+.works { display: grid; grid-template-columns: repeat(auto-fill, minmax(clamp(7rem, 44%, 10.625rem), 1fr)); gap: 0.9rem; margin-top: 0.7rem }
 figure { margin: 0 }
 figcaption { margin-top: 0.3rem; color: var(--faded); font-size: 0.8rem; text-align: center }
 

@@ -1,4 +1,4 @@
-.standings { display: grid; grid-template-columns: repeat(auto-fill, minmax(min(230px, 100%), 1fr)); align-items: start; gap: 3px 0.7rem }
+.standings { display: grid; grid-template-columns: repeat(auto-fill, minmax(min(14.375rem, 100%), 1fr)); align-items: start; gap: 3px 0.7rem }
 .standing { --portrait: 1.5rem; margin: 0; padding: 0; border: 0; border-radius: 6px; background: rgb(255 255 255 / 0.65) }
 summary { display: flex; align-items: center; gap: 0.4rem; min-height: 2.1rem; margin: 0; padding: 0.2rem 0.5rem; font-weight: 400 }
 summary::after { flex: none; margin-left: 0.2rem }
