@@ -11,6 +11,7 @@ with test_tabs
 
 const think = "Think it over"
 const friend = "Would be your friend"
+const warning = "The kettle's owner will write tonight too. That note isn't counted here, and usually turns some of these votes."
 
 // Opens the desk on the night after these moves.
 fn open_desk(moves: [Move]) -> BrowserTab {
@@ -152,6 +153,21 @@ test "a confession counts for more with enemies, and the tenant goes by the name
     == ["Mr. Grimsby would accuse Captain Nobody (attic), instead of Mrs. Pym"] + now[1..]
 }
 
+test "a confession that would win four votes on Tuesday wins one, as the desk warns" {
+  tab = think_over(written([:complain], your_style), ["Confess", "Write like Dex"])
+  expect lines(tab) == [
+    "Mr. Grimsby would accuse Dex, instead of abstaining",
+    "Mrs. Pym would accuse Dex, instead of abstaining",
+    "Dex would abstain",
+    "Dr. Rao would accuse Dex, instead of abstaining",
+    "Madame Valeska would accuse Dex, instead of abstaining",
+  ]
+  expect tab.texts(css(".forecast .caveat")) == [warning]
+  write(tab, [])
+  expect lines_on_neighbors(tab).filter(line => line.ends_with("accuse Dex"))
+    == ["Mrs. Pym would accuse Dex"]
+}
+
 test "the lines start folded on each of the seven nights, and in a new week" {
   set_time_limit(120s)
   tab = open_tab("/")
@@ -161,6 +177,7 @@ test "the lines start folded on each of the seven nights, and in a new week" {
     expect lines(tab).size == 5
     expect tab.has_text(css(".forecast"), "The kettle's owner will write tonight")
       == (night % 2 == 0)
+    expect tab.is_visible(warning) == (night % 2 == 0)
     if night < 7 { spend_night(tab, []) }
   }
 
