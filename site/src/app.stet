@@ -4,7 +4,8 @@ import widgets/tooltips
 import ./art/lettering { Lettering }
 import ./game
 import ./rules/mischief { Mischief }
-import ./rules/week { nights }
+import ./rules/progress { Progress }
+import ./rules/week { Week, nights }
 import ./views/building { Building }
 import ./views/desk { Desk, PinButton }
 import ./views/magnifier { Magnifier, put_away }
@@ -19,6 +20,9 @@ import ./views/stamps { MischiefList }
 // A move can't be undone, so nothing but its own button makes one.
 claim never uses game.pin except [PinButton]
 claim never uses game.accuse except [AccuseButton]
+
+// Playing a night ahead would bring the owner's next note, so only the saved moves are played.
+claim never uses Week.play except [Progress.week]
 
 type Section = story | noticeboard | neighbors | mischief
 

@@ -5,7 +5,7 @@ import ./helpers { open_game, played }
 import ./rules/kettle { Kettle }
 import ./rules/messages { Message }
 import ./rules/people { Resident, everyone, your_style }
-import ./rules/plain { plain_forecast }
+import ./rules/plain { plain_forecast, plain_thoughts }
 import ./rules/plots { popular_owner }
 import ./rules/progress { Progress }
 import ./rules/style { Trait }
@@ -99,6 +99,36 @@ test "thinking over Tuesday's note tells nothing of the clue that's about to go 
 
   // The clue does turn votes, so counting it would have told the owners apart.
   expect thoughts.size == 1 and mornings.size > 1
+}
+
+test "on each night, thinking it over goes by the notes that are up, whoever owns the kettle" {
+  set_time_limit(120s)
+  night = each(1..8)
+  move = Move { ..moves[night - 1], style: your_style }
+  var screens = Set<List<Text>>(), has_clue_turned_a_vote = false
+  for at, owner in Resident.all {
+    var progress = played(Kettle { owner, tell: Trait.all[(at + night) % 5] }, moves[..night - 1])
+    progress.end_morning()
+    tab = open_game(progress, browser: owner.name)
+    for press in [move.message.label, "Think it over"] { tab.click(press) }
+    thoughts = tab.texts(css(".forecast span"))
+    expect thoughts == plain_thoughts(progress.week(), move)
+
+    // The lines may differ as the earlier clues call for, and nothing else on the desk may.
+    var screen = tab.screen()
+    for thought in thoughts { screen = screen.replace(thought, "THOUGHT") }
+    screens.add(screen.lines().filter(line => not may_differ(line)).map(line => Text(line)))
+    tab.close()
+
+    progress.pin(move)
+    morning = plain_forecast(progress.week(), none)
+    if thoughts.any(thought => not morning.has(thought.cut(',').0)) {
+      has_clue_turned_a_vote = true
+    }
+  }
+
+  // So counting the clue would fail this on each night that has one.
+  expect screens.size == 1 and has_clue_turned_a_vote == (night % 2 == 0)
 }
 
 test "a resident who sees their own hand in a note says the same, whether or not they wrote it" {

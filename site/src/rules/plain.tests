@@ -1,7 +1,7 @@
 // A second account of standings and votes. It starts from the guesses, and shares no counting code.
 import ./messages { temper }
 import ./people { Person, Resident, everyone }
-import ./week { Week }
+import ./week { Move, Week }
 
 pub fn plain_standings(week: Week) -> Map<(Person, Person), Int> {
   var scores = Map<(Person, Person), Int>()
@@ -63,5 +63,22 @@ pub fn plain_forecast(week: Week, accusation: Person?) -> List<Text> {
   Resident.all.map(voter => match plain_vote(week, voter, accusation) {
     some(accused) => "{voter.title} would accuse {accused.called(none)}"
     none => "{voter.title} would abstain"
+  })
+}
+
+// The lines of "Think it over", which leave out the note that the owner is about to pin.
+pub fn plain_thoughts(tonight: Week, move: Move) -> List<Text> {
+  var morning = copy tonight
+  morning.play(move) catch _ { panic("the desk offers only moves that are allowed") }
+  Resident.all.map(voter => {
+    now = plain_vote(tonight, voter, none)?.called(none)
+    next = plain_vote(morning, voter, none, without_clue_of: morning.said.size)?.called(none)
+    match (next, now) {
+      (none, none) => "{voter.title} would abstain"
+      (none, some(former)) => "{voter.title} would abstain, instead of accusing {former}"
+      (some(name), none) => "{voter.title} would accuse {name}, instead of abstaining"
+      (some(name), some(former)) if name == former => "{voter.title} would accuse {name}"
+      (some(name), some(former)) => "{voter.title} would accuse {name}, instead of {former}"
+    }
   })
 }

@@ -46,6 +46,13 @@ pub const lone_confession = written(Message.all[..6], phantom_style, landing: :t
 pub const enemys_confession =
   written([:complain, :threaten], Resident.rao.style()) + lone_confession[2..]
 
+// The owner's notes turn votes on both Thursday and Saturday.
+pub const mixed_week = written([:complain, :threaten], Resident.dex.style())
+  + written([:insinuate], phantom_style)
+  + written([:invite, :earplugs], your_style)
+  + written([:praise], seafarer_style)
+  + written([:confess], Resident.rao.style())
+
 pub const patchwork = Style {
   ..seafarer_style,
   paper: :floral,

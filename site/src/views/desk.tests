@@ -4,7 +4,7 @@ import test_tabs { BoundingBox, BrowserTab, css, open_tab, role, wait }
 import ../helpers { open_game, played, spend_night, write }
 import ../rules/messages { Message }
 import ../rules/people { Resident, phantom_style, your_style }
-import ../rules/plots { enemys_confession, framing_dex, grimsbys_kettle, written }
+import ../rules/plots { enemys_confession, framing_dex, grimsbys_kettle, mixed_week, written }
 import ../rules/week { Move }
 
 with test_tabs
@@ -166,6 +166,26 @@ test "a confession that would win four votes on Tuesday wins one, as the desk wa
   write(tab, [])
   expect lines_on_neighbors(tab).filter(line => line.ends_with("accuse Dex"))
     == ["Mrs. Pym would accuse Dex"]
+}
+
+test "Thursday's lines leave out the owner's note, which turns Mr. Grimsby's vote" {
+  tab = think_over(mixed_week[..3], ["Invite to tea", "Write like Yourself"])
+  expect not lines(tab).any(line => line.contains("instead"))
+  expect lines(tab)[0] == "Mr. Grimsby would accuse Madame Valeska"
+  write(tab, [])
+  expect lines_on_neighbors(tab)[0] == "Mr. Grimsby would accuse you"
+}
+
+test "Saturday's lines leave out the owner's note, which turns two votes" {
+  tab = think_over(mixed_week[..5], ["Review it", "Write like A seafarer"])
+  expect lines(tab).filter(line => line.contains("instead")) == [
+    "Mr. Grimsby would accuse the attic tenant, instead of you",
+    "Madame Valeska would accuse the attic tenant, instead of Dr. Rao",
+  ]
+  write(tab, [])
+  morning = lines_on_neighbors(tab)
+  expect morning[0] == "Mr. Grimsby would accuse Mrs. Pym"
+  expect morning[4] == "Madame Valeska would accuse you"
 }
 
 test "the lines start folded on each of the seven nights, and in a new week" {
