@@ -74,7 +74,7 @@ pub view NoteForecast(move: Move) {
     </ul>
     if Taunt.all.any(taunt => taunt.night == game.night) {
       <p class="caveat">
-        "The kettle's owner will write tonight too. That note isn't counted here, and may turn a vote."
+        "The kettle's owner will write tonight too. That note isn't counted here, and usually turns some of these votes."
       </p>
     }
   </section>
