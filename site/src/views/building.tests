@@ -1,5 +1,7 @@
 import test_tabs { BrowserTab, css, open_tab }
-import ../helpers { spend_night, write }
+import ../helpers { open_game, played, spend_night, write }
+import ../rules/people { phantom_style }
+import ../rules/plots { grimsbys_kettle, written }
 
 with test_tabs
 
@@ -26,4 +28,18 @@ test "the picture shows where the notes are, who read the last one, and whom the
   expect tab.attribute(css("[data-thinker=dex] .thought"), "data-person") == "pym"
   expect tab.attribute(css("[data-thinker=rao] .thought"), "data-person") == "tenant"
   expect tab.attribute(css(".apparition"), "opacity") == "0.4"
+}
+
+const haunted_week =
+  written([:invite, :earplugs, :comfort, :complain, :praise, :request, :confess], phantom_style)
+
+test "ten cakes at the attic door hide none of the tenant's name" {
+  name = each("The Dowager Countess", "W".repeat(22))
+  var progress = played(grimsbys_kettle, haunted_week)
+  progress.name_tenant(name)
+  tab = open_game(progress)
+  tab.set_reduced_motion(true)
+  expect (at_door(tab, "tenant", "cake"), at_door(tab, "tenant", "prank")) == (10, 11)
+  letters = tab.bounding_box(css(".doorway[data-person=tenant] > text", text: name))
+  expect not tab.bounding_boxes(css(".cake, .prank")).any(thing => thing.overlaps(letters))
 }
