@@ -1,7 +1,9 @@
-import test_tabs { BrowserTab, css, open_tab }
+import json
+import test_tabs { BrowserTab, css, open_tab, wait }
 import ../helpers { open_game, played, spend_night, write }
-import ../rules/people { phantom_style }
+import ../rules/people { Resident, phantom_style }
 import ../rules/plots { grimsbys_kettle, written }
+import ../rules/week { Move }
 
 with test_tabs
 
@@ -42,4 +44,35 @@ test "ten cakes at the attic door hide none of the tenant's name" {
   expect (at_door(tab, "tenant", "cake"), at_door(tab, "tenant", "prank")) == (10, 11)
   letters = tab.bounding_box(css(".doorway[data-person=tenant] > text", text: name))
   expect not tab.bounding_boxes(css(".cake, .prank")).any(thing => thing.overlaps(letters))
+}
+
+test "at every door, the name and the pile hide none of each other, however long or tall" {
+  set_time_limit(120s)
+
+  // The plate is at its smallest up to 11 letters, and six emoji are wider than that.
+  names = ["", "🫖".repeat(6)] + [6, 11, 12, 16, 22].map(letters => "W".repeat(letters))
+  style = each(phantom_style, Resident.grimsby.style(), Resident.valeska.style())
+  moves = haunted_week.map(move => Move { ..move, style })
+  tab = open_tab("/")
+  tab.set_reduced_motion(true)
+  for nights in 1..=7 {
+    for name in if style == phantom_style { names } else { names[..1] } {
+      var progress = played(grimsbys_kettle, moves[..nights])
+      progress.name_tenant(name)
+      tab.store(:local, "game", json.encode(progress))
+      wait(1s)
+      expect name.is_empty() or tab.texts(css(".doorway[data-person=tenant] > text")) == [name]
+
+      piles = tab.bounding_boxes(css(".cake, .prank"))
+      for plate in tab.bounding_boxes(css(".doorway > rect")) {
+        expect not piles.any(thing => thing.overlaps(plate))
+      }
+
+      drawn_later =
+        tab.bounding_boxes(css(".doorway > text ~ *, .thought > circle, .thought > g > circle"))
+      for letters in tab.bounding_boxes(css(".doorway > text")) {
+        expect not drawn_later.any(thing => thing.overlaps(letters))
+      }
+    }
+  }
 }
