@@ -4,6 +4,8 @@ import ../art/faces { Bust, Mood, slug }
 import ../art/gifts { Cake, Prank }
 import ../rules/people { Person, Resident }
 
+const usual_plate_width = 66
+
 // It's drawn around the middle of its threshold. `side` is 1 if the stairs are to its right, or -1.
 pub view Doorway(
   person: Person,
@@ -13,27 +15,22 @@ pub view Doorway(
   cakes: [Resident],
   pranks: [Resident],
 ) {
-  live plate_width = max(66, sign.char_count() * 6)
+  live plate_width = max(usual_plate_width, sign.char_count() * 6)
 
   // The player's name for the tenant may be in letters of any width, so it's fitted to its plate.
   live is_fitted = person == :tenant and sign.char_count() > 6
+
+  // A plate that's wider than usual reaches over the cakes, so they're piled to stay under it.
+  live headroom = if @plate_width > usual_plate_width { 67.0 } else { 100.0 }
 
   <g class="doorway" data-person={slug(person)}>
     <path d="M-29 0v-86h58V0z" fill="#fbf5e6"/>
     <path d="M-25 0v-82h50V0z" fill="var(--tint)"/>
     children()
-    <rect x={-@plate_width / 2} y="-101" width={@plate_width} height="14" rx="3" fill="#4a2c1c"/>
-    <text
-      y="-90.5"
-      textLength={if @is_fitted { some(sign.char_count() * 5) } else { none }}
-      lengthAdjust="spacingAndGlyphs"
-    >
-      {sign}
-    </text>
 
-    // However many there are, the cakes stay under the ceiling and the pranks stay by the door.
+    // However many there are, the cakes stay within their headroom and the pranks stay by the door.
     for index, baker in cakes key index {
-      height = F64(index) * min(15.0, 100.0 / F64(cakes.size))
+      height = F64(index) * min(15.0, @headroom / F64(cakes.size))
       <g transform="translate({side * (50 + index % 2 * 2)} {-height})">
         <g class="cake"><Cake baker={baker}/></g>
       </g>
@@ -44,6 +41,16 @@ pub view Doorway(
         <g class="prank"><Prank prankster={prankster}/></g>
       </g>
     }
+
+    // The plate comes last, so that not even a falling cake covers it.
+    <rect x={-@plate_width / 2} y="-101" width={@plate_width} height="14" rx="3" fill="#4a2c1c"/>
+    <text
+      y="-90.5"
+      textLength={if @is_fitted { some(sign.char_count() * 5) } else { none }}
+      lengthAdjust="spacingAndGlyphs"
+    >
+      {sign}
+    </text>
   </g>
 }
 
