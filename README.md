@@ -15,13 +15,17 @@ pranks make enemies, and both decide how the building votes.
 There are ten kinds of mischief to try for along the way. The game is kept in your browser, and so
 is the note on your desk.
 
-    stet run --watch    # serves it at http://127.0.0.1:8080, and needs Node 22.15 or later
-    stet prove          # proves the claims
-    stet test           # runs the tests, a few of them in Chromium
-    test/pixels.py      # checks the colors on screen, and is run by `stet test --scripts`
-    stet release        # writes the site to site/dist
+    stet run --watch       # serves it at http://127.0.0.1:8080, and needs Node 22.15 or later
+    stet prove             # proves the claims
+    stet test              # runs the tests, a few of them in Chromium
+    stet test --scripts    # also checks colors, high contrast, fit and motion, by the scripts in test/
+    slow/every_window.py   # checks the fit in many more windows, after `stet build`
+    stet release           # writes the site to site/dist
 
 It's written in Stet, whose pages are experimental. It has been tried only in Chromium.
+
+The page is made for windows from 360 to 1,920 pixels wide, and for a default font size from 16 to 24
+pixels. It's also made for high-contrast mode, in a dark theme or a light one.
 
 ## The rules
 
@@ -58,6 +62,11 @@ It's written in Stet, whose pages are experimental. It has been tried only in Ch
     pranks that it would bring. Where Neighbors now says otherwise, the line gives both. It marks those
     who would be your friend, and those who would stop being one. Nobody is shown accusing themselves
     or someone who would be their friend, and no line says whom anyone would blame for the note.
+11. **Every score and every choice that can be seen in ordinary colors can be seen in high-contrast
+    mode.** There a chosen tile is filled, and the focus is a ring. Notes keep their own paper and ink.
+12. **At those widths and font sizes, no screen ever scrolls sideways,** even as it appears. The text
+    grows with the setting, and the tiles take more rows to keep their words whole. Only the tenant's
+    name may break in the middle of a word. Words that are part of a drawing go by the drawing's size.
 
 The brief left the rest open, and these are the choices made.
 
@@ -78,17 +87,20 @@ The brief left the rest open, and these are the choices made.
 - The lines of "Think it over" start folded each night and after a reload. A look at another section
   leaves them as they were.
 - Those lines leave out the note that the owner is about to pin on nights 2, 4 and 6, since the guesses
-  at it would hint at the owner before the clue is up (rule 9). So on those nights the morning's votes
-  can differ from the lines, and the desk says so.
+  at it would hint at the owner before the clue is up (rule 9). On those nights the desk warns that
+  it usually turns some of the votes.
+- A returning player can learn to tell the owner from Tuesday's clue alone. That's fair detective work,
+  so the clues stay as they are.
 - At the reveal, a vote says that it followed yours, or else lists the notes that the voter holds
   against the accused, by their day, their first words and what they counted for. Each opens that
   voter's guess. A voter who went by the notes, even to abstain, names the friends whom they blamed
   for a pro-kettle note and spared.
+- Where the seats take more than one row, the reveal's strings end at a row of faces above them.
 - A game that was saved before there were standings is counted by these rules, even at its reveal.
 - The seafarer and the phantom have faces of their own at the desk. Everywhere else there's one attic
   tenant, with one face, and a line for each rumor about them.
 - The tenant can be given any name, even a neighbor's, so "(attic)" follows it everywhere but on their
-  own door.
+  own door. The whole name shows there, and the cakes are piled to stay clear of it.
 - "Start over" always asks first, and declining changes nothing. "Play another week" doesn't ask. Both
   clear the tenant's name. A new week can have any owner and any giveaway, and so can the first.
 - The save may name the kettle's owner in plain text, and does.
@@ -149,8 +161,9 @@ what the rules worked out.
   owner is the only resident whose signed note has it.
 - The solution is given out after the seventh night and your accusation, and never before. The
   accusation is final.
-- The compiler refuses a screen that reads the owner straight from the game or the save. A screen could
-  still work the owner out, so it's only tested that none gives a hint.
+- The compiler refuses a screen that reads the owner straight from the game or the save, or that plays
+  a night on a copy of the week. A screen could still work the owner out, so it's only tested that none
+  gives a hint.
 - No resident votes against themselves or a friend, whomever you accuse. Unless they're following you,
   they accuse nobody without a pro-kettle note, not even an enemy.
 - A resident follows your vote exactly when they're your friend, and you accuse neither them nor a
@@ -194,11 +207,20 @@ what the rules worked out.
 - That the reveal's votes and verdict are the last forecast's, for every seat in two weeks. Both call
   the same proved functions.
 - That the desk shows the proved lines for the note that's on it, says "instead" only where a vote
-  differs, and starts them folded each night. On a Tuesday, they're compared for all five owners.
+  differs, and starts them folded each night.
+- That thinking it over hints at the owner on no night. On each of the seven, for all five owners, the
+  lines are compared with a second version that leaves out the owner's next note, and the rest of the
+  desk has to read the same.
 - That a note on the meeting's board tells just what it does on the Noticeboard, for one whole week.
 - That a new week can have any owner and any giveaway, for a newcomer and after starting over.
 - That Enter on a tile or a seat only chooses it, and that "Start over" asks first.
 - That a vote's links read differently, the count of readers who were fooled, and the piles at each door.
+- That no cake or prank touches a door's plate, for piles of up to ten cakes and names of up to 22 letters.
+- High contrast, by the pixels of each kind of screen at 1,280 wide, in both of Chromium's themes. Every
+  word, drawing and mark of a score or a choice is compared with how it shows in ordinary colors.
+- That nothing scrolls sideways, spills, overlaps or breaks a word, on each kind of screen of one week.
+  The gate tries 33 windows, with 16, 20 and 24 pixel text, and slow/every_window.py tries 558, with
+  every size between. The page's width is also checked through each animation, on an emulated phone.
 - The mischief, including one week that earns all ten with each of the 25 possible kettles.
 - Everything else that the page draws and says, and that its buttons make the moves they name. So are
   saving, reloading, two tabs at once, a tab that has fallen behind, the fit of the sections, the four
@@ -208,6 +230,12 @@ what the rules worked out.
 Generated weeks are also compared with second versions of guessing, standings and voting, which are
 written separately. So is what thinking it over says on each of their nights.
 
+These were checked only by eye, in screenshots: that the larger layouts and the high-contrast ones look
+right as a whole, that the lines in Neighbors' picture and the reveal's strings are easy to follow in high
+contrast, and that a name of 22 W's is legible once it's squeezed onto its plate. No real phone or Windows
+contrast theme has been tried. The fit is measured in Liberation's fonts, which are as wide as Arial and
+Times. In one as wide as DejaVu Sans nothing scrolled sideways, but a few names broke or spilled.
+
 The tests check that the arias play and are in a kettle's range. Nobody has listened to them.
 
 ## The code
@@ -216,6 +244,10 @@ In site/src, rules/ has the game and its claims, with no vars or views. game.ste
 saved, and draft.stet edits the note being written. views/ has the screens, and art/ the drawings. The
 handwriting is the page's own, drawn from the strokes in art/alphabet.txt, so it needs no font.
 A view is given the owner only by `game.solution`, and only game.stet may use the browser's storage.
+
+Stet's page tests can't force colors, set the default font size or size a page as a phone does. So
+test/chromium.py drives Chromium for the scripts that need those, and test/measures.js measures the page.
+They visit the screens that test/weeks.py lists, so a new screen belongs there.
 
 The page uses Stet's look, icons, tabs, dialogs and tooltips. It leaves out extra/data_table, since
 its only grid is a set of radio buttons and has no records to sort or filter. The standings and the
