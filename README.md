@@ -95,7 +95,9 @@ The brief left the rest open, and these are the choices made.
   against the accused, by their day, their first words and what they counted for. Each opens that
   voter's guess. A voter who went by the notes, even to abstain, names the friends whom they blamed
   for a pro-kettle note and spared.
-- Where the seats take more than one row, the reveal's strings end at a row of faces above them.
+- The seats have smaller lettering in a narrow panel. Larger text narrows the panel a little, so near 720
+  and 1,024 pixels wide their names may not grow until the setting is above 20. Where the seats take more
+  than one row, the reveal's strings end at a row of faces above them.
 - A game that was saved before there were standings is counted by these rules, even at its reveal.
 - The seafarer and the phantom have faces of their own at the desk. Everywhere else there's one attic
   tenant, with one face, and a line for each rumor about them.
