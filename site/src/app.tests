@@ -1,14 +1,14 @@
 import json
 import test_tabs { BrowserTab, css, open_tab, role, wait }
-import ./drawn { motley_week }
-import ./helpers { open_game, play_week, played, spend_night, write }
+import ./helpers { game_at, open_game, play_week, spend_night, write }
 import ./rules/kettle { Kettle }
 import ./rules/messages { Message }
 import ./rules/people { Resident, your_style }
-import ./rules/plots { all_the_mischief, grimsbys_kettle }
-import ./rules/progress { Progress, Stage }
+import ./rules/plots {
+  all_the_mischief, attic_confession, motley_week, pyms_kettle, raos_kettle, written,
+}
+import ./rules/progress { Stage }
 import ./rules/style { Trait }
-import ./rules/week { Move }
 
 with test_tabs
 
@@ -55,9 +55,8 @@ test "a reload keeps the disguise that carries over, and the landing" {
 
 test "whatever is chosen at the desk or the meeting is there after a reload, and in another tab" {
   set_time_limit(120s)
-  var progress = motley_week(each(0, 3, 7))
-  progress.end_morning()
-  tab = open_game(progress)
+  (stage, nights_played) = each((Stage.night, 0), (Stage.night, 3), (Stage.meeting, 7))
+  tab = open_game(game_at(stage, motley_week[..nights_played], kettle: pyms_kettle))
   for choice in tiles(tab, each(1, 2)) {
     before = tab.screen()
     tab.click(role(:radio, choice))
@@ -122,11 +121,9 @@ test "a game that a lone confession won, before there were standings, is counted
 }
 
 test "when two tabs pin up a note at once, the first note stands" {
-  kettle = Kettle { owner: :rao, tell: :pen }
-  tab = open_game(played(kettle, []))
-  first = json.encode(played(kettle, [
-    Move { message: :confess, style: Resident.dex.style(), landing: :top },
-  ]))
+  tab = open_game(game_at(:night, [], kettle: raos_kettle))
+  confession = written([:confess], Resident.dex.style(), landing: :top)
+  first = json.encode(game_at(:morning, confession, kettle: raos_kettle))
   tab.store(:local, "game", first, is_heard: false)
   write(tab, ["Threaten"])
   expect tab.stored(:local, "game") == first
@@ -135,8 +132,8 @@ test "when two tabs pin up a note at once, the first note stands" {
 }
 
 test "a tab that slept at the reveal doesn't take down the week that another has begun" {
-  tab = open_game(game_at(:reveal, motley_week(7)))
-  newer = json.encode(motley_week(3))
+  tab = open_game(game_at(:reveal, motley_week, kettle: pyms_kettle, accused: :tenant))
+  newer = json.encode(game_at(:morning, motley_week[..3], kettle: pyms_kettle))
   tab.store(:local, "game", newer, is_heard: false)
   tab.click("Play another week")
   expect tab.stored(:local, "game") == newer
@@ -157,26 +154,20 @@ test "no press in a tab that has fallen behind changes a game that it didn't sho
   (nights_played, presses) = scene_at(stage)
   restart: List<Text> = ["Start over", "Take them down"]
   steps = each(presses, restart)
-  shown = game_at(stage, motley_week(nights_played))
+  shown = game_at(stage, motley_week[..nights_played], kettle: pyms_kettle, accused: :tenant)
 
   // The other tab is at any stage of the same week, or of another kettle's.
   for other_stage in Stage.all {
     for is_same_week in [true, false] {
       other_nights = if other_stage is :night | :morning { 3 } else { 7 }
-      moves = Message.all[..other_nights].map(message => Move {
-        message,
-        style: your_style,
-        landing: :top,
-      })
+      moves = if is_same_week {
+        motley_week
+      } else {
+        written(Message.all, your_style, landing: :top)
+      }
 
-      newer = game_at(
-        other_stage,
-        if is_same_week {
-          motley_week(other_nights)
-        } else {
-          played(Kettle { owner: :rao, tell: :pen }, moves)
-        },
-      )
+      kettle = if is_same_week { pyms_kettle } else { raos_kettle }
+      newer = game_at(other_stage, moves[..other_nights], kettle: kettle, accused: :tenant)
       if newer == shown { continue }
       tab = open_game(shown, browser: "{other_stage.name}-{is_same_week}")
       tab.store(:local, "game", json.encode(newer), is_heard: false)
@@ -190,14 +181,6 @@ test "no press in a tab that has fallen behind changes a game that it didn't sho
       tab.close()
     }
   }
-}
-
-// Takes a game on from its morning.
-fn game_at(stage: Stage, take progress: Progress) -> Progress {
-  if stage != :morning { progress.end_morning() }
-  if stage == :reveal { progress.accuse(:tenant) }
-  expect progress.stage() == stage
-  progress
 }
 
 test "two tabs play one game" {
@@ -237,8 +220,13 @@ test "starting over asks first, and clears the desk" {
 
 test "starting over asks at the reveal too, another week doesn't, and both clear the doorbell" {
   set_time_limit(120s)
-  var progress = game_at(:reveal, motley_week(7))
-  progress.name_tenant("Captain Nobody")
+  progress = game_at(
+    :reveal,
+    motley_week,
+    kettle: pyms_kettle,
+    accused: :tenant,
+    tenant_name: "Captain Nobody",
+  )
   tab = open_game(progress)
   reveal_on_show = tab.screen()
   expect tab.is_visible("You accused Captain Nobody (attic)")
@@ -303,7 +291,7 @@ fn saved_kettle(tab: BrowserTab) -> Kettle {
 test "another week can be played after the reveal" {
   set_time_limit(120s)
   tab = open_tab("/")
-  play_week(tab)
+  play_week(tab, attic_confession)
   tab.click(role(:radio, "Dex"))
   tab.click("Accuse Dex")
   tab.click("Play another week")
@@ -320,7 +308,7 @@ test "the game goes on when nothing can be saved, or the save is nonsense" {
 }
 
 test "a tab whose saves fail isn't taken for one that has fallen behind" {
-  tab = open_game(motley_week(1))
+  tab = open_game(game_at(:morning, motley_week[..1], kettle: pyms_kettle))
   tab.set_storage_full(true)
   tab.click("Wait for nightfall")
   spend_night(tab, ["Write like Dex"])
@@ -362,7 +350,7 @@ test "each night teaches one more thing about friends, enemies and the vote" {
     (5, "Being an enemy isn't enough"),
     (6, "A confession counts as three with the enemies"),
   )
-  tab = open_game(game_at(:night, motley_week(nights_played)))
+  tab = open_game(game_at(:night, motley_week[..nights_played], kettle: pyms_kettle))
   expect tab.has_text(css(".politics"), lesson)
 }
 
@@ -393,7 +381,7 @@ test "Enter on a tile doesn't pin the note, and Enter on the button does" {
 }
 
 test "Enter on a seat doesn't accuse, and Enter or Space on the button does" {
-  tab = open_game(game_at(:meeting, motley_week(7)))
+  tab = open_game(game_at(:meeting, motley_week, kettle: pyms_kettle))
   tab.click(role(:radio, "Dex"))
   tab.press_in(role(:radio, "Dex"), "enter")
   expect tab.is_visible("The residents' meeting")
@@ -409,7 +397,10 @@ test "Space on the button pins the note" {
 
 test "in Chromium, Enter and Space choose any kind of tile or seat, and no key there makes a move" {
   set_time_limit(120s)
-  progress = each(game_at(:night, motley_week(1)), game_at(:meeting, motley_week(7)))
+  progress = each(
+    game_at(:night, motley_week[..1], kettle: pyms_kettle),
+    game_at(:meeting, motley_week, kettle: pyms_kettle),
+  )
   tab = open_game(progress)
 
   // Asking about layout runs this in Chromium, which has its own ideas about Enter.
@@ -440,11 +431,10 @@ test "every section fits a phone" {
 
 test "all four tabs are whole on a phone, and in one row from 360 pixels" {
   set_time_limit(120s)
-  (nights_played, story, mischief) =
-    each((6, "Night 7 of 7", "Mischief 7/10"), (7, "Meeting", "Mischief 10/10"))
-  var progress = played(grimsbys_kettle, all_the_mischief[..nights_played])
-  progress.end_morning()
-  progress.accuse(:neighbor(:grimsby))
+  (progress, story, mischief) = each(
+    (game_at(:night, all_the_mischief[..6]), "Night 7 of 7", "Mischief 7/10"),
+    (game_at(:reveal, all_the_mischief, accused: :neighbor(:grimsby)), "Meeting", "Mischief 10/10"),
+  )
   tab = open_game(progress)
   names = [story, "Noticeboard", "Neighbors", mischief]
   for width in [360, 320] {
@@ -460,8 +450,8 @@ test "all four tabs are whole on a phone, and in one row from 360 pixels" {
 }
 
 test "a long name for the tenant doesn't push the morning off a phone" {
-  var progress = motley_week(7)
-  progress.name_tenant("WOLFESCHLEGELSTEINHAUS")
+  progress =
+    game_at(:morning, motley_week, kettle: pyms_kettle, tenant_name: "WOLFESCHLEGELSTEINHAUS")
   tab = open_game(progress)
   tab.resize(360, 740)
   expect tab.has_text(css(".reactions"), "WOLFESCHLEGELSTEINHAUS")
@@ -480,8 +470,8 @@ fn expect_name_to_fit(tab: BrowserTab) {
 test "the widest name that the doorbell takes fits wherever it's shown on a phone" {
   set_time_limit(120s)
   stage = each(Stage.morning, Stage.meeting, Stage.reveal)
-  var progress = game_at(stage, motley_week(7))
-  progress.name_tenant(widest_name)
+  progress =
+    game_at(stage, motley_week, kettle: pyms_kettle, accused: :tenant, tenant_name: widest_name)
   tab = open_game(progress)
   tab.resize(360, 740)
   if stage != :morning { tab.click(role(:radio, "{widest_name} (attic)")) }

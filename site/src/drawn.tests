@@ -3,12 +3,10 @@
 import test_tabs { BrowserTab, css, open_tab, role }
 import ./art/handwriting { strokes }
 import ./art/layout { lay_out }
-import ./helpers { open_game, played }
+import ./helpers { game_at, open_game }
 import ./rules/board { Note }
-import ./rules/kettle { Kettle }
-import ./rules/messages { Message }
-import ./rules/people { Landing, Resident, phantom_style, seafarer_style, your_style }
-import ./rules/progress { Progress }
+import ./rules/people { Landing }
+import ./rules/plots { motley_week, patchwork, pyms_kettle }
 import ./rules/style { Style, Trait }
 import ./rules/week { Move }
 import ./rules/wording
@@ -61,31 +59,6 @@ pub fn expect_sheet(tab: BrowserTab, place: Str, note: Note) {
     == "{note.style.paper.label}, {note.style.pen.label}: {wording.write(note).text()}"
 }
 
-const styles: List<Style> =
-  [your_style] + Resident.all.map(it => it.style()) + [seafarer_style, phantom_style]
-
-// No two of its habits come from one person.
-fn patchwork(first: Int) -> Style {
-  Style {
-    paper: styles[first % 8].paper,
-    pen: styles[(first + 1) % 8].pen,
-    greeting: styles[(first + 2) % 8].greeting,
-    phrasing: styles[(first + 3) % 8].phrasing,
-    punctuation: styles[(first + 4) % 8].punctuation,
-  }
-}
-
-// The morning after some nights of a week that has every paper and every pen, on every landing.
-pub fn motley_week(nights: Int) -> Progress {
-  moves = List.filled_by(nights, at => Move {
-    message: Message.all[at * 4 % 9],
-    style: patchwork(at + 1),
-    landing: Landing.all[at % 3],
-  })
-
-  played(Kettle { owner: :pym, tell: :phrasing }, moves)
-}
-
 test "the desk offers each paper and pen as it will look, and draws the note in the chosen ones" {
   tab = open_tab("/")
   for at in 0..8 {
@@ -98,7 +71,7 @@ test "the desk offers each paper and pen as it will look, and draws the note in 
 }
 
 test "the morning draws the night's notes as they were written" {
-  progress = motley_week(6)
+  progress = game_at(:morning, motley_week[..6], kettle: pyms_kettle)
   tab = open_game(progress)
   notes = progress.week().latest_notes()
   expect tab.count(css(".morning .sheet")) == notes.size
@@ -110,7 +83,7 @@ test "the morning draws the night's notes as they were written" {
 
 test "the noticeboard draws every note as it was written, and the stairs show its paper" {
   set_time_limit(120s)
-  progress = motley_week(7)
+  progress = game_at(:morning, motley_week, kettle: pyms_kettle)
   tab = open_game(progress)
   tab.click(role(:tab, "Noticeboard"))
   notes = progress.week().board.notes.map(pinned => pinned.note)
@@ -128,8 +101,7 @@ test "the noticeboard draws every note as it was written, and the stairs show it
 
 test "the meeting draws every note, and the three clues, as they were written" {
   set_time_limit(120s)
-  var progress = motley_week(7)
-  progress.end_morning()
+  progress = game_at(:meeting, motley_week, kettle: pyms_kettle)
   tab = open_game(progress)
   week = progress.week()
   expect tab.count(css(".hall > svg > g")) == week.board.notes.size

@@ -1,28 +1,37 @@
+// What the page's tests share. To set one up, take a week from rules/plots.tests to some stage with
+// `game_at`, and open it with `open_game`. To get there by the page's own buttons instead, use
+// `write`, `spend_night` or `play_week`.
 import json
 import test_tabs { BrowserTab, open_blank_tab, role }
 import ./rules/kettle { Kettle }
+import ./rules/people { Landing, Person, readers_of, your_style }
 import ./rules/plots { grimsbys_kettle }
-import ./rules/progress { Progress }
+import ./rules/progress { Progress, Stage }
+import ./rules/style { Trait }
 import ./rules/week { Move }
 
-// A game on the morning after the last of these moves.
-pub fn played(kettle: Kettle, moves: [Move]) -> Progress {
+// A game that has reached this stage after these moves. Only a reveal has an accusation.
+pub fn game_at(
+  stage: Stage,
+  moves: [Move],
+  kettle: Kettle = grimsbys_kettle,
+  accused: Person = :you,
+  tenant_name: Str = "",
+) -> Progress {
   var progress = Progress(kettle)
+  progress.name_tenant(tenant_name)
   for move in moves {
     progress.end_morning()
     progress.pin(move)
   }
 
+  if stage != :morning { progress.end_morning() }
+  if stage == :reveal { progress.accuse(accused) }
+  expect progress.stage() == stage
   progress
 }
 
-// The meeting of a week in which the kettle is Mr. Grimsby's, and the giveaway is his paper.
-pub fn grimsbys_meeting(moves: [Move]) -> Progress {
-  var progress = played(grimsbys_kettle, moves)
-  progress.end_morning()
-  progress
-}
-
+// Opens the page on a saved game. Tabs share a game unless they're in different browsers.
 pub fn open_game(progress: Progress, browser: Str = "tab") -> BrowserTab {
   tab = open_blank_tab(browser: browser)
   tab.store(:local, "game", json.encode(progress))
@@ -30,9 +39,8 @@ pub fn open_game(progress: Progress, browser: Str = "tab") -> BrowserTab {
   tab
 }
 
-// Opens Neighbors on the morning after these moves.
-pub fn open_neighbors(moves: [Move]) -> BrowserTab {
-  tab = open_game(played(grimsbys_kettle, moves))
+pub fn open_neighbors(progress: Progress) -> BrowserTab {
+  tab = open_game(progress)
   tab.click(role(:tab, "Neighbors"))
   tab
 }
@@ -51,13 +59,20 @@ pub fn spend_night(tab: BrowserTab, choices: [Str]) {
   )
 }
 
-// Plays a week that ends with a confession from the attic, and stops at the meeting.
-pub fn play_week(tab: BrowserTab) {
-  spend_night(tab, ["Complain"])
-  spend_night(tab, ["Threaten", "Write like Pym"])
-  spend_night(tab, ["Invite to tea", "Write like A phantom"])
-  spend_night(tab, ["Offer earplugs", "Top landing, 2 readers"])
-  spend_night(tab, ["Review it", "Lobby, 5 readers"])
-  spend_night(tab, ["Request Wagner"])
-  spend_night(tab, ["Confess"])
+// Plays from Monday's desk to the meeting. As a player would, it chooses only the habits and the
+// landing that don't carry over from the night before.
+pub fn play_week(tab: BrowserTab, moves: [Move]) {
+  var style = your_style, landing = Landing.lobby
+  for move in moves {
+    for feature in Trait.all.filter(it => not move.style.shares(style, it)) {
+      tab.click("{feature.label}: {move.style.describe(feature)}")
+    }
+
+    if move.landing != landing {
+      tab.click("{move.landing.label}, {readers_of(move.landing).size} readers")
+    }
+
+    spend_night(tab, [move.message.label])
+    (style, landing) = (move.style, move.landing)
+  }
 }

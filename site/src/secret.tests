@@ -1,13 +1,13 @@
 // Until the accusation, nothing but the habits in the three clues says whose kettle it is.
 import test_tabs { BrowserTab, css, role }
 import ./art/faces { slug }
-import ./helpers { open_game, played }
+import ./helpers { game_at, open_game }
 import ./rules/kettle { Kettle }
 import ./rules/messages { Message }
 import ./rules/people { Resident, everyone, your_style }
 import ./rules/plain { plain_forecast, plain_thoughts }
 import ./rules/plots { popular_owner }
-import ./rules/progress { Progress }
+import ./rules/progress { Progress, Stage }
 import ./rules/style { Trait }
 import ./rules/week { Move }
 import ./views/cast { character }
@@ -63,22 +63,28 @@ fn looks_in_each_section(progress: Progress, browser: Str) -> List<Look> {
 
 test "the page is the same whoever owns the kettle, apart from the clues' habits" {
   set_time_limit(120s)
-  (nights, is_morning) = each((1, true), (2, true), (3, false), (4, true), (6, true), (7, false))
-  expect_same_looks(moves[..nights], is_morning)
+  (stage, nights) = each(
+    (Stage.morning, 1),
+    (Stage.morning, 2),
+    (Stage.night, 3),
+    (Stage.morning, 4),
+    (Stage.morning, 6),
+    (Stage.meeting, 7),
+  )
+  expect_same_looks(stage, moves[..nights])
 }
 
 test "an owner makes friends and enemies just as an innocent resident would" {
   set_time_limit(120s)
-  (nights, is_morning) = each((4, true), (7, false))
-  expect_same_looks(popular_owner[..nights], is_morning)
+  (stage, nights) = each((Stage.morning, 4), (Stage.meeting, 7))
+  expect_same_looks(stage, popular_owner[..nights])
 }
 
-fn expect_same_looks(so_far: [Move], is_morning: Bool) {
+fn expect_same_looks(stage: Stage, so_far: [Move]) {
   var seen = List<List<Look>>()
   for at, owner in Resident.all {
-    var progress = played(Kettle { owner, tell: Trait.all[(at + so_far.size) % 5] }, so_far)
-    if not is_morning { progress.end_morning() }
-    seen.push(looks_in_each_section(progress, owner.name))
+    kettle = Kettle { owner, tell: Trait.all[(at + so_far.size) % 5] }
+    seen.push(looks_in_each_section(game_at(stage, so_far, kettle: kettle), owner.name))
     expect seen[at] == seen[0]
   }
 }
@@ -87,7 +93,8 @@ test "thinking over Tuesday's note tells nothing of the clue that's about to go 
   set_time_limit(120s)
   var thoughts = Set<Text>(), mornings = Set<List<Text>>()
   for at, owner in Resident.all {
-    tab = open_game(played(Kettle { owner, tell: Trait.all[at] }, moves[..1]), browser: owner.name)
+    kettle = Kettle { owner, tell: Trait.all[at] }
+    tab = open_game(game_at(:morning, moves[..1], kettle: kettle), browser: owner.name)
     for press in ["Wait for nightfall", "Review it", "Think it over"] { tab.click(press) }
     expect tab.count(css(".forecast li")) == 5
     thoughts.add(tab.screen())
@@ -107,8 +114,8 @@ test "on each night, thinking it over goes by the notes that are up, whoever own
   move = Move { ..moves[night - 1], style: your_style }
   var screens = Set<List<Text>>(), has_clue_turned_a_vote = false
   for at, owner in Resident.all {
-    var progress = played(Kettle { owner, tell: Trait.all[(at + night) % 5] }, moves[..night - 1])
-    progress.end_morning()
+    kettle = Kettle { owner, tell: Trait.all[(at + night) % 5] }
+    var progress = game_at(:night, moves[..night - 1], kettle: kettle)
     tab = open_game(progress, browser: owner.name)
     for press in [move.message.label, "Think it over"] { tab.click(press) }
     thoughts = tab.texts(css(".forecast span"))
@@ -135,7 +142,7 @@ test "a resident who sees their own hand in a note says the same, whether or not
   set_time_limit(120s)
   var guilty = 0, innocent = 0
   for at, owner in Resident.all {
-    progress = played(Kettle { owner, tell: owner.keen_on }, moves[..6])
+    progress = game_at(:morning, moves[..6], kettle: Kettle { owner, tell: owner.keen_on })
     tab = open_game(progress, browser: owner.name)
     tab.click(role(:tab, "Noticeboard"))
     for clue in progress.week().clues() {

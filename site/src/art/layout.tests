@@ -1,6 +1,7 @@
 import ../rules/kettle { Kettle }
 import ../rules/messages { Message }
 import ../rules/people { phantom_style }
+import ../rules/plots { week_of_allowed }
 import ../rules/style { Phrasing, Style }
 import ../rules/week { Move, Week }
 import ../rules/wording
@@ -9,12 +10,7 @@ test "every word of every note is on its paper, in order, and large enough to re
   kettle: Kettle,
   moves: List<Move>,
 ) {
-  var week = Week(kettle)
-  for move in moves {
-    week.play(move) catch _ { continue }
-  }
-
-  for pinned in week.board.notes {
+  for pinned in week_of_allowed(moves, kettle).board.notes {
     letter = wording.write(pinned.note)
     words = lay_out(letter, pinned.note.style.pen)
     expect words.map(word => word.text).join(" ") == letter.text()

@@ -1,7 +1,7 @@
 import ./kettle { Kettle }
 import ./messages { Message }
 import ./people { Landing, phantom_style, seafarer_style, your_style }
-import ./plots { all_the_mischief, patchwork, week_of }
+import ./plots { all_the_mischief, confusing_style, week_of }
 import ./style { Style }
 import ./week { Move }
 
@@ -20,7 +20,7 @@ fn gains(
 test "each kind of mischief comes on the night that earns it, whoever owns the kettle" {
   kettle = Kettle { owner: Resident.all[each(0..5)], tell: Trait.all[each(0..5)] }
   var week = Week(kettle)
-  expect gains(edit week, :complain, patchwork) == [:confusion]
+  expect gains(edit week, :complain, confusing_style) == [:confusion]
   expect gains(edit week, :comfort, seafarer_style) == [:whispers]
   expect gains(edit week, :threaten, Resident.valeska.style()) == [:forgery]
   expect gains(edit week, :insinuate, Resident.pym.style()) == [:feud]

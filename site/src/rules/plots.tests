@@ -1,4 +1,5 @@
-// Weeks that make friends and enemies, for the tests of the rules and of the page.
+// The weeks that several files of tests share. Each is a list of moves, which `week_of` plays for a
+// test of the rules, and `game_at` in helpers.tests for a test of the page.
 import random
 import ./kettle { Kettle }
 import ./messages { Message }
@@ -6,7 +7,10 @@ import ./people { Landing, Resident, phantom_style, seafarer_style, your_style }
 import ./style { Style, Trait }
 import ./week { Move, Week }
 
+// Unless a test says otherwise, the kettle is Mr. Grimsby's.
 pub const grimsbys_kettle = Kettle { owner: :grimsby, tell: :paper }
+pub const pyms_kettle = Kettle { owner: :pym, tell: :phrasing }
+pub const raos_kettle = Kettle { owner: :rao, tell: :pen }
 
 pub fn week_of(moves: [Move], kettle: Kettle = grimsbys_kettle) -> Week {
   var week = Week(kettle)
@@ -17,6 +21,17 @@ pub fn week_of(moves: [Move], kettle: Kettle = grimsbys_kettle) -> Week {
   week
 }
 
+// Generated moves can repeat a message or outlast the week, so this skips those that are refused.
+pub fn week_of_allowed(moves: [Move], kettle: Kettle) -> Week {
+  var week = Week(kettle)
+  for move in moves {
+    week.play(move) catch _ { continue }
+  }
+
+  week
+}
+
+// One move for each message, all in one style and on one landing.
 pub fn written(messages: [Message], style: Style, landing: Landing = :lobby) -> List<Move> {
   messages.map(message => Move { message, style, landing })
 }
@@ -53,7 +68,40 @@ pub const mixed_week = written([:complain, :threaten], Resident.dex.style())
   + written([:praise], seafarer_style)
   + written([:confess], Resident.rao.style())
 
-pub const patchwork = Style {
+// A phantom turns up on Wednesday, and ends the week with a confession.
+pub const attic_confession = written([:complain], your_style)
+  + written([:threaten], Resident.pym.style())
+  + written([:invite], phantom_style)
+  + written([:earplugs], phantom_style, landing: :top)
+  + written([:praise, :request, :confess], phantom_style)
+
+// The phantom writes every note, which brings ten cakes to the attic door.
+pub const haunted_week =
+  written([:invite, :earplugs, :comfort, :complain, :praise, :request, :confess], phantom_style)
+
+const styles: List<Style> =
+  [your_style] + Resident.all.map(it => it.style()) + [seafarer_style, phantom_style]
+
+// One of eight styles, in each of which no two habits come from one person.
+pub fn patchwork(first: Int) -> Style {
+  Style {
+    paper: styles[first % 8].paper,
+    pen: styles[(first + 1) % 8].pen,
+    greeting: styles[(first + 2) % 8].greeting,
+    phrasing: styles[(first + 3) % 8].phrasing,
+    punctuation: styles[(first + 4) % 8].punctuation,
+  }
+}
+
+// This uses every landing. With Mrs. Pym's kettle, its board has every paper and every pen.
+pub const motley_week = List.filled_by(7, at => Move {
+  message: Message.all[at * 4 % 9],
+  style: patchwork(at + 1),
+  landing: Landing.all[at % 3],
+})
+
+// On Monday, the lobby blames this on four different people.
+pub const confusing_style = Style {
   ..seafarer_style,
   paper: :floral,
   pen: :marker,
@@ -70,7 +118,7 @@ const clerk = Style {
 }
 
 // This earns all ten kinds of mischief, once the owner is accused.
-pub const all_the_mischief = written([:complain], patchwork)
+pub const all_the_mischief = written([:complain], confusing_style)
   + written([:invite], diva, landing: :top)
   + written([:insinuate], Style { ..Resident.pym.style(), paper: :notepad })
   + written([:praise], clerk)

@@ -1,5 +1,6 @@
 import ./deeds { all_deeds, left_at }
 import ./people { seafarer_style, your_style }
+import ./plots { week_of_allowed }
 import ./solution { Solution }
 import ./style { Trait }
 
@@ -66,11 +67,7 @@ test "every belief in any week matches the plain account" (
   moves: List<Move>,
   reader: Resident,
 ) {
-  var week = Week(kettle)
-  for move in moves {
-    week.play(move) catch _ { continue }
-  }
-
+  week = week_of_allowed(moves, kettle)
   notes = week.board.notes.map(it => it.note)
   for pinned in week.board.notes {
     expect pinned.blamed_by(reader) == plain_suspect(reader, notes[..pinned.id + 1])

@@ -2,6 +2,7 @@ import ./kettle { Kettle }
 import ./messages { Message }
 import ./notices { notices }
 import ./people { Resident, phantom_style, seafarer_style, your_style }
+import ./plots { week_of_allowed }
 import ./style { Style, Trait }
 import ./week { Move, Week }
 
@@ -44,12 +45,7 @@ test "they show in answers, clues and signed notes too" (
   moves: (Move, Move),
   model: Style,
 ) {
-  var week = Week(kettle)
-  for move in [moves.0, moves.1] {
-    week.play(move) catch _ { continue }
-  }
-
-  for pinned in week.board.notes {
+  for pinned in week_of_allowed([moves.0, moves.1], kettle).board.notes {
     for feature in [Trait.greeting, :phrasing, :punctuation] {
       changed = Note { ..pinned.note, style: pinned.note.style.borrowing(feature, model) }
       expect (write(changed).text() == write(pinned.note).text())

@@ -1,8 +1,8 @@
 import json
 import test_tabs { BrowserTab, css, open_tab, wait }
-import ../helpers { open_game, played, spend_night, write }
+import ../helpers { game_at, open_game, spend_night, write }
 import ../rules/people { Resident, phantom_style }
-import ../rules/plots { grimsbys_kettle, written }
+import ../rules/plots { haunted_week }
 import ../rules/week { Move }
 
 with test_tabs
@@ -32,14 +32,9 @@ test "the picture shows where the notes are, who read the last one, and whom the
   expect tab.attribute(css(".apparition"), "opacity") == "0.4"
 }
 
-const haunted_week =
-  written([:invite, :earplugs, :comfort, :complain, :praise, :request, :confess], phantom_style)
-
 test "ten cakes at the attic door hide none of the tenant's name" {
   name = each("The Dowager Countess", "W".repeat(22))
-  var progress = played(grimsbys_kettle, haunted_week)
-  progress.name_tenant(name)
-  tab = open_game(progress)
+  tab = open_game(game_at(:morning, haunted_week, tenant_name: name))
   tab.set_reduced_motion(true)
   expect (at_door(tab, "tenant", "cake"), at_door(tab, "tenant", "prank")) == (10, 11)
   letters = tab.bounding_box(css(".doorway[data-person=tenant] > text", text: name))
@@ -57,8 +52,7 @@ test "at every door, the name and the pile hide none of each other, however long
   tab.set_reduced_motion(true)
   for nights in 1..=7 {
     for name in if style == phantom_style { names } else { names[..1] } {
-      var progress = played(grimsbys_kettle, moves[..nights])
-      progress.name_tenant(name)
+      progress = game_at(:morning, moves[..nights], tenant_name: name)
       tab.store(:local, "game", json.encode(progress))
       wait(1s)
       expect name.is_empty() or tab.texts(css(".doorway[data-person=tenant] > text")) == [name]

@@ -1,5 +1,5 @@
 import test_tabs { BrowserTab, css }
-import ../helpers { open_neighbors }
+import ../helpers { game_at, open_neighbors }
 import ../rules/plots { framing_dex, lone_confession, popular_owner }
 
 with test_tabs
@@ -26,20 +26,20 @@ fn joined_by(tab: BrowserTab, line: Str) -> List<Text> {
 }
 
 test "solid lines join the faces of friends, and dashed ones those of enemies" {
-  tab = open_neighbors(popular_owner)
+  tab = open_neighbors(game_at(:morning, popular_owner))
   expect joined_by(tab, ".tie:not([stroke-dasharray])")
     == ["you grimsby", "grimsby pym", "grimsby rao"]
   expect joined_by(tab, ".tie[stroke-dasharray]") == ["you pym", "you valeska", "grimsby dex"]
 }
 
 test "one cake or one prank draws no line" {
-  tab = open_neighbors(framing_dex[..1])
+  tab = open_neighbors(game_at(:morning, framing_dex[..1]))
   expect joined_by(tab, ".tie").is_empty()
   expect tab.name_of(css(".ring")) == "Nobody has a friend or an enemy."
 }
 
 test "the picture names the tenant, and tells a screen reader what it shows" {
-  tab = open_neighbors(lone_confession)
+  tab = open_neighbors(game_at(:morning, lone_confession))
   tab.type("Name on the doorbell", "Captain Nobody")
   expect tab.texts(css(".circle .name"))
     == ["Captain Nobody (attic)", "You", "Grimsby", "Pym", "Dex", "Rao", "Valeska"]
@@ -49,7 +49,7 @@ test "the picture names the tenant, and tells a screen reader what it shows" {
 
 test "on a small phone, every name is large enough to read, and clear of the others" {
   set_time_limit(120s)
-  tab = open_neighbors(popular_owner)
+  tab = open_neighbors(game_at(:morning, popular_owner))
   tab.resize(320, 640)
   tab.type("Name on the doorbell", "W".repeat(22))
   names = tab.bounding_boxes(css(".circle .name"))

@@ -1,10 +1,10 @@
 // "Think it over", at the desk.
 import json
 import test_tabs { BoundingBox, BrowserTab, css, open_tab, role, wait }
-import ../helpers { open_game, played, spend_night, write }
+import ../helpers { game_at, open_game, spend_night, write }
 import ../rules/messages { Message }
 import ../rules/people { Resident, phantom_style, your_style }
-import ../rules/plots { enemys_confession, framing_dex, grimsbys_kettle, mixed_week, written }
+import ../rules/plots { enemys_confession, framing_dex, mixed_week, written }
 import ../rules/week { Move }
 
 with test_tabs
@@ -13,15 +13,8 @@ const think = "Think it over"
 const friend = "Would be your friend"
 const warning = "The kettle's owner will write tonight too. That note isn't counted here, and usually turns some of these votes."
 
-// Opens the desk on the night after these moves.
-fn open_desk(moves: [Move]) -> BrowserTab {
-  var progress = played(grimsbys_kettle, moves)
-  progress.end_morning()
-  open_game(progress)
-}
-
 fn think_over(moves: [Move], choices: [Str]) -> BrowserTab {
-  tab = open_desk(moves)
+  tab = open_game(game_at(:night, moves))
   for choice in choices { tab.click(choice) }
   tab.click(think)
   tab
@@ -81,7 +74,7 @@ test "thinking it over by keyboard changes nothing, and a reload folds the lines
   tab.click(role(:tab, "Noticeboard"))
   expect tab.count(css(".cork li")) == 6 and tab.count(css(".label"), showing: "Signed by") == 6
   expect lines_on_neighbors(tab) == all_abstain and tab.count(css(".standing")) == 0
-  expect tab.stored(:local, "game") == json.encode(played(grimsbys_kettle, []))
+  expect tab.stored(:local, "game") == json.encode(game_at(:night, []))
   expect tab.stored(:local, "draft") == saved_draft
 
   tab.reload()
@@ -227,11 +220,8 @@ fn is_in_sight(tab: BrowserTab, box: BoundingBox, window_height: Int) -> Bool {
 
 test "on a phone, every line can be read and the note can be pinned, whatever the tenant's name" {
   set_time_limit(120s)
-  var progress = played(grimsbys_kettle, enemys_confession[..6])
-  progress.end_morning()
   (model, name) = each(("Rao", ""), ("A phantom", "Captain Nobody"), ("A phantom", "W".repeat(22)))
-  progress.name_tenant(name)
-  tab = open_game(progress)
+  tab = open_game(game_at(:night, enemys_confession[..6], tenant_name: name))
   tab.resize(360, 740)
   for choice in ["Confess", "Write like {model}", think] { tab.click(choice) }
   expect tab.has_text(css(".forecast"), name)
@@ -247,7 +237,7 @@ test "on a phone, every line can be read and the note can be pinned, whatever th
 test "unfolding shows the lines and keeps the focus in sight, in any window" {
   set_time_limit(120s)
   (width, height) = each((360, 740), (640, 400), (900, 600), (1280, 800))
-  tab = open_desk([])
+  tab = open_game(game_at(:night, []))
   tab.resize(width, height)
   tab.focus("Pin it up")
   tab.press("tab")

@@ -1,7 +1,8 @@
 import test_tabs { BrowserTab, css, open_tab, role }
-import ../drawn { expect_sheet, motley_week }
-import ../helpers { open_game, spend_night, write }
+import ../drawn { expect_sheet }
+import ../helpers { game_at, open_game, spend_night, write }
 import ../rules/guess { resemblance }
+import ../rules/plots { motley_week, pyms_kettle }
 
 with test_tabs
 
@@ -132,7 +133,7 @@ fn expect_evidence(tab: BrowserTab, notes: [Pinned], pinned: Pinned, reader: Res
 
 test "every guess of a whole week shows its own evidence, from the noticeboard" {
   set_time_limit(120s)
-  progress = motley_week(7)
+  progress = game_at(:morning, motley_week, kettle: pyms_kettle)
   notes = progress.week().board.notes
   tab = open_game(progress)
   tab.click(role(:tab, "Noticeboard"))
@@ -154,7 +155,7 @@ test "every guess of a whole week shows its own evidence, from the noticeboard" 
 
 test "each Why? of a later morning opens that reader's evidence about that night's note" {
   set_time_limit(120s)
-  progress = motley_week(4)
+  progress = game_at(:morning, motley_week[..4], kettle: pyms_kettle)
   week = progress.week()
   tab = open_game(progress)
   for reader in Resident.all {
@@ -168,7 +169,7 @@ fn reader_on_show(tab: BrowserTab) -> List<Text> { tab.texts(css("dialog [aria-s
 
 test "a guess is explained by one reader all the way back, whoever was looked at before" {
   set_time_limit(120s)
-  progress = motley_week(3)
+  progress = game_at(:morning, motley_week[..3], kettle: pyms_kettle)
   notes = progress.week().board.notes
   tab = open_game(progress)
   tab.click(role(:tab, "Noticeboard"))

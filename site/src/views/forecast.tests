@@ -1,5 +1,5 @@
 import test_tabs { BrowserTab, css, role }
-import ../helpers { grimsbys_meeting, open_game, open_neighbors, played }
+import ../helpers { game_at, open_game, open_neighbors }
 import ../rules/kettle { Kettle }
 import ../rules/people { everyone }
 import ../rules/plain { plain_forecast }
@@ -16,7 +16,7 @@ fn marks(tab: BrowserTab) -> List<Text> {
 }
 
 test "Neighbors says whom each resident would accuse" {
-  expect forecast(open_neighbors(framing_dex[..2])) == [
+  expect forecast(open_neighbors(game_at(:morning, framing_dex[..2]))) == [
     "Mr. Grimsby would accuse Dex",
     "Mrs. Pym would accuse Dex",
     "Dex would accuse Mrs. Pym",
@@ -26,11 +26,13 @@ test "Neighbors says whom each resident would accuse" {
 }
 
 test "a resident spares a friend only while the friendship lasts" {
-  expect forecast(open_neighbors(framing_dex))[4] == "Madame Valeska would accuse Dex"
+  expect forecast(open_neighbors(game_at(:morning, framing_dex)))[4]
+    == "Madame Valeska would accuse Dex"
 }
 
 test "with no notes, or only a friend's, a resident would abstain" {
-  expect forecast(open_neighbors(crossed_deeds[..each(0, 2)]))[4] == "Madame Valeska would abstain"
+  progress = each(game_at(:night, []), game_at(:morning, crossed_deeds))
+  expect forecast(open_neighbors(progress))[4] == "Madame Valeska would abstain"
 }
 
 test "with no seat chosen the meeting goes by the notes, as Neighbors does until the accusation" {
@@ -42,7 +44,7 @@ test "with no seat chosen the meeting goes by the notes, as Neighbors does until
     "Dr. Rao would accuse Mr. Grimsby",
     "Madame Valeska would accuse the attic tenant",
   ]
-  tab = open_game(grimsbys_meeting(two_allies))
+  tab = open_game(game_at(:meeting, two_allies))
   expect forecast(tab) == on_the_notes and tab.texts(css(".prospect")).join("") == ""
   tab.click(role(:radio, "Madame Valeska"))
   expect forecast(tab) != on_the_notes
@@ -58,7 +60,7 @@ test "with no seat chosen the meeting goes by the notes, as Neighbors does until
 test "the meeting forecasts the votes and the verdict for the chosen seat" {
   set_time_limit(120s)
   (follower, loner) = ("Your friend, following you", "Your friend, but going by the notes")
-  tab = open_game(grimsbys_meeting(two_allies))
+  tab = open_game(game_at(:meeting, two_allies))
   for (seat, pyms, pyms_mark, raos_mark, outcome) in [
     (
       "Mr. Grimsby",
@@ -86,9 +88,8 @@ test "the meeting forecasts the votes and the verdict for the chosen seat" {
 test "for any seat, and whoever owns the kettle, the reveal is the same as the last forecast" {
   set_time_limit(120s)
   seat = each(0..7)
-  var progress =
-    played(Kettle { owner: Resident.all[seat % 5], tell: :pen }, each(two_allies, popular_owner))
-  progress.end_morning()
+  kettle = Kettle { owner: Resident.all[seat % 5], tell: :pen }
+  progress = game_at(:meeting, each(two_allies, popular_owner), kettle: kettle)
   tab = open_game(progress)
   tab.click(role(:radio, capitalized(everyone[seat].called(none))))
   (promised, outcome) = (forecast(tab), tab.texts(css(".prospect"))[0])

@@ -1,23 +1,14 @@
 import json
 import test_tabs { BrowserTab, css, role }
-import ../drawn { motley_week }
-import ../helpers { open_game, played }
-import ../rules/kettle { Kettle }
+import ../helpers { game_at, open_game }
 import ../rules/messages { Message }
 import ../rules/people { Resident }
-import ../rules/progress { Progress }
-import ../rules/week { Move }
+import ../rules/plots { motley_week, pyms_kettle, raos_kettle, written }
 
 with test_tabs
 
-// A meeting with as many notes as a week can have, since all the answers that there are go up.
-fn busiest_meeting() -> Progress {
-  moves =
-    Message.all[..7].map(message => Move { message, style: Resident.dex.style(), landing: :lobby })
-  var progress = played(Kettle { owner: :rao, tell: :pen }, moves)
-  progress.end_morning()
-  progress
-}
+// This has as many notes as a week can, since all the answers that there are go up.
+const busiest_week = written(Message.all[..7], Resident.dex.style())
 
 fn on_board(id: Int) -> Text { css(".hall [data-note='{id}']") }
 
@@ -37,8 +28,7 @@ fn read_note(tab: BrowserTab, note: Str) -> List<Text> {
 
 test "each note on the meeting's board tells just what it tells on the Noticeboard" {
   set_time_limit(120s)
-  var progress = motley_week(7)
-  progress.end_morning()
+  progress = game_at(:meeting, motley_week, kettle: pyms_kettle)
   (meeting, noticeboard) = (open_game(progress), open_game(progress, browser: "other"))
   noticeboard.click(role(:tab, "Noticeboard"))
 
@@ -56,7 +46,7 @@ test "each note on the meeting's board tells just what it tells on the Noticeboa
 
 test "Enter and Space open a note on the board, and the focus comes back to it" {
   set_time_limit(120s)
-  progress = busiest_meeting()
+  progress = game_at(:meeting, busiest_week, kettle: raos_kettle)
   tab = open_game(progress)
 
   // Asking about layout runs this in Chromium, where the same key could go on to press "Close".
@@ -76,8 +66,7 @@ test "Enter and Space open a note on the board, and the focus comes back to it" 
 
 test "a finger reaches every note of the busiest board, through the strings and on a phone" {
   set_time_limit(120s)
-  var progress = busiest_meeting()
-  progress.accuse(:you)
+  progress = game_at(:reveal, busiest_week, kettle: raos_kettle)
   notes = progress.week().board.notes
   expect notes.size == 29
   tab = open_game(progress)
@@ -93,9 +82,7 @@ test "a finger reaches every note of the busiest board, through the strings and 
 
 test "each string ends just above its author's face, even where the seats take two rows" {
   set_time_limit(120s)
-  var progress = busiest_meeting()
-  progress.accuse(:you)
-  tab = open_game(progress)
+  tab = open_game(game_at(:reveal, busiest_week, kettle: raos_kettle))
   (window_width, rows) = each((1280, 1), (360, 1), (320, 2))
   tab.resize(window_width, 740)
   expect Set.of(tab.bounding_boxes(css(".seat")).map(seat => seat.y.to_fixed(0))).size == rows

@@ -1,6 +1,6 @@
 import test_tabs { BrowserTab, css, open_tab, role }
-import ../helpers { open_game, played, spend_night, write }
-import ../rules/plots { crossed_deeds, enemys_confession, framing_dex, grimsbys_kettle, two_allies }
+import ../helpers { game_at, open_game, spend_night, write }
+import ../rules/plots { crossed_deeds, enemys_confession, framing_dex, two_allies }
 
 with test_tabs
 
@@ -52,7 +52,7 @@ test "the kettle's owner writes on the second night" {
 }
 
 test "a cake for an enemy is eaten, and is on no doorstep" {
-  tab = open_game(played(grimsbys_kettle, framing_dex))
+  tab = open_game(game_at(:morning, framing_dex))
   expect tab.texts(css(".reaction:first-child .account > *")) == [
     "Mr. Grimsby thinks it's from Dex",
     "Eats a regulation fruitcake rather than leave it for an enemy.",
@@ -66,7 +66,7 @@ test "a cake for an enemy is eaten, and is on no doorstep" {
 }
 
 test "a cake that crosses with a second prank is delivered" {
-  tab = open_game(played(grimsbys_kettle, crossed_deeds))
+  tab = open_game(game_at(:morning, crossed_deeds))
   expect tab.texts(css(".deed"))[..3] == [
     "Retaliates with a traffic cone at Dex's door.",
     "Pins up an answer.",
@@ -76,7 +76,7 @@ test "a cake that crosses with a second prank is delivered" {
 }
 
 test "of two who bake for one suspect, only the enemy eats theirs" {
-  tab = open_game(played(grimsbys_kettle, enemys_confession))
+  tab = open_game(game_at(:morning, enemys_confession))
   expect tab.texts(css(".deed"))[2] == "Leaves an experimental brownie at Dr. Rao's door."
   expect tab.texts(css(".deed"))[4] == "Eats a red velvet cake rather than leave it for an enemy."
 }
@@ -85,7 +85,7 @@ fn gossip(tab: BrowserTab) -> List<Text> { tab.texts(css(".gossip summary")) }
 
 test "a morning announces just the pairs whose terms it changed" {
   set_time_limit(120s)
-  tab = open_game(played(grimsbys_kettle, []))
+  tab = open_game(game_at(:night, []))
   write(tab, ["Review it", "Write like Dex"])
   expect tab.is_visible("Tuesday morning") and tab.count(css(".gossip")) == 0
   tab.click("Wait for nightfall")
@@ -101,19 +101,19 @@ test "a morning announces just the pairs whose terms it changed" {
 }
 
 test "a prank and a cake on one morning are counted together, and make no enemies" {
-  tab = open_game(played(grimsbys_kettle, crossed_deeds))
+  tab = open_game(game_at(:morning, crossed_deeds))
   expect gossip(tab) == ["Dex and Madame Valeska are now friends +2"]
 }
 
 test "the last morning can still end a friendship" {
-  tab = open_game(played(grimsbys_kettle, enemys_confession))
+  tab = open_game(game_at(:morning, enemys_confession))
   expect gossip(tab) == ["Mr. Grimsby and Dr. Rao are no longer friends +1"]
 }
 
 test "your pairs are announced, and so are the tenant's" {
-  tab = open_game(played(grimsbys_kettle, two_allies[..2]))
+  tab = open_game(game_at(:morning, two_allies[..2]))
   expect gossip(tab)[..2]
     == ["You and Mrs. Pym are now friends +2", "You and Dex are now enemies −2"]
-  other = open_game(played(grimsbys_kettle, two_allies[..5]), browser: "other")
+  other = open_game(game_at(:morning, two_allies[..5]), browser: "other")
   expect gossip(other) == ["Madame Valeska and the attic tenant are now enemies −2"]
 }

@@ -1,8 +1,8 @@
 import test_tabs { BrowserTab, css, open_tab, role }
 import ../art/faces { slug }
-import ../drawn { motley_week }
-import ../helpers { open_game, write }
+import ../helpers { game_at, open_game, write }
 import ../rules/people { Person }
+import ../rules/plots { motley_week, pyms_kettle }
 
 with test_tabs
 
@@ -38,7 +38,7 @@ test "a half-written note survives a look at the board" {
 
 test "the faces under a note are its readers' suspects, and a resident's view has only their own" {
   set_time_limit(120s)
-  progress = motley_week(7)
+  progress = game_at(:morning, motley_week, kettle: pyms_kettle)
   notes = progress.week().board.notes
   tab = open_game(progress)
   tab.click(role(:tab, "Noticeboard"))

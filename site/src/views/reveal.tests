@@ -1,13 +1,14 @@
 import test_tabs { BrowserTab, css, open_tab, role }
-import ../drawn { expect_drawn, expect_sheet, motley_week }
-import ../helpers { grimsbys_meeting, open_game, play_week, played }
+import ../drawn { expect_drawn, expect_sheet }
+import ../helpers { game_at, open_game, play_week }
 import ../rules/kettle { Kettle, Taunt }
 import ../rules/messages { Message }
-import ../rules/people { Landing, Resident, phantom_style, your_style }
-import ../rules/plots { enemys_confession, lone_confession, popular_owner, two_allies, written }
-import ../rules/progress { Progress }
-import ../rules/style { Style, Trait }
-import ../rules/week { Move }
+import ../rules/people { Resident, phantom_style, your_style }
+import ../rules/plots {
+  attic_confession, enemys_confession, lone_confession, motley_week, popular_owner, pyms_kettle,
+  two_allies, week_of, written,
+}
+import ../rules/style { Trait }
 
 with test_tabs
 
@@ -28,7 +29,7 @@ fn deduce(tab: BrowserTab) -> (Resident, Trait) {
 test "the clues lead to the owner, and nothing is given away until the accusation" {
   set_time_limit(120s)
   tab = open_tab("/")
-  play_week(tab)
+  play_week(tab, attic_confession)
   expect tab.is_disabled("Choose a suspect")
   expect tab.count(css(".string")) == 0 and tab.count(css(".faded")) == 0
   (owner, tell) = deduce(tab)
@@ -55,7 +56,7 @@ test "the clues lead to the owner, and nothing is given away until the accusatio
 test "the reveal gives every note to its true author" {
   set_time_limit(120s)
   tab = open_tab("/")
-  play_week(tab)
+  play_week(tab, attic_confession)
   (owner, _) = deduce(tab)
   tab.click(role(:radio, "You"))
   tab.click("Own up")
@@ -90,15 +91,10 @@ test "the reveal gives every note to its true author" {
     == ["The attic tenant wrote nothing at all. The attic has been empty for years."]
 }
 
-// Opens the end of a week in which the kettle is Dex's, and the player has owned up.
-fn open_ending(moves: [Move]) -> BrowserTab {
-  var progress = played(Kettle { owner: :dex, tell: :pen }, moves)
-  progress.end_morning()
-  progress.accuse(:you)
-  open_game(progress)
-}
+const dexs_kettle = Kettle { owner: :dex, tell: :pen }
 
-const own_confession = upstairs(Message.all[..6]) + written([:confess], your_style)
+const own_confession =
+  written(Message.all[..6], your_style, landing: :top) + written([:confess], your_style)
 
 test "the verdict says whether justice was done" {
   (style, heading, ending) = each(
@@ -106,22 +102,20 @@ test "the verdict says whether justice was done" {
     (Resident.pym.style(), "The meeting blames Mrs. Pym", "a grave injustice"),
     (your_style, "The meeting blames you", "a kettle that you do not own"),
   )
-  tab = open_ending(
-    written([:complain, :threaten], style)
-      + upstairs([:invite, :earplugs])
-      + written([:praise, :request, :confess], style)
-  )
+  moves = written([:complain, :threaten], style)
+    + written([:invite, :earplugs], your_style, landing: :top)
+    + written([:praise, :request, :confess], style)
+  tab = open_game(game_at(:reveal, moves, kettle: dexs_kettle))
   expect tab.texts(css("h2")) == [heading] and tab.has_text(css(".outcome"), ending)
   expect tab.is_visible("The kettle is Dex's")
 }
 
 test "a confession that few have read can leave the vote tied" {
   pyms = Resident.pym.style()
-  tab = open_ending(
-    written([:complain, :threaten, :insinuate], pyms, landing: :top)
-      + upstairs([:invite, :earplugs, :comfort])
-      + written([:confess], pyms, landing: :top)
-  )
+  moves = written([:complain, :threaten, :insinuate], pyms, landing: :top)
+    + written([:invite, :earplugs, :comfort], your_style, landing: :top)
+    + written([:confess], pyms, landing: :top)
+  tab = open_game(game_at(:reveal, moves, kettle: dexs_kettle))
   expect tab.texts(css(".votes span")) == [
     "Mr. Grimsby accused Dr. Rao",
     "Mrs. Pym accused Dr. Rao",
@@ -135,7 +129,7 @@ test "a confession that few have read can leave the vote tied" {
 }
 
 test "an author's strings end at their own seat, and they aren't counted as a reader" {
-  tab = open_ending(own_confession)
+  tab = open_game(game_at(:reveal, own_confession, kettle: dexs_kettle))
   tab.click(role(:radio, "Mr. Grimsby"))
 
   // His is the second of seven seats, in a picture that's 840 wide.
@@ -144,7 +138,8 @@ test "an author's strings end at their own seat, and they aren't counted as a re
   expect tab.texts(css(".works figcaption"))[1] == "Tuesday: fooled 4 of 4"
 }
 
-// The notes of motley_week for each seat, as worked out by hand from the residents' tempers.
+// Each seat's notes in motley_week with Mrs. Pym's kettle, as worked out by hand from the
+// residents' tempers.
 const true_authors: List<(Text, List<Int>)> = [
   ("You", [2, 6, 9, 12, 13, 17, 18, 21]),
   ("Mr. Grimsby", [0, 14]),
@@ -164,9 +159,7 @@ fn point_after(start: Str, text: Text?) -> (Int, Int)? {
 
 test "each string runs from a note's own pin to its true author, who is shown with just those notes" {
   set_time_limit(120s)
-  var progress = motley_week(7)
-  progress.end_morning()
-  progress.accuse(:tenant)
+  progress = game_at(:reveal, motley_week, kettle: pyms_kettle, accused: :tenant)
   tab = open_game(progress)
   notes = progress.week().board.notes.map(pinned => pinned.note)
   sheets = List.filled_by(notes.size, id => ".hall > svg > g:nth-of-type({id + 1})")
@@ -192,7 +185,7 @@ test "each string runs from a note's own pin to its true author, who is shown wi
 }
 
 test "each seat has its own person's face, and so does the kettle's owner" {
-  tab = open_ending(own_confession)
+  tab = open_game(game_at(:reveal, own_confession, kettle: dexs_kettle))
   for seat, mark in [
     "path[fill='#f4cf55']",     // Your sleep mask
     "path[fill='#8e8b8d']",     // Mr. Grimsby's mustache
@@ -210,10 +203,8 @@ test "each seat has its own person's face, and so does the kettle's owner" {
 }
 
 test "a tenant who is named after a neighbor isn't taken for them in the reveal" {
-  var progress = motley_week(7)
-  progress.end_morning()
-  progress.name_tenant("Dex")
-  progress.accuse(:tenant)
+  progress =
+    game_at(:reveal, motley_week, kettle: pyms_kettle, accused: :tenant, tenant_name: "Dex")
   tab = open_game(progress)
   tab.click(css(".seat:last-child input"))
   expect not tab.has_text(css(".credit"), "Dex wrote nothing")
@@ -222,25 +213,16 @@ test "a tenant who is named after a neighbor isn't taken for them in the reveal"
   expect tab.has_text(css(".credit"), "Dex wrote 2 notes")
 }
 
-fn upstairs(messages: [Message]) -> List<Move> {
-  messages.map(message => Move { message, style: your_style, landing: :top })
-}
-
 // A phantom takes the kettle's side on Monday and on Sunday.
-fn haunted_meeting() -> Progress {
-  grimsbys_meeting(
-    [Move { message: :praise, style: phantom_style, landing: :lobby }]
-      + upstairs([:complain, :threaten, :insinuate, :invite, :earplugs])
-      + [Move { message: :request, style: phantom_style, landing: :lobby }]
-  )
-}
+const phantom_fan = written([:praise], phantom_style)
+  + written([:complain, :threaten, :insinuate, :invite, :earplugs], your_style, landing: :top)
+  + written([:request], phantom_style)
 
 test "a resident who suspects two people equally accuses the one with the latest note" {
-  var progress = haunted_meeting()
+  progress = game_at(:reveal, phantom_fan)
   board = progress.week().board
   expect case_against(board, :pym, :tenant).map(it => it.note.night) == [1, 7]
   expect case_against(board, :pym, :neighbor(:dex)).map(it => it.note.night) == [2, 4]
-  progress.accuse(:you)
   tab = open_game(progress)
 
   // Dex has two notes against each of two people as well, but is the tenant's friend.
@@ -250,7 +232,7 @@ test "a resident who suspects two people equally accuses the one with the latest
 
 test "a note on the board opens at the meeting and at the reveal, and the chosen seat stays" {
   set_time_limit(120s)
-  tab = open_game(haunted_meeting())
+  tab = open_game(game_at(:meeting, phantom_fan))
   sundays = css(".hall [aria-label^='Black-edged'][aria-label*='WAGNER']")
   tab.click(role(:radio, "Dex"))
   for is_revealed in [false, true] {
@@ -272,13 +254,10 @@ test "a note on the board opens at the meeting and at the reveal, and the chosen
 
 test "a vote says what its notes are, tells two of one night apart, and opens the voter's guesses" {
   set_time_limit(120s)
-  var progress = grimsbys_meeting(
-    upstairs([:complain])
-      + [Move { message: :praise, style: Resident.grimsby.style(), landing: :lobby }]
-      + upstairs([:threaten, :insinuate, :invite, :earplugs, :comfort])
-  )
-  progress.accuse(:you)
-  tab = open_game(progress)
+  moves = written([:complain], your_style, landing: :top)
+    + written([:praise], Resident.grimsby.style())
+    + written([:threaten, :insinuate, :invite, :earplugs, :comfort], your_style, landing: :top)
+  tab = open_game(game_at(:reveal, moves))
   raos = ".votes li:nth-child(4)"
   expect tab.texts(css("{raos} span")) == ["Dr. Rao accused Mr. Grimsby"]
   expect tab.texts(css("{raos} p")) == ["Pro-kettle notes held against Mr. Grimsby:"]
@@ -304,19 +283,13 @@ test "no two notes that a voter could hold against anyone begin with the same wo
   expect openings.size == 6 and Set.of(openings).size == 6
 }
 
-fn open_reveal(moves: [Move], accused: Person) -> BrowserTab {
-  var progress = grimsbys_meeting(moves)
-  progress.accuse(accused)
-  open_game(progress)
-}
-
 // All that the reveal says of one resident's vote.
 fn vote_of(tab: BrowserTab, voter: Resident) -> List<Text> {
   tab.texts(css(".votes li:nth-child({Int(voter) + 1}) :is(span, p, button, small)"))
 }
 
 test "a confession counts as one against someone who isn't an enemy" {
-  tab = open_reveal(lone_confession, :neighbor(:rao))
+  tab = open_game(game_at(:reveal, lone_confession, accused: :neighbor(:rao)))
   expect vote_of(tab, :pym) == [
     "Mrs. Pym accused Dex",
     "Pro-kettle notes held against Dex:",
@@ -329,7 +302,7 @@ test "a confession counts as one against someone who isn't an enemy" {
 }
 
 test "against an enemy, a note counts as two and a confession as three, even after a reload" {
-  tab = open_game(grimsbys_meeting(enemys_confession))
+  tab = open_game(game_at(:meeting, enemys_confession))
   tab.click(role(:radio, "Dr. Rao"))
   tab.click("Accuse Dr. Rao")
   for _ in 0..2 {
@@ -354,9 +327,8 @@ test "against an enemy, a note counts as two and a confession as three, even aft
 }
 
 test "a vote names the friends who were blamed for a pro-kettle note and spared" {
-  expect case_against(grimsbys_meeting(popular_owner).week().board, :rao, :neighbor(:grimsby)).size
-    == 3
-  tab = open_reveal(popular_owner, :neighbor(:rao))
+  expect case_against(week_of(popular_owner).board, :rao, :neighbor(:grimsby)).size == 3
+  tab = open_game(game_at(:reveal, popular_owner, accused: :neighbor(:rao)))
   (grimsbys, raos) = (vote_of(tab, :grimsby), vote_of(tab, :rao))
   expect grimsbys[0] == "Mr. Grimsby accused Madame Valeska"
   expect grimsbys.last() == "Spared you and Dr. Rao, out of friendship."
@@ -365,12 +337,12 @@ test "a vote names the friends who were blamed for a pro-kettle note and spared"
 }
 
 test "a resident who blames only a friend abstains, and names them" {
-  tab = open_reveal(written(Message.all[..7], Resident.grimsby.style()), :you)
+  tab = open_game(game_at(:reveal, written(Message.all[..7], Resident.grimsby.style())))
   expect vote_of(tab, :rao) == ["Dr. Rao abstained", "Spared Mr. Grimsby, out of friendship."]
 }
 
 test "two friends who follow you are enough to convict" {
-  tab = open_reveal(two_allies, :neighbor(:grimsby))
+  tab = open_game(game_at(:reveal, two_allies, accused: :neighbor(:grimsby)))
   for friend in [Resident.pym, Resident.rao] {
     expect vote_of(tab, friend)
       == ["{friend.title} accused Mr. Grimsby", "Followed your vote, as your friend."]
@@ -381,7 +353,7 @@ test "two friends who follow you are enough to convict" {
 }
 
 test "the kettle's owner follows you like any friend, and then names nobody as spared" {
-  tab = open_reveal(popular_owner, :neighbor(:dex))
+  tab = open_game(game_at(:reveal, popular_owner, accused: :neighbor(:dex)))
   expect vote_of(tab, :grimsby)
     == ["Mr. Grimsby accused Dex", "Followed your vote, as your friend."]
   expect tab.texts(css("h2")) == ["The meeting blames Dex"]

@@ -1,5 +1,6 @@
 import test_tabs { css, open_tab, role }
 import ../helpers { play_week, write }
+import ../rules/plots { attic_confession }
 
 with test_tabs
 
@@ -17,7 +18,7 @@ test "a morning stamps only the mischief that's new, and the list keeps all of i
 test "the reveal sums up the week's mischief" {
   set_time_limit(120s)
   tab = open_tab("/")
-  play_week(tab)
+  play_week(tab, attic_confession)
   tab.click(role(:radio, "The attic tenant"))
   tab.click("Accuse the attic tenant")
   expect tab.texts(css(".stamps li"))

@@ -1,12 +1,12 @@
 import test_tabs { BrowserTab, css, role }
 import ../art/faces { slug }
-import ../helpers { open_neighbors }
+import ../helpers { game_at, open_neighbors }
+import ../rules/people { your_style }
 import ../rules/plain { plain_standings }
 import ../rules/plots {
   crossed_deeds, enemys_confession, framing_dex, lone_confession, popular_owner, two_allies,
   week_of, written,
 }
-import ../rules/people { your_style }
 
 with test_tabs
 
@@ -19,7 +19,7 @@ fn standings_of(tab: BrowserTab, person: Person) -> List<Text> {
 const dex = Person.neighbor(:dex)
 
 test "a standing is on both cards, and opens to just what was left between the two" {
-  tab = open_neighbors(framing_dex[..2])
+  tab = open_neighbors(game_at(:morning, framing_dex[..2]))
   expect standings_of(tab, dex)
     == ["Mr. Grimsby, enemies −2", "Dr. Rao, enemies −2", "Madame Valeska, friends +2"]
   expect standings_of(tab, :neighbor(:valeska)) == ["Dex, friends +2"]
@@ -33,7 +33,7 @@ test "a standing is on both cards, and opens to just what was left between the t
 }
 
 test "each cake and prank opens its doer's guess at that night's note" {
-  tab = open_neighbors(crossed_deeds)
+  tab = open_neighbors(game_at(:morning, crossed_deeds))
   tab.click(css("{card(dex)} summary", showing: "Grimsby"))
   for (deed, night, guess) in [
     (
@@ -61,7 +61,7 @@ test "each cake and prank opens its doer's guess at that night's note" {
 
 test "in Chromium, the keyboard opens a standing and then a guess, and the focus comes back" {
   set_time_limit(120s)
-  tab = open_neighbors(framing_dex[..2])
+  tab = open_neighbors(game_at(:morning, framing_dex[..2]))
   expect not tab.overflows_horizontally(css("html"))
   key = each("enter", "space")
   tab.press_in(css("{card(:neighbor(:rao))} summary"), key)
@@ -73,7 +73,7 @@ test "in Chromium, the keyboard opens a standing and then a guess, and the focus
 }
 
 test "your own standings are shown, until a new week clears them" {
-  tab = open_neighbors(two_allies)
+  tab = open_neighbors(game_at(:morning, two_allies))
   expect standings_of(tab, :you)
     == ["Mrs. Pym, friends +2", "Dex, enemies −2", "Dr. Rao, friends +2"]
   expect standings_of(tab, dex) == ["You, enemies −2", "Dr. Rao +1"]
@@ -84,12 +84,12 @@ test "your own standings are shown, until a new week clears them" {
 }
 
 test "a cake and a prank that cancel out are still shown" {
-  tab = open_neighbors(written([:invite, :praise], your_style, landing: :top))
+  tab = open_neighbors(game_at(:morning, written([:invite, :praise], your_style, landing: :top)))
   expect standings_of(tab, :you) == ["Dr. Rao 0", "Madame Valeska +1"]
 }
 
 test "the tenant's standings follow the name on the doorbell" {
-  tab = open_neighbors(lone_confession)
+  tab = open_neighbors(game_at(:morning, lone_confession))
   expect standings_of(tab, :tenant) == ["Dr. Rao, friends +3", "Madame Valeska, enemies −3"]
   tab.type("Name on the doorbell", "Captain Nobody")
   expect standings_of(tab, :neighbor(:rao)).last() == "Captain Nobody (attic), friends +3"
@@ -103,7 +103,7 @@ fn number_ending(line: Str) -> Int {
 test "every standing of a week is on show, and what it opens to adds up to it" {
   set_time_limit(120s)
   moves = each(popular_owner, enemys_confession)
-  (tab, scores) = (open_neighbors(moves), plain_standings(week_of(moves)))
+  (tab, scores) = (open_neighbors(game_at(:morning, moves)), plain_standings(week_of(moves)))
   for person in everyone {
     lines = standings_of(tab, person)
     for other in everyone {
