@@ -1,6 +1,6 @@
 import json
 import test_tabs { BrowserTab, css, open_tab, role, wait }
-import ./helpers { game_at, open_game, play_week, spend_night, write }
+import ./helpers { game_at, open_game, play_week, require_chromium, spend_night, write }
 import ./rules/kettle { Kettle }
 import ./rules/messages { Message }
 import ./rules/people { Resident, your_style }
@@ -357,8 +357,8 @@ test "each night teaches one more thing about friends, enemies and the vote" {
 test "a double click pins one note, and doesn't skip its morning" {
   tab = open_tab("/")
 
-  // Asking about layout runs this in Chromium, where the second click lands on whatever is there.
-  expect not tab.overflows_horizontally(css("html"))
+  // In a real browser, the second click lands on whatever is there by then.
+  require_chromium(tab)
   tab.double_click("Pin it up")
   expect tab.is_visible("Tuesday morning")
 }
@@ -402,9 +402,7 @@ test "in Chromium, Enter and Space choose any kind of tile or seat, and no key t
     game_at(:meeting, motley_week, kettle: pyms_kettle),
   )
   tab = open_game(progress)
-
-  // Asking about layout runs this in Chromium, which has its own ideas about Enter.
-  expect not tab.overflows_horizontally(css("html"))
+  require_chromium(tab)
   for (from_end, key) in [(1, "enter"), (2, "space")] {
     for choice in tiles(tab, from_end) {
       tile = role(:radio, choice)

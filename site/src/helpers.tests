@@ -2,7 +2,7 @@
 // `game_at`, and open it with `open_game`. To get there by the page's own buttons instead, use
 // `write`, `spend_night` or `play_week`.
 import json
-import test_tabs { BrowserTab, open_blank_tab, role }
+import test_tabs { BrowserTab, css, open_blank_tab, role }
 import ./rules/kettle { Kettle }
 import ./rules/people { Landing, Person, readers_of, your_style }
 import ./rules/plots { grimsbys_kettle }
@@ -45,6 +45,11 @@ pub fn open_neighbors(progress: Progress) -> BrowserTab {
   tab
 }
 
+// A test runs in a simulated browser unless it asks about layout, which moves it to Chromium. So
+// this asks, for the tests that need a real browser's clicks and keys. Stet's `browser_only()`
+// wouldn't do, since the gate leaves those tests out.
+pub fn require_chromium(tab: BrowserTab) { expect not tab.overflows_horizontally(css("html")) }
+
 // Makes some choices at the desk, and pins up the note.
 pub fn write(tab: BrowserTab, choices: [Str]) {
   for choice in choices { tab.click(choice) }
@@ -75,4 +80,13 @@ pub fn play_week(tab: BrowserTab, moves: [Move]) {
     spend_night(tab, [move.message.label])
     (style, landing) = (move.style, move.landing)
   }
+}
+
+// Each resident's vote in the forecast on show, whether at the desk, on Neighbors or at the
+// meeting.
+pub fn forecast_lines(tab: BrowserTab) -> List<Text> { tab.texts(css(".forecast span")) }
+
+// What's written under each of those lines.
+pub fn forecast_marks(tab: BrowserTab) -> List<Text> {
+  [1, 2, 3, 4, 5].map(row => tab.texts(css(".forecast li:nth-child({row}) small")).join(""))
 }

@@ -1,7 +1,7 @@
 // Until the accusation, nothing but the habits in the three clues says whose kettle it is.
 import test_tabs { BrowserTab, css, role }
 import ./art/faces { slug }
-import ./helpers { game_at, open_game }
+import ./helpers { forecast_lines, game_at, open_game }
 import ./rules/kettle { Kettle }
 import ./rules/messages { Message }
 import ./rules/people { Resident, everyone, your_style }
@@ -118,7 +118,7 @@ test "on each night, thinking it over goes by the notes that are up, whoever own
     var progress = game_at(:night, moves[..night - 1], kettle: kettle)
     tab = open_game(progress, browser: owner.name)
     for press in [move.message.label, "Think it over"] { tab.click(press) }
-    thoughts = tab.texts(css(".forecast span"))
+    thoughts = forecast_lines(tab)
     expect thoughts == plain_thoughts(progress.week(), move)
 
     // The lines may differ as the earlier clues call for, and nothing else on the desk may.

@@ -1,7 +1,7 @@
 // "Think it over", at the desk.
 import json
 import test_tabs { BoundingBox, BrowserTab, css, open_tab, role, wait }
-import ../helpers { game_at, open_game, spend_night, write }
+import ../helpers { forecast_lines, forecast_marks, game_at, open_game, spend_night, write }
 import ../rules/messages { Message }
 import ../rules/people { Resident, phantom_style, your_style }
 import ../rules/plots { enemys_confession, framing_dex, mixed_week, written }
@@ -20,27 +20,21 @@ fn think_over(moves: [Move], choices: [Str]) -> BrowserTab {
   tab
 }
 
-fn lines(tab: BrowserTab) -> List<Text> { tab.texts(css(".forecast span")) }
-
-fn marks(tab: BrowserTab) -> List<Text> {
-  [1, 2, 3, 4, 5].map(row => tab.texts(css(".forecast li:nth-child({row}) small")).join(""))
-}
-
 fn lines_on_neighbors(tab: BrowserTab) -> List<Text> {
   tab.click(role(:tab, "Neighbors"))
-  lines(tab)
+  forecast_lines(tab)
 }
 
 const all_abstain: List<Text> = Resident.all.map(voter => "{voter.title} would abstain")
 
 test "the lines follow the message, the habits and the landing, and fold away again" {
   tab = think_over([], [])
-  expect lines(tab) == all_abstain and tab.attribute(think, "aria-expanded") == "true"
+  expect forecast_lines(tab) == all_abstain and tab.attribute(think, "aria-expanded") == "true"
   tab.click("Review it")
-  expect lines(tab)
+  expect forecast_lines(tab)
     == Resident.all.map(voter => "{voter.title} would accuse you, instead of abstaining")
   tab.click("Write like Dex")
-  expect lines(tab) == [
+  expect forecast_lines(tab) == [
     "Mr. Grimsby would accuse Dex, instead of abstaining",
     "Mrs. Pym would accuse Dex, instead of abstaining",
     "Dex would abstain",
@@ -48,7 +42,7 @@ test "the lines follow the message, the habits and the landing, and fold away ag
     "Madame Valeska would accuse Dex, instead of abstaining",
   ]
   tab.click("Top landing, 2 readers")
-  expect lines(tab)
+  expect forecast_lines(tab)
     == all_abstain[..3] + [
       "Dr. Rao would accuse Dex, instead of abstaining",
       "Madame Valeska would accuse Dex, instead of abstaining",
@@ -57,7 +51,7 @@ test "the lines follow the message, the habits and the landing, and fold away ag
   // Dr. Rao has an eye for paper, so these two habits outweigh the rest.
   tab.click("Paper: Floral card")
   tab.click("Greeting: Dearest neighbors")
-  expect lines(tab)[3] == "Dr. Rao would accuse Mrs. Pym, instead of abstaining"
+  expect forecast_lines(tab)[3] == "Dr. Rao would accuse Mrs. Pym, instead of abstaining"
   tab.click(think)
   expect tab.count(css(".forecast")) == 0 and tab.attribute(think, "aria-expanded") == "false"
 }
@@ -68,7 +62,7 @@ test "thinking it over by keyboard changes nothing, and a reload folds the lines
   tab.click(think)
   (desk, saved_draft) = (tab.screen(), tab.stored(:local, "draft"))
   tab.press_in(think, each("enter", "space"))
-  expect lines(tab).size == 5 and tab.is_focused(think)
+  expect forecast_lines(tab).size == 5 and tab.is_focused(think)
   expect Message.all.all(message => tab.is_enabled(message.label))
   expect tab.is_visible("Mischief 0/10")
   tab.click(role(:tab, "Noticeboard"))
@@ -78,7 +72,9 @@ test "thinking it over by keyboard changes nothing, and a reload folds the lines
   expect tab.stored(:local, "draft") == saved_draft
 
   tab.reload()
-  expect tab.is_visible("Monday night, 3 a.m.") and tab.screen() == desk and lines(tab).is_empty()
+  expect tab.is_visible("Monday night, 3 a.m.")
+    and tab.screen() == desk
+    and forecast_lines(tab).is_empty()
 }
 
 test "a prank that would end a friendship turns a vote, and the morning bears it out" {
@@ -89,14 +85,14 @@ test "a prank that would end a friendship turns a vote, and the morning bears it
     "Dex would accuse Mrs. Pym",
     "Dr. Rao would accuse Dex",
   ]
-  expect lines(tab) == unchanged + ["Madame Valeska would accuse Dex, instead of Dr. Rao"]
+  expect forecast_lines(tab) == unchanged + ["Madame Valeska would accuse Dex, instead of Dr. Rao"]
   write(tab, [])
   expect lines_on_neighbors(tab) == unchanged + ["Madame Valeska would accuse Dex"]
 }
 
 test "a resident who would have nobody left to accuse would abstain, instead of accusing" {
   tab = think_over(framing_dex[..1], ["Request Wagner", "Write like Dex"])
-  expect lines(tab)[4] == "Madame Valeska would abstain, instead of accusing Dex"
+  expect forecast_lines(tab)[4] == "Madame Valeska would abstain, instead of accusing Dex"
 }
 
 test "those who would be your friends are marked" {
@@ -104,13 +100,13 @@ test "those who would be your friends are marked" {
     written([:invite], your_style) + written([:complain], phantom_style, landing: :top),
     ["Offer earplugs", "Write like Yourself"],
   )
-  votes = lines(tab)
-  expect marks(tab) == ["", friend, "", friend, ""]
+  votes = forecast_lines(tab)
+  expect forecast_marks(tab) == ["", friend, "", friend, ""]
   tab.click("Middle landing, 3 readers")
-  expect marks(tab) == ["", "", "", friend, ""]
+  expect forecast_marks(tab) == ["", "", "", friend, ""]
   tab.click("Lobby, 5 readers")
   tab.click("Write like Dex")
-  expect marks(tab) == ["", "", "", "", ""]
+  expect forecast_marks(tab) == ["", "", "", "", ""]
   expect lines_on_neighbors(tab) == votes
 }
 
@@ -120,10 +116,10 @@ test "a friend who would be lost is marked differently" {
       + written([:complain, :threaten], phantom_style, landing: :top),
     ["Review it", "Write like Yourself"],
   )
-  thought = lines(tab)
+  thought = forecast_lines(tab)
   expect thought[2] == "Dex would accuse you, instead of Mrs. Pym"
   expect thought[4] == "Madame Valeska would accuse you, instead of Dr. Rao"
-  expect marks(tab) == ["", friend, "", "Would stop being your friend", ""]
+  expect forecast_marks(tab) == ["", friend, "", "Would stop being your friend", ""]
   now = lines_on_neighbors(tab)
   expect [0, 1, 3].all(row => thought[row] == now[row])
 }
@@ -131,7 +127,7 @@ test "a friend who would be lost is marked differently" {
 test "a confession counts for more with enemies, and the tenant goes by the name on the bell" {
   set_time_limit(120s)
   tab = think_over(enemys_confession[..6], ["Confess", "Write like Rao"])
-  expect lines(tab) == [
+  expect forecast_lines(tab) == [
     "Mr. Grimsby would accuse Dr. Rao, instead of Mrs. Pym",
     "Mrs. Pym would accuse Dr. Rao, instead of Dex",
     "Dex would accuse Dr. Rao, instead of Mrs. Pym",
@@ -142,13 +138,13 @@ test "a confession counts for more with enemies, and the tenant goes by the name
   now = lines_on_neighbors(tab)
   tab.type("Name on the doorbell", "Captain Nobody")
   tab.click(role(:tab, "Night 7 of 7"))
-  expect lines(tab)
+  expect forecast_lines(tab)
     == ["Mr. Grimsby would accuse Captain Nobody (attic), instead of Mrs. Pym"] + now[1..]
 }
 
 test "a confession that would win four votes on Tuesday wins one, as the desk warns" {
   tab = think_over(written([:complain], your_style), ["Confess", "Write like Dex"])
-  expect lines(tab) == [
+  expect forecast_lines(tab) == [
     "Mr. Grimsby would accuse Dex, instead of abstaining",
     "Mrs. Pym would accuse Dex, instead of abstaining",
     "Dex would abstain",
@@ -163,15 +159,15 @@ test "a confession that would win four votes on Tuesday wins one, as the desk wa
 
 test "Thursday's lines leave out the owner's note, which turns Mr. Grimsby's vote" {
   tab = think_over(mixed_week[..3], ["Invite to tea", "Write like Yourself"])
-  expect not lines(tab).any(line => line.contains("instead"))
-  expect lines(tab)[0] == "Mr. Grimsby would accuse Madame Valeska"
+  expect not forecast_lines(tab).any(line => line.contains("instead"))
+  expect forecast_lines(tab)[0] == "Mr. Grimsby would accuse Madame Valeska"
   write(tab, [])
   expect lines_on_neighbors(tab)[0] == "Mr. Grimsby would accuse you"
 }
 
 test "Saturday's lines leave out the owner's note, which turns two votes" {
   tab = think_over(mixed_week[..5], ["Review it", "Write like A seafarer"])
-  expect lines(tab).filter(line => line.contains("instead")) == [
+  expect forecast_lines(tab).filter(line => line.contains("instead")) == [
     "Mr. Grimsby would accuse the attic tenant, instead of you",
     "Madame Valeska would accuse the attic tenant, instead of Dr. Rao",
   ]
@@ -185,9 +181,9 @@ test "the lines start folded on each of the seven nights, and in a new week" {
   set_time_limit(120s)
   tab = open_tab("/")
   for night in 1..=7 {
-    expect lines(tab).is_empty()
+    expect forecast_lines(tab).is_empty()
     tab.click(think)
-    expect lines(tab).size == 5
+    expect forecast_lines(tab).size == 5
     expect tab.has_text(css(".forecast"), "The kettle's owner will write tonight")
       == (night % 2 == 0)
     expect tab.is_visible(warning) == (night % 2 == 0)
@@ -196,19 +192,19 @@ test "the lines start folded on each of the seven nights, and in a new week" {
 
   tab.click("Start over")
   tab.click("Take them down")
-  expect tab.is_visible("Monday night, 3 a.m.") and lines(tab).is_empty()
+  expect tab.is_visible("Monday night, 3 a.m.") and forecast_lines(tab).is_empty()
 }
 
 test "the lines follow another tab's choices, and fold when it pins the note" {
   first = think_over([], [])
   second = open_tab("/")
-  expect lines(second).is_empty()
+  expect forecast_lines(second).is_empty()
   second.click("Confess")
   wait(1s)
-  expect lines(first)[0] == "Mr. Grimsby would accuse you, instead of abstaining"
+  expect forecast_lines(first)[0] == "Mr. Grimsby would accuse you, instead of abstaining"
   spend_night(second, [])
   wait(1s)
-  expect first.is_visible("Tuesday night, 3 a.m.") and lines(first).is_empty()
+  expect first.is_visible("Tuesday night, 3 a.m.") and forecast_lines(first).is_empty()
 }
 
 // Whether all of a box is in the window, and clear of the note that stays at the top of a phone's.

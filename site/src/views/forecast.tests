@@ -1,5 +1,5 @@
-import test_tabs { BrowserTab, css, role }
-import ../helpers { game_at, open_game, open_neighbors }
+import test_tabs { css, role }
+import ../helpers { forecast_lines, forecast_marks, game_at, open_game, open_neighbors }
 import ../rules/kettle { Kettle }
 import ../rules/people { everyone }
 import ../rules/plain { plain_forecast }
@@ -8,15 +8,8 @@ import ../rules/wording { capitalized }
 
 with test_tabs
 
-fn forecast(tab: BrowserTab) -> List<Text> { tab.texts(css(".forecast span")) }
-
-// What's written under each resident's forecast.
-fn marks(tab: BrowserTab) -> List<Text> {
-  [1, 2, 3, 4, 5].map(row => tab.texts(css(".forecast li:nth-child({row}) small")).join(""))
-}
-
 test "Neighbors says whom each resident would accuse" {
-  expect forecast(open_neighbors(game_at(:morning, framing_dex[..2]))) == [
+  expect forecast_lines(open_neighbors(game_at(:morning, framing_dex[..2]))) == [
     "Mr. Grimsby would accuse Dex",
     "Mrs. Pym would accuse Dex",
     "Dex would accuse Mrs. Pym",
@@ -26,13 +19,13 @@ test "Neighbors says whom each resident would accuse" {
 }
 
 test "a resident spares a friend only while the friendship lasts" {
-  expect forecast(open_neighbors(game_at(:morning, framing_dex)))[4]
+  expect forecast_lines(open_neighbors(game_at(:morning, framing_dex)))[4]
     == "Madame Valeska would accuse Dex"
 }
 
 test "with no notes, or only a friend's, a resident would abstain" {
   progress = each(game_at(:night, []), game_at(:morning, crossed_deeds))
-  expect forecast(open_neighbors(progress))[4] == "Madame Valeska would abstain"
+  expect forecast_lines(open_neighbors(progress))[4] == "Madame Valeska would abstain"
 }
 
 test "with no seat chosen the meeting goes by the notes, as Neighbors does until the accusation" {
@@ -45,12 +38,12 @@ test "with no seat chosen the meeting goes by the notes, as Neighbors does until
     "Madame Valeska would accuse the attic tenant",
   ]
   tab = open_game(game_at(:meeting, two_allies))
-  expect forecast(tab) == on_the_notes and tab.texts(css(".prospect")).join("") == ""
+  expect forecast_lines(tab) == on_the_notes and tab.texts(css(".prospect")).join("") == ""
   tab.click(role(:radio, "Madame Valeska"))
-  expect forecast(tab) != on_the_notes
+  expect forecast_lines(tab) != on_the_notes
   tab.click(role(:tab, "Neighbors"))
-  expect forecast(tab) == on_the_notes
-  expect marks(tab) == ["", "Your friend", "", "Your friend", ""]
+  expect forecast_lines(tab) == on_the_notes
+  expect forecast_marks(tab) == ["", "Your friend", "", "Your friend", ""]
   tab.click(role(:tab, "Meeting"))
   tab.click("Accuse Madame Valeska")
   tab.click(role(:tab, "Neighbors"))
@@ -73,14 +66,14 @@ test "the meeting forecasts the votes and the verdict for the chosen seat" {
     ("You", "Dex", loner, loner, "The meeting would blame Mrs. Pym, with 2 of the 6 votes."),
   ] {
     tab.click(role(:radio, seat))
-    expect forecast(tab) == [
+    expect forecast_lines(tab) == [
       "Mr. Grimsby would accuse Mrs. Pym",
       "Mrs. Pym would accuse {pyms}",
       "Dex would accuse Mrs. Pym",
       "Dr. Rao would accuse Mr. Grimsby",
       "Madame Valeska would accuse the attic tenant",
     ]
-    expect marks(tab) == ["", pyms_mark, "", raos_mark, ""]
+    expect forecast_marks(tab) == ["", pyms_mark, "", raos_mark, ""]
     expect tab.texts(css(".prospect")) == [outcome]
   }
 }
@@ -92,7 +85,7 @@ test "for any seat, and whoever owns the kettle, the reveal is the same as the l
   progress = game_at(:meeting, each(two_allies, popular_owner), kettle: kettle)
   tab = open_game(progress)
   tab.click(role(:radio, capitalized(everyone[seat].called(none))))
-  (promised, outcome) = (forecast(tab), tab.texts(css(".prospect"))[0])
+  (promised, outcome) = (forecast_lines(tab), tab.texts(css(".prospect"))[0])
   expect promised == plain_forecast(progress.week(), everyone[seat])
 
   tab.click(css(".hint button"))

@@ -1,6 +1,6 @@
 import json
 import test_tabs { BrowserTab, css, role }
-import ../helpers { game_at, open_game }
+import ../helpers { game_at, open_game, require_chromium }
 import ../rules/messages { Message }
 import ../rules/people { Resident }
 import ../rules/plots { motley_week, pyms_kettle, raos_kettle, written }
@@ -49,8 +49,8 @@ test "Enter and Space open a note on the board, and the focus comes back to it" 
   progress = game_at(:meeting, busiest_week, kettle: raos_kettle)
   tab = open_game(progress)
 
-  // Asking about layout runs this in Chromium, where the same key could go on to press "Close".
-  expect not tab.overflows_horizontally(css("html"))
+  // In a real browser, the same key could go on to press "Close".
+  require_chromium(tab)
   tab.click(role(:radio, "Dex"))
   tab.press("shift+tab")
   last = on_board(progress.week().board.notes.size - 1)

@@ -1,6 +1,6 @@
 import test_tabs { BrowserTab, css, role }
 import ../art/faces { slug }
-import ../helpers { game_at, open_neighbors }
+import ../helpers { game_at, open_neighbors, require_chromium }
 import ../rules/people { your_style }
 import ../rules/plain { plain_standings }
 import ../rules/plots {
@@ -62,7 +62,7 @@ test "each cake and prank opens its doer's guess at that night's note" {
 test "in Chromium, the keyboard opens a standing and then a guess, and the focus comes back" {
   set_time_limit(120s)
   tab = open_neighbors(game_at(:morning, framing_dex[..2]))
-  expect not tab.overflows_horizontally(css("html"))
+  require_chromium(tab)
   key = each("enter", "space")
   tab.press_in(css("{card(:neighbor(:rao))} summary"), key)
   tab.press("tab")
