@@ -90,3 +90,16 @@ pub fn forecast_lines(tab: BrowserTab) -> List<Text> { tab.texts(css(".forecast 
 pub fn forecast_marks(tab: BrowserTab) -> List<Text> {
   [1, 2, 3, 4, 5].map(row => tab.texts(css(".forecast li:nth-child({row}) small")).join(""))
 }
+
+// One tile's label from each group on the screen. It counts back from the last that's enabled, at 1.
+pub fn tile_of_each_group(tab: BrowserTab, from_end: Int) -> List<Text> {
+  groups = ["message", "landing", "seat"] + Trait.all.map(feature => "habit-{feature.name}")
+  expect groups.sum(name => tab.count(css("input[name={name}]"))) == tab.count(css("input"))
+  groups
+    .filter(name => tab.count(css("input[name={name}]")) > 0)
+    .map(
+      name => tab.name_of(
+        css("label:nth-last-child({from_end} of :has([name={name}]:enabled)) input")
+      )
+    )
+}
