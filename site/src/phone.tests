@@ -38,15 +38,6 @@ test "all four tabs are whole on a phone, and in one row from 360 pixels" {
   }
 }
 
-test "a long name for the tenant doesn't push the morning off a phone" {
-  progress =
-    game_at(:morning, motley_week, kettle: pyms_kettle, tenant_name: "WOLFESCHLEGELSTEINHAUS")
-  tab = open_game(progress)
-  tab.resize(360, 740)
-  expect tab.has_text(css(".reactions"), "WOLFESCHLEGELSTEINHAUS")
-  expect not tab.overflows_horizontally(css(".account"))
-}
-
 const widest_name = "WWWWWWWWWWWWWWWWWWWWWW"
 
 fn expect_name_to_fit(tab: BrowserTab) {
@@ -68,6 +59,8 @@ test "the widest name that the doorbell takes fits wherever it's shown on a phon
   expect_name_to_fit(tab)
   if stage != :morning { return }
 
+  expect tab.has_text(css(".reactions"), widest_name)
+  expect not tab.overflows_horizontally(css(".account"))
   tab.click("Why does Dr. Rao think so?")
   expect tab.has_text(css(".evidence h3"), widest_name)
   expect_name_to_fit(tab)
