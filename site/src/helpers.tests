@@ -91,7 +91,8 @@ pub fn forecast_marks(tab: BrowserTab) -> List<Text> {
   [1, 2, 3, 4, 5].map(row => tab.texts(css(".forecast li:nth-child({row}) small")).join(""))
 }
 
-// One tile's label from each group on the screen. It counts back from the last that's enabled, at 1.
+// One tile's label from each group on the screen. It counts back from the last that's enabled,
+// at 1.
 pub fn tile_of_each_group(tab: BrowserTab, from_end: Int) -> List<Text> {
   groups = ["message", "landing", "seat"] + Trait.all.map(feature => "habit-{feature.name}")
   expect groups.sum(name => tab.count(css("input[name={name}]"))) == tab.count(css("input"))

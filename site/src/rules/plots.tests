@@ -36,6 +36,9 @@ pub fn written(messages: [Message], style: Style, landing: Landing = :lobby) -> 
   messages.map(message => Move { message, style, landing })
 }
 
+// Everyone takes Monday's note for Dr. Rao's. It's the first night that README.md shows.
+pub const framing_rao = written([:complain], Resident.rao.style())
+
 // Dex makes two enemies and a friend in two nights, and loses the friend on the third.
 pub const framing_dex = written([:praise, :request, :complain], Resident.dex.style())
 

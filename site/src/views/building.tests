@@ -11,6 +11,26 @@ fn at_door(tab: BrowserTab, person: Str, thing: Str) -> Int {
   tab.count(css(".doorway[data-person={person}] .{thing}"))
 }
 
+test "at the desk, the picture marks the chosen landing, and shuts the doors of those below it" {
+  tab = open_game(game_at(:night, []))
+  for (choice, landing, shut) in [
+    ("Lobby, 5 readers", "lobby", "tenant"),
+    ("Middle landing, 3 readers", "middle", "grimsby pym tenant"),
+    ("Top landing, 2 readers", "top", "grimsby pym dex tenant"),
+  ] {
+    tab.click(choice)
+    expect tab.count(css(".aimed-at")) == 1
+    expect tab.count(css("[data-landing={landing}] .aimed-at")) == 1
+    for person in ["you", "grimsby", "pym", "dex", "rao", "valeska", "tenant"] {
+      doorknobs = tab.count(css(".doorway[data-person={person}] > circle"))
+      expect (doorknobs, at_door(tab, person, "occupant"))
+        == if shut.contains(person) { (1, 0) } else { (0, 1) }
+    }
+
+    expect tab.texts(css(".doorway[data-person=tenant] > text")) == ["To let"]
+  }
+}
+
 test "cakes and pranks pile up at the doors of the blamed" {
   tab = open_tab("/")
   spend_night(tab, ["Complain", "Write like Rao"])

@@ -2,7 +2,7 @@ import test_tabs { BrowserTab, css, open_tab, role }
 import ../drawn { expect_sheet }
 import ../helpers { game_at, open_game, spend_night, write }
 import ../rules/guess { resemblance }
-import ../rules/plots { motley_week, pyms_kettle }
+import ../rules/plots { framing_rao, motley_week, pyms_kettle }
 
 with test_tabs
 
@@ -70,6 +70,19 @@ test "a chain that starts upstairs stays with its reader on the way down" {
     == ["The closest note she had seen scores 3 of 5, and she had put that one down to Mrs. Pym."]
   tab.click(css(".that button"))
   expect tab.texts(css(".evidence h3")) == ["Dr. Rao thinks it's from Mrs. Pym"]
+}
+
+test "a resident who was taken in by a forgery remembers it as their own" {
+  tab = open_game(game_at(:night, framing_rao))
+  write(tab, ["Threaten", "Write like Rao", "Middle landing, 3 readers"])
+  expect tab.is_visible(
+    "Your note was on the middle landing, so Mr. Grimsby and Mrs. Pym never saw it."
+  )
+  tab.click("Why does Dr. Rao think so?")
+  expect tab.texts(css("dialog h2")) == ["A note from Tuesday, on the middle landing"]
+  expect tab.texts(css(".reason")) == [
+    "The closest note she had seen scores 5 of 5, and she had put that one down to her own hand.",
+  ]
 }
 
 test "a note in a resident's view of the board opens on the guess that's under it" {

@@ -1,8 +1,37 @@
 import test_tabs { BrowserTab, css, open_tab, role }
 import ../helpers { game_at, open_game, spend_night, write }
-import ../rules/plots { crossed_deeds, enemys_confession, framing_dex, two_allies }
+import ../rules/kettle { Kettle }
+import ../rules/people { your_style }
+import ../rules/plots { crossed_deeds, enemys_confession, framing_dex, two_allies, written }
+import ../rules/style { Trait }
 
 with test_tabs
+
+test "the first night goes as README.md shows, whoever owns the kettle" {
+  set_time_limit(120s)
+  kettle = Kettle { owner: Resident.all[each(0..5)], tell: Trait.all[each(0..5)] }
+  tab = open_game(game_at(:night, [], kettle: kettle))
+  write(tab, ["Complain", "Write like Rao"])
+  expect tab.is_visible("Your note was in the lobby, where everyone read it.")
+  expect tab.texts(css(".reaction strong")) == [
+    "Mr. Grimsby thinks it's from Dr. Rao",
+    "Mrs. Pym thinks it's from Dr. Rao",
+    "Dex thinks it's from Dr. Rao",
+    "Dr. Rao fears she wrote it in her sleep",
+    "Madame Valeska thinks it's from Dr. Rao",
+  ]
+  expect tab.texts(css(".deed"))[0] == "Leaves a regulation fruitcake at Dr. Rao's door."
+  expect tab.texts(css(".stamps li")) == ["The perfect forgery"]
+
+  tab.click("Why does Mrs. Pym think so?")
+  expect tab.texts(css(".reason"))
+    == ["The closest note she had seen scores 5 of 5, and was signed by Dr. Rao."]
+  expect tab.texts(css(".line-up li:has(small) > :is(span, small)"))
+    == ["The attic tenant", "no notes yet"]
+  tab.click("Close")
+  tab.click("Wait for nightfall")
+  expect tab.is_visible("Tuesday night, 3 a.m.")
+}
 
 test "a mixed note divides the building, and each deed goes to the suspect's door" {
   tab = open_tab("/")
@@ -79,6 +108,26 @@ test "of two who bake for one suspect, only the enemy eats theirs" {
   tab = open_game(game_at(:morning, enemys_confession))
   expect tab.texts(css(".deed"))[2] == "Leaves an experimental brownie at Dr. Rao's door."
   expect tab.texts(css(".deed"))[4] == "Eats a red velvet cake rather than leave it for an enemy."
+}
+
+// The remarks of those who eat their cakes.
+fn mouthfuls(tab: BrowserTab) -> List<Text> { tab.texts(css(".reaction:has(.crumbs) q")) }
+
+test "enemies of yours eat their cakes, each in their own words, and none reaches your doorstep" {
+  moves = written([:complain, :threaten, :praise, :request, :invite], your_style)
+  thursday = open_game(game_at(:morning, moves[..3]))
+  expect thursday.is_visible("Thursday morning")
+  expect mouthfuls(thursday) == ["Feed my nemesis? I devoured it on the stairs, weeping!"]
+
+  saturday = open_game(game_at(:morning, moves), browser: "other")
+  expect saturday.is_visible("Saturday morning")
+  expect mouthfuls(saturday) == [
+    "It would only be wasted on them. Gerald had the jam.",
+    "Contraindicated in this patient. I took the full dose myself.",
+  ]
+  saturday.click(role(:tab, "Neighbors"))
+  expect saturday.texts(css("[data-person=you] .doorstep"))
+    == ["You're in Flat 3. On the doorstep: 4 cakes and 9 pranks."]
 }
 
 fn gossip(tab: BrowserTab) -> List<Text> { tab.texts(css(".gossip summary")) }

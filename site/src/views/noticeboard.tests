@@ -2,7 +2,7 @@ import test_tabs { BrowserTab, css, open_tab, role }
 import ../art/faces { slug }
 import ../helpers { game_at, open_game, write }
 import ../rules/people { Person }
-import ../rules/plots { motley_week, pyms_kettle }
+import ../rules/plots { framing_rao, motley_week, pyms_kettle }
 
 with test_tabs
 
@@ -25,6 +25,18 @@ test "the board shows who is blamed, and what each resident has seen" {
   expect tab.texts(css(".tally"))
     == ["Mrs. Pym has seen 6 of the 7 notes, and has put a name to each."]
   expect tab.count(css(".cork li")) == 6
+}
+
+test "the newest notes come first, and a label has the day, the suspect and how many agree" {
+  tab = open_game(game_at(:morning, framing_rao))
+  tab.click(role(:tab, "Noticeboard"))
+  expect tab.texts(css(".tally"))
+    == ["9 notes, with the newest first. Open one to see why it's blamed on whom."]
+  expect tab.texts(css(".label"))[..3] == ["Mon ×5", "Mon ×5", "Mon ×5"]
+  for at, suspect in ["rao", "dex", "rao"] {
+    expect tab.attribute(css(".cork li:nth-child({at + 1}) .portrait"), "data-person") == suspect
+    expect tab.count(css(".cork li:nth-child({at + 1}) .portrait")) == 1
+  }
 }
 
 test "a half-written note survives a look at the board" {

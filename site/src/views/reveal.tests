@@ -5,8 +5,8 @@ import ../rules/kettle { Kettle, Taunt }
 import ../rules/messages { Message }
 import ../rules/people { Resident, phantom_style, your_style }
 import ../rules/plots {
-  attic_confession, enemys_confession, lone_confession, motley_week, popular_owner, pyms_kettle,
-  two_allies, week_of, written,
+  attic_confession, enemys_confession, haunted_week, lone_confession, motley_week, popular_owner,
+  pyms_kettle, two_allies, week_of, written,
 }
 import ../rules/style { Trait }
 
@@ -126,6 +126,34 @@ test "a confession that few have read can leave the vote tied" {
   ]
   expect tab.texts(css("h2")) == ["The vote is tied"]
   expect tab.count(css(".grounds")) == 4 and tab.count(css("li:nth-child(3) .grounds")) == 0
+}
+
+test "a week that's spent upstairs as yourself fools nobody, and owning up ties the vote" {
+  tab = open_game(game_at(:meeting, written(Message.all[..7], your_style, landing: :top)))
+  expect tab.texts(css(".forecast h3")) == ["On the notes so far"]
+  tab.click(role(:radio, "Dex"))
+  expect tab.texts(css(".forecast h3")) == ["If you accuse Dex"]
+  tab.click(role(:radio, "You"))
+  expect tab.texts(css(".forecast h3")) == ["If you own up"]
+
+  tab.click("Own up")
+  expect tab.texts(css("h2, .outcome, .credit")) == [
+    "The vote is tied",
+    "The meeting resolves to pursue the matter by note.",
+    "You wrote 8 notes, which drew 0 wrong guesses.",
+  ]
+  tab.click(role(:radio, "Mrs. Pym"))
+  expect tab.texts(css(".credit")) == ["Mrs. Pym wrote 1 note, which drew 0 wrong guesses."]
+}
+
+test "a week of phantom notes fools every reader, and gets the tenant evicted" {
+  tab = open_game(game_at(:meeting, haunted_week))
+  tab.click(role(:radio, "The attic tenant"))
+  tab.click("Accuse the attic tenant")
+  expect tab.texts(css(".outcome, .credit")) == [
+    "With 4 of the 6 votes. An eviction notice is slid under the attic door, and is taken remarkably well.",
+    "You wrote 8 notes, which drew 35 wrong guesses.",
+  ]
 }
 
 test "an author's strings end at their own seat, and they aren't counted as a reader" {
