@@ -15,7 +15,7 @@ import tempfile
 import threading
 
 SITE = os.environ.get("SITE", "site/tmp/site")
-MEASURES = (pathlib.Path(__file__).parent / "measures.js").read_text()
+PAGE_SCRIPTS = ["controls.js", "colors.js", "layout.js"]
 NEW_GAME = '{"kettle":{"owner":"grimsby","tell":"paper"}}'
 
 
@@ -52,7 +52,9 @@ class Page:
         target = self.send("Target.createTarget", url="about:blank")
         self.session = self.send("Target.attachToTarget", flatten=True, **target)
         self.send("Page.enable")
-        self.send("Page.addScriptToEvaluateOnNewDocument", source=MEASURES)
+        for name in PAGE_SCRIPTS:
+            source = pathlib.Path(__file__).with_name(name).read_text()
+            self.send("Page.addScriptToEvaluateOnNewDocument", source=source)
         self.send("Emulation.setFocusEmulationEnabled", enabled=True)
         self.reload()
         self.set_window(1280)
@@ -77,7 +79,7 @@ class Page:
                 return message
 
     def run(self, function, *arguments):
-        """Calls a function in the page, such as one from measures.js, and returns its answer."""
+        """Calls a function in the page, such as one from PAGE_SCRIPTS, and returns its answer."""
         call = f"({function})(...{json.dumps(arguments)})"
         reply = self.send("Runtime.evaluate", expression=call, awaitPromise=True, returnByValue=True)
         assert "exceptionDetails" not in reply, reply["exceptionDetails"]["text"]

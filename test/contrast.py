@@ -79,7 +79,7 @@ def look_at(page, theme, marks):
     return page.run("inkOfEverything", "marked"), strengths
 
 
-def check_every_screen(page):
+def check_nothing_fades(page):
     """Whatever can be seen in ordinary colors has to be at least half as plain in high contrast."""
     all_marks, met = marks_in_views(), set()
     for screen in every_screen(page):
@@ -124,6 +124,6 @@ def check_focus(page):
 with open_page() as page:
     check_monday(page)
     check_meeting(page)
-    check_every_screen(page)
+    check_nothing_fades(page)
     check_focus(page)
 report.finish()

@@ -3,6 +3,22 @@
 from chromium import Report, open_page
 from weeks import every_screen
 
+# What the desk has to get right at any size of text.
+DESK_FACTS = """() => {
+  const box = element => element.getBoundingClientRect(), onShow = words()
+  const boxesOf = wanted => onShow.find(({ word }) => word == wanted).boxes
+  const lobby = control("Lobby, 5 readers").parentElement
+  return {
+    "buttons in the panel": ["Pin it up", "Think it over"]
+      .every(label => isInside(box(control(label)), box(document.querySelector(".panel")))),
+    "whole words": ["Sympathize", "Letterhead", "Questioning"].every(word => boxesOf(word).length == 1),
+    "strangers apart": ["seafarer", "phantom"]
+      .every(word => isInside(boxesOf(word)[0], box(control(`Write like A ${word}`)))),
+    "five faces in the lobby": all(".portrait", lobby).filter(face => isInside(box(face), box(lobby))).length == 5,
+    "no scrolling sideways": !scrollsSideways(document.documentElement),
+  }
+}"""
+
 report = Report()
 
 
@@ -15,12 +31,12 @@ def check_desk(page, width, font_size, is_touch):
     has_grown = all(now > usual for usual, now in zip(usual_sizes, page.run("textSizes"), strict=True))
     report.expect(f"larger text {where}", has_grown, True)
     for lines in ["folded", "unfolded"]:
-        for fact, holds in page.run("deskFacts").items():
+        for fact, holds in page.run(DESK_FACTS).items():
             report.expect(f"{fact} {where}, {lines}", holds, True)
         page.press("Think it over")
 
 
-def check_every_screen(page, windows, tenant_name, is_touch):
+def check_screens_fit(page, windows, tenant_name, is_touch):
     """Nothing may scroll sideways, leave its frame, break in the middle or overlap."""
     for screen in every_screen(page, tenant_name):
         misfits = {}
@@ -33,8 +49,8 @@ def check_every_screen(page, windows, tenant_name, is_touch):
 
 
 def check_windows(page, touch_windows, desktop_windows):
-    check_every_screen(page, touch_windows, "W" * 22, is_touch=True)
-    check_every_screen(page, desktop_windows, "", is_touch=False)
+    check_screens_fit(page, touch_windows, "W" * 22, is_touch=True)
+    check_screens_fit(page, desktop_windows, "", is_touch=False)
 
 
 if __name__ == "__main__":

@@ -21,7 +21,7 @@ def check_reveal(page, week, accusation, stamps, widths):
         report.expect(f"widths with {stamps} stamps, reloaded", page.run("widthsUntilSettled"), [width])
 
 
-def check_every_screen(page):
+def check_width_in_motion(page):
     windows = [(width, 16) for width in [360, 375, 390, 412, 430, 480, 600, 744, 844, 1024, 1280]]
     windows += [(360, 20), (744, 20), (360, 24), (412, 24), (1180, 24)]
     for screen in every_screen(page):
@@ -44,5 +44,5 @@ with open_page() as page:
     check_reveal(page, MIXED_WEEK, ["You", "Own up"], 3, [360, 390, 412, 430])
     accusation = ["Mr. Grimsby", "Accuse Mr. Grimsby"]
     check_reveal(page, MISCHIEVOUS_WEEK, accusation, 10, [360, 375, 390, 412, 430, 844])
-    check_every_screen(page)
+    check_width_in_motion(page)
 report.finish()
