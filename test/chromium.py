@@ -1,6 +1,7 @@
-"""Opens the built site in Chromium, with settings that Stet's page tests can't make.
+"""Opens the built site in Chromium, for what Stet's page tests can't do.
 
-Those are forced colors, the default font size, and a phone's own way of sizing a page.
+That's forcing colors, setting the default font size, sizing a page as a phone does, and counting
+the pixels of a picture.
 """
 import contextlib
 import functools
@@ -85,9 +86,9 @@ class Page:
         assert "exceptionDetails" not in reply, reply["exceptionDetails"]["text"]
         return reply["result"].get("value")
 
-    def set_window(self, width, height=800, font_size=16, is_touch=False):
+    def set_window(self, width, height=800, font_size=16, is_touch=False, pixel_ratio=1):
         self.send("Emulation.setTouchEmulationEnabled", enabled=is_touch)
-        size = {"width": width, "height": height, "deviceScaleFactor": 1}
+        size = {"width": width, "height": height, "deviceScaleFactor": pixel_ratio}
         self.send("Emulation.setDeviceMetricsOverride", mobile=is_touch, **size)
         self.send("Page.setFontSizes", fontSizes={"standard": font_size})
         assert self.run("defaultFontSize") == font_size

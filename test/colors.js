@@ -25,6 +25,17 @@ function colorsIn(name, { left, top, right, bottom }) {
   return colors
 }
 
+// The share of an element's pixels that are close to a color, since typed letters are a little faint.
+// Unlike the other measures, this allows for any pixel ratio.
+function shareOfColor(name, selector, wanted) {
+  const box = document.querySelector(selector).getBoundingClientRect(), { width, height } = pictures[name]
+  const [left, top, right, bottom] = [box.left, box.top, box.right, box.bottom].map(it => it * devicePixelRatio)
+  if (left < 0 || top < 0 || right > width || bottom > height) throw Error(`${selector} isn't all in the picture`)
+  const isClose = color => [0, 8, 16].every(shift => Math.abs((color >> shift & 255) - (wanted >> shift & 255)) <= 12)
+  const colors = colorsIn(name, { left, top, right, bottom })
+  return colors.filter(isClose).length / colors.length
+}
+
 function commonest(colors) {
   const counts = new Map()
   for (const color of colors) counts.set(color, (counts.get(color) ?? 0) + 1)
