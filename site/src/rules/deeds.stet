@@ -5,20 +5,21 @@ import ./people { Person, Resident }
 import ./standing { is_left, standing, standings_are_mutual, terms }
 import ./week { Move, Origin, Week }
 
-// `door` is the suspect's. A cake that's eaten never gets there.
-pub data Deed { note: Size, doer: Resident, door: Person, response: Response, is_eaten: Bool }
+// `suspect` is whom the doer blames for the note. A prank or a cake goes to their door, unless it's
+// eaten, and an answer goes on the board.
+pub data Deed { note: Size, doer: Resident, suspect: Person, response: Response, is_eaten: Bool }
 
 // Each reader does one thing about each of the player's notes. Other notes are only guessed at.
 pub fn deeds_over(week: Week, pinned: Pinned) -> List<Deed> {
   require pinned.id < week.origins.size
 
-  // A deed goes to the door of whoever is blamed, which needn't be the author's.
+  // A deed is meant for whoever is blamed, who needn't be the author.
   claim if week.origins[pinned.id] is :yours(message) {
     result.size == pinned.readings.size and every at, reading in pinned.readings {
       result[at].doer == reading.reader
         and result[at].note == pinned.id
         and result[at].response == response(reading.reader, message)
-        and result[at].door == reading.guess.suspect
+        and result[at].suspect == reading.guess.suspect
         and result[at].response.reaction() == temper(reading.reader, message.tone)
     }
   } else {
@@ -29,7 +30,7 @@ pub fn deeds_over(week: Week, pinned: Pinned) -> List<Deed> {
   claim every deed in result {
     deed.is_eaten
       == (deed.response is :cake(_)
-        and standing(deeds_before(week, pinned.id), :neighbor(deed.doer), deed.door) <= -2)
+        and standing(deeds_before(week, pinned.id), :neighbor(deed.doer), deed.suspect) <= -2)
   }
 
   react(week.origins[pinned.id], pinned, deeds_before(week, pinned.id))
@@ -41,7 +42,7 @@ internal fn react(origin: Origin, pinned: Pinned, earlier: [Deed]) -> List<Deed>
   pinned.readings.map(reading => Deed {
     note: pinned.id,
     doer: reading.reader,
-    door: reading.guess.suspect,
+    suspect: reading.guess.suspect,
     response: response(reading.reader, message),
     is_eaten: temper(reading.reader, message.tone) == :cake
       and terms(earlier, :neighbor(reading.reader), reading.guess.suspect) == :enemies,
@@ -107,11 +108,11 @@ proof fn deeds_go_note_by_note(week: Week, id: Size) {
   if id > 0 { deeds_go_note_by_note(week, id - 1) }
 }
 
-// Who has left a cake, or a prank, at one door. A resident is listed once for each that they left.
-pub fn left_at(deeds: [Deed], door: Person, reaction: Reaction) -> List<Resident> {
+// Who has left a cake, or a prank, at someone's door. A resident is listed once for each of theirs.
+pub fn left_at(deeds: [Deed], person: Person, reaction: Reaction) -> List<Resident> {
   deeds
     .filter(
-      deed => deed.door == door and deed.response.reaction() == reaction and not deed.is_eaten
+      deed => deed.suspect == person and deed.response.reaction() == reaction and not deed.is_eaten
     )
     .map(deed => deed.doer)
 }

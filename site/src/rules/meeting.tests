@@ -20,8 +20,8 @@ fn board_with(stances: [(Style, Stance)], landing: Landing = :lobby) -> Board {
 const dexs = Resident.dex.style()
 
 // Enough of Mrs. Pym's cakes, or of her pranks, to make a friend or an enemy.
-fn pym_leaves_two(response: Response, door: Person) -> List<Deed> {
-  List.filled(2, Deed { note: 0, doer: :pym, door, response, is_eaten: false })
+fn pym_leaves_two(response: Response, suspect: Person) -> List<Deed> {
+  List.filled(2, Deed { note: 0, doer: :pym, suspect, response, is_eaten: false })
 }
 
 test "only an enemy's confession outweighs two later notes of praise" {

@@ -20,11 +20,11 @@ pub fn outlook(board: Board, deeds: [Deed], move: Move, night: Int, voter: Resid
   claim result.accused != :neighbor(voter)
   claim not (result.accused == :you and result.friendship == :friend)
 
-  (next_board, next_deeds) = if_pinned(board, deeds, move, night)
+  next = if_pinned(board, deeds, move, night)
   Outlook {
-    accused: vote(next_board, next_deeds, voter, none),
+    accused: vote(next.board, next.deeds, voter, none),
     accused_now: vote(board, deeds, voter, none),
-    friendship: if terms(next_deeds, :neighbor(voter), :you) == :friends {
+    friendship: if terms(next.deeds, :neighbor(voter), :you) == :friends {
       :friend
     } else if terms(deeds, :neighbor(voter), :you) == :friends {
       :lost_friend
@@ -34,12 +34,15 @@ pub fn outlook(board: Board, deeds: [Deed], move: Move, night: Int, voter: Resid
   }
 }
 
+// The board with a note on it, and all the deeds once its readers have acted.
+data Aftermath { board: Board, deeds: List<Deed> }
+
 // The answers are left off this board, since they take no side and nobody acts on them.
-fn if_pinned(take board: Board, deeds: [Deed], move: Move, night: Int) -> (Board, List<Deed>) {
+fn if_pinned(take board: Board, deeds: [Deed], move: Move, night: Int) -> Aftermath {
   id = board.notes.size
   board.pin(move.note(night))
   brought = react(:yours(move.message), board.notes[id], deeds)
-  (board, deeds + brought)
+  Aftermath { board, deeds: deeds + brought }
 }
 
 // The outlook for a note, in the week before it was pinned.
@@ -73,7 +76,7 @@ pub proof fn votes_come_true(earlier: Week, move: Move, week: Week, board: Board
   claim foreseen(earlier, move, voter).accused == vote(board, all_deeds(week), voter, none)
 
   deeds_come_true(earlier, move, week)
-  next_board = if_pinned(earlier.board, all_deeds(earlier), move, week.said.size).0
+  next_board = if_pinned(earlier.board, all_deeds(earlier), move, week.said.size).board
 
   // All that the outlook's board lacks is the night's answers.
   prove every id in next_board.notes.size..board.notes.size { week.origins[id] is :answer(_) }
@@ -83,9 +86,9 @@ pub proof fn votes_come_true(earlier: Week, move: Move, week: Week, board: Board
 proof fn deeds_come_true(earlier: Week, move: Move, week: Week) {
   require week.follows(earlier, move)
 
-  spec pinned = if_pinned(earlier.board, all_deeds(earlier), move, week.said.size)
-  claim pinned.0.notes == week.board.notes[..earlier.origins.size + 1]
-  claim pinned.1 == all_deeds(week)
+  spec next = if_pinned(earlier.board, all_deeds(earlier), move, week.said.size)
+  claim next.board.notes == week.board.notes[..earlier.origins.size + 1]
+  claim next.deeds == all_deeds(week)
 
   deeds_stay_done(earlier, week, earlier.origins.size)
 }

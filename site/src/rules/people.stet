@@ -17,7 +17,8 @@ pub table Resident | title: Str | short: Str | flat: Int | home: Landing | keen_
   valeska | "Madame Valeska" | "Valeska" | 6 | :top    | :phrasing    | :pen
 }
 
-// Nobody climbs higher than their own front door.
+// Whether a resident reads the notes on a landing. They may climb higher than their own door to
+// leave a cake or a prank, but they don't read there.
 pub fn Resident.passes(self, landing: Landing) -> Bool {
   claim result == (landing == :lobby or landing == @home or @home == :top)
 

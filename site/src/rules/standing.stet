@@ -12,13 +12,14 @@ pub fn left_between(deeds: [Deed], one: Person, other: Person) -> List<Deed> {
 
   deeds.filter(deed => {
     doer = Person.neighbor(deed.doer)
-    goodwill(deed) != 0 and ((doer, deed.door) == (one, other) or (doer, deed.door) == (other, one))
+    goodwill(deed) != 0
+      and ((doer, deed.suspect) == (one, other) or (doer, deed.suspect) == (other, one))
   })
 }
 
 // What a deed adds to the standing between its doer and their suspect.
 pub fn goodwill(deed: Deed) -> Int {
-  if deed.is_eaten or deed.door == :neighbor(deed.doer) { return 0 }
+  if deed.is_eaten or deed.suspect == :neighbor(deed.doer) { return 0 }
   match deed.response {
     :cake(_) => 1
     :prank(_) => -1
@@ -31,8 +32,8 @@ pub spec fn is_left(deed: Deed, thing: Reaction, one: Person, other: Person) -> 
   one != other
     and deed.response.reaction() == thing
     and not deed.is_eaten
-    and ((one == :neighbor(deed.doer) and other == deed.door)
-      or (other == :neighbor(deed.doer) and one == deed.door))
+    and ((one == :neighbor(deed.doer) and other == deed.suspect)
+      or (other == :neighbor(deed.doer) and one == deed.suspect))
 }
 
 pub fn standing(deeds: [Deed], one: Person, other: Person) -> Int {

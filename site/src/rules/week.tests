@@ -15,7 +15,7 @@ test "a forgery sends cake and pranks to the wrong door" {
   expect left_at(deeds, :neighbor(:dex), :cake) == [:grimsby]
   expect left_at(deeds, :neighbor(:dex), :prank) == [:pym, :valeska]
   expect left_at(deeds, :neighbor(:dex), :answer) == [:dex, :rao]
-  expect deeds.all(deed => deed.door != :you)
+  expect deeds.all(deed => deed.suspect != :you)
   expect Solution(week, :you).written_by(:you).map(it => it.id) == [2, 6]
   expect Solution(week, :you).written_by(:neighbor(:dex)).map(it => it.id) == [3, 7]
 }

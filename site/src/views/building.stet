@@ -137,7 +137,7 @@ view ResidentsFlat(resident: Resident) {
       data-thinker={resident.name}
       transform="translate({180 - side * 124} {floor_of(resident.home)})"
     >
-      <Thought suspect={done.door} side={side}/>
+      <Thought suspect={done.suspect} side={side}/>
     </g>
   }
 }

@@ -192,7 +192,7 @@ test "a guess is explained by one reader all the way back, whoever was looked at
     reader =
       start.readings.map(it => it.reader).first_where(it => it == (viewer else it)) else continue
 
-    // Somebody else, who never goes upstairs, was the last to be looked at.
+    // Somebody else, who reads nothing upstairs, was the last to be looked at.
     tab.click(css("[data-note='6']"))
     tab.click(role(:tab, if viewer == :grimsby { "Pym" } else { "Grimsby" }))
     tab.click("Close")

@@ -55,7 +55,7 @@ view Reaction(pinned: Pinned, deed: Deed, order: Int) {
   <li class="reaction" style.animation-delay="{order * 220}ms">
     <Portrait person={:neighbor(deed.doer)} mood={mood_for(deed.response.reaction())}/>
     <div class="account">
-      <strong>{conclusion(deed.doer, deed.door, true)}</strong>
+      <strong>{conclusion(deed.doer, deed.suspect, true)}</strong>
       <span class="deed">{describe(deed)}</span>
       if deed.is_eaten {
         <q>{character(deed.doer).mouthful}</q>
@@ -65,7 +65,7 @@ view Reaction(pinned: Pinned, deed: Deed, order: Int) {
     </div>
     <span class="delivery">
       <GiftIcon doer={deed.doer} reaction={deed.response.reaction()} is_eaten={deed.is_eaten}/>
-      <Portrait person={deed.door}/>
+      <Portrait person={deed.suspect}/>
     </span>
     <button
       class="why"
@@ -80,7 +80,12 @@ view Reaction(pinned: Pinned, deed: Deed, order: Int) {
 
 fn describe(deed: Deed) -> Text {
   who = character(deed.doer)
-  door = if deed.door == :neighbor(deed.doer) { "{who.their} own door" } else { door_of(deed.door) }
+  door = if deed.suspect == :neighbor(deed.doer) {
+    "{who.their} own door"
+  } else {
+    door_of(deed.suspect)
+  }
+
   match deed.response {
     :cake(_) if deed.is_eaten => "Eats {who.cake} rather than leave it for an enemy."
     :cake(_) => "Leaves {who.cake} at {door}."

@@ -53,7 +53,7 @@ fn account(deed: Deed) -> Text {
   morning = day(game.week.board.notes[deed.note].note.night + 1)
   who = character(deed.doer)
   thing = if deed.response is :cake(_) { who.cake } else { who.prank }
-  "{morning.first_chars(3)} morning: {deed.doer.title} left {thing} at {door_of(deed.door)}"
+  "{morning.first_chars(3)} morning: {deed.doer.title} left {thing} at {door_of(deed.suspect)}"
 }
 
 fn with_sign(score: Int) -> Text {
