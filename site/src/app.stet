@@ -21,7 +21,7 @@ import ./views/stamps { MischiefList }
 claim never uses game.pin except [PinButton]
 claim never uses game.accuse except [AccuseButton]
 
-// Playing a night ahead would bring the owner's next note, so only the saved moves are played.
+// Playing a night ahead would bring the next clue, so only the saved moves are played.
 claim never uses Week.play except [Progress.week]
 
 type Section = story | noticeboard | neighbors | mischief

@@ -1,5 +1,5 @@
-// What a note would do to the vote. Nothing here is given the kettle, so the owner's next note
-// isn't counted: the guesses at it would hint at the owner before that clue is up.
+// What a note would do to the vote. Nothing here is given the kettle, so the next clue isn't
+// counted: the guesses at it would hint at the owner before it's up.
 import ./board { Board }
 import ./deeds { Deed, all_deeds, deeds_stay_done, react }
 import ./meeting { neutral_notes_sway_no_vote, vote }
@@ -67,7 +67,7 @@ pub proof fn friendships_come_true(earlier: Week, move: Move, week: Week, voter:
   deeds_come_true(earlier, move, week)
 }
 
-// A line is the morning's vote by the notes. On even nights the owner's note goes up last, and
+// A line is the morning's vote by the notes. On even nights a clue goes up last, and
 // `board` is the morning's without it.
 pub proof fn votes_come_true(earlier: Week, move: Move, week: Week, board: Board, voter: Resident) {
   require week.follows(earlier, move)

@@ -30,7 +30,7 @@ pub fn plain_standings(week: Week) -> Map<(Person, Person), Int> {
   scores
 }
 
-// The voter can be made to overlook one of the owner's notes, by its night.
+// The voter can be made to overlook one of the clues, by its night.
 pub fn plain_vote(
   week: Week,
   voter: Resident,
@@ -46,8 +46,8 @@ pub fn plain_vote(
   for pinned in week.board.notes {
     suspect = pinned.blamed_by(voter) else continue
     origin = week.origins[pinned.id]
-    if origin == :taunt and pinned.note.night == without_clue_of { continue }
-    is_pro_kettle = origin == :taunt or (origin is :yours(message) and message.tone == :fond)
+    if origin == :clue and pinned.note.night == without_clue_of { continue }
+    is_pro_kettle = origin == :clue or (origin is :yours(message) and message.tone == :fond)
     if not is_pro_kettle or safe.has(suspect) { continue }
     is_enemy = scores[(themselves, suspect)] <= -2
     count = if not is_enemy { 1 } else if origin == :yours(:confess) { 3 } else { 2 }

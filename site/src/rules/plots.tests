@@ -64,7 +64,7 @@ pub const lone_confession = written(Message.all[..6], phantom_style, landing: :t
 pub const enemys_confession =
   written([:complain, :threaten], Resident.rao.style()) + lone_confession[2..]
 
-// The owner's notes turn votes on both Thursday and Saturday.
+// The clues turn votes on both Thursday and Saturday.
 pub const mixed_week = written([:complain, :threaten], Resident.dex.style())
   + written([:insinuate], phantom_style)
   + written([:invite, :earplugs], your_style)

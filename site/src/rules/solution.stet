@@ -24,13 +24,13 @@ pub fn Solution.author_of(self, id: Size) -> Person {
   claim if @week.board.notes[id].note.signature is some(name) { result == name }
   claim if @week.origins[id] is :yours(_) { result == :you }
   claim if @week.origins[id] is :answer(writer) { result == :neighbor(writer) }
-  claim if @week.origins[id] == :taunt { result == :neighbor(@week.kettle.owner) }
+  claim if @week.origins[id] == :clue { result == :neighbor(@week.kettle.owner) }
 
   match @week.origins[id] {
     :notice(name) => name
     :yours(_) => :you
     :answer(writer) => :neighbor(writer)
-    :taunt => :neighbor(@kettle.owner)
+    :clue => :neighbor(@kettle.owner)
   }
 }
 

@@ -1,6 +1,6 @@
 // One game: the board that the residents see, and beside it the record of who really wrote what.
 import ./board { Board, Note, Pinned, Reading, Words, evidence_is_best }
-import ./kettle { Kettle, Taunt, tell_gives_owner_away }
+import ./kettle { Clue, Kettle, tell_gives_owner_away }
 import ./messages { Message, response, temper }
 import ./notices { notices }
 import ./people { Landing, Person, Resident, readers_of, your_style }
@@ -20,7 +20,7 @@ fn Move.answer(self, night: Int, writer: Resident, words: Words) -> Note {
 }
 
 // How a note came to be written.
-pub type Origin = notice(Person) | yours(Message) | answer(Resident) | taunt
+pub type Origin = notice(Person) | yours(Message) | answer(Resident) | clue
 
 pub type Refusal = week_is_over | already_said
 
@@ -42,13 +42,13 @@ pub type Week {
   claim @origins.size == @board.notes.size
   claim every id, origin in @origins { is_work_of(@board.notes[id].note, origin, @kettle) }
   claim every pinned in @board.notes { pinned.note.night <= @said.size }
-  // The owner's notes go up in turn, on nights 2, 4 and 6, and none is ever left out.
-  claim disguised(@board.notes, @origins)
-    == Taunt.all[..@said.size / 2].map(taunt => @kettle.note(taunt))
+  // The clues go up in turn, on nights 2, 4 and 6, and none is ever left out.
+  claim clues_among(@board.notes, @origins)
+    == Clue.all[..@said.size / 2].map(clue => @kettle.note(clue))
   claim every method { @keeps(old self) }
 
-spec fn disguised(notes: [Pinned], origins: [Origin]) -> [Note] {
-  notes.filter(pinned => origins.get(pinned.id) == :taunt).map(pinned => pinned.note)
+spec fn clues_among(notes: [Pinned], origins: [Origin]) -> [Note] {
+  notes.filter(pinned => origins.get(pinned.id) == :clue).map(pinned => pinned.note)
 }
 
 // Every note of an earlier week is still there, with its guesses and its author.
@@ -78,7 +78,7 @@ spec fn turns(move: Move, night: Int) -> [Origin] {
         reader => reader.passes(move.landing) and temper(reader, move.message.tone) == :answer
       )
       .map(reader => Origin.answer(reader))
-    + if night % 2 == 0 { [Origin.taunt] } else { [] }
+    + if night % 2 == 0 { [Origin.clue] } else { [] }
 }
 
 spec fn comes_of(move: Move, note: Note, origin: Origin) -> Bool {
@@ -96,7 +96,7 @@ spec fn comes_of(move: Move, note: Note, origin: Origin) -> Bool {
           feature,
         )
       }
-    :taunt => note.landing == :lobby and note.stance == :fond
+    :clue => note.landing == :lobby and note.stance == :fond
     :notice(_) => false
   }
 }
@@ -112,7 +112,7 @@ spec fn is_work_of(note: Note, origin: Origin, kettle: Kettle) -> Bool {
     :answer(writer) => note.signature is none
       and writer.passes(note.landing)
       and (any message: Message { response(writer, message) == :answer(note.words) })
-    :taunt => any taunt: Taunt { note == kettle.note(taunt) }
+    :clue => any clue: Clue { note == kettle.note(clue) }
   }
 }
 
@@ -153,15 +153,15 @@ pub fn Week.play(edit self, move: Move) {
       @board.notes[id].note == entries[id - first_new].note
     }
 
-    invariant disguised(@board.notes, @origins)
-      == disguised(old @board.notes, old @origins)
-        + entries[..at].filter(it => it.origin == :taunt).map(it => it.note)
+    invariant clues_among(@board.notes, @origins)
+      == clues_among(old @board.notes, old @origins)
+        + entries[..at].filter(it => it.origin == :clue).map(it => it.note)
 
     spec (notes, origins) = (@board.notes, @origins)
     @board.pin(entry.note)
     @origins.push(entry.origin)
     prove @board.notes == notes + [@board.notes[notes.size]]
-    proof disguised_ignores_later_origins(notes, origins, entry.origin)
+    proof clues_ignore_later_origins(notes, origins, entry.origin)
   }
 
   prove (old @board.notes).filter(pinned => pinned.note.night == @said.size).is_empty()
@@ -179,8 +179,8 @@ fn written_after(move: Move, night: Int, kettle: Kettle) -> List<Entry> {
   }
 
   claim every entry in result { is_work_of(entry.note, entry.origin, kettle) }
-  claim result.filter(entry => entry.origin == :taunt).map(entry => entry.note)
-    == if night % 2 == 0 { [kettle.note(Taunt.all[night / 2 - 1])] } else { [] }
+  claim result.filter(entry => entry.origin == :clue).map(entry => entry.note)
+    == if night % 2 == 0 { [kettle.note(Clue.all[night / 2 - 1])] } else { [] }
 
   answers = readers_of(move.landing).filter_map(reader => match response(reader, move.message) {
     :answer(words) =>
@@ -188,24 +188,24 @@ fn written_after(move: Move, night: Int, kettle: Kettle) -> List<Entry> {
     else => none
   })
 
-  taunts = Taunt.all
-    .filter(taunt => taunt.night == night)
-    .map(taunt => Entry { note: kettle.note(taunt), origin: :taunt })
+  clues = Clue.all
+    .filter(clue => clue.night == night)
+    .map(clue => Entry { note: kettle.note(clue), origin: :clue })
   prove answers.map(entry => entry.origin)
     == Resident.all
       .filter(
         reader => reader.passes(move.landing) and temper(reader, move.message.tone) == :answer
       )
       .map(reader => Origin.answer(reader))
-  prove answers.filter(entry => entry.origin == :taunt).is_empty()
-  prove taunts
+  prove answers.filter(entry => entry.origin == :clue).is_empty()
+  prove clues
     == if night % 2 == 0 {
-      [Entry { note: kettle.note(Taunt.all[night / 2 - 1]), origin: :taunt }]
+      [Entry { note: kettle.note(Clue.all[night / 2 - 1]), origin: :clue }]
     } else {
       []
     }
 
-  [Entry { note: move.note(night), origin: :yours(move.message) }] + answers + taunts
+  [Entry { note: move.note(night), origin: :yours(move.message) }] + answers + clues
 }
 
 // The notes that went up on the last night that was played.
@@ -213,12 +213,12 @@ pub fn Week.latest_notes(self) -> List<Pinned> {
   @board.notes.filter(pinned => pinned.note.night == @said.size)
 }
 
-// The notes that the kettle's owner has left in disguise.
+// The clues that are up so far.
 pub fn Week.clues(self) -> List<Pinned> {
-  claim result.map(pinned => pinned.note) == disguised(@board.notes, @origins)
+  claim result.map(pinned => pinned.note) == clues_among(@board.notes, @origins)
   claim result.size == @said.size / 2
 
-  @board.notes.filter(pinned => @origins[pinned.id] == :taunt)
+  @board.notes.filter(pinned => @origins[pinned.id] == :clue)
 }
 
 pub proof fn every_guess_has_evidence(week: Week, id: Size, reading: Reading) {
@@ -233,19 +233,19 @@ pub proof fn every_guess_has_evidence(week: Week, id: Size, reading: Reading) {
 pub proof fn clues_give_owner_away(week: Week, feature: Trait, resident: Resident) {
   require week.said.size == 7
 
-  spec clues = week.clues().map(pinned => pinned.note.style)
-  claim clues.size == 3
-  claim clues.all(clue => clue.shares(clues[0], feature)) == (feature == week.kettle.tell)
+  spec styles = week.clues().map(pinned => pinned.note.style)
+  claim styles.size == 3
+  claim styles.all(style => style.shares(styles[0], feature)) == (feature == week.kettle.tell)
   claim week.board.notes.any(
     pinned => pinned.note.signature == :neighbor(resident)
-      and pinned.note.style.shares(clues[0], week.kettle.tell)
+      and pinned.note.style.shares(styles[0], week.kettle.tell)
   ) == (resident == week.kettle.owner)
 
   tell_gives_owner_away(week.kettle, feature, resident)
-  prove clues == Taunt.all.map(taunt => week.kettle.disguise(taunt))
+  prove styles == Clue.all.map(clue => week.kettle.disguise(clue))
 }
 
-proof fn disguised_ignores_later_origins(notes: [Pinned], origins: [Origin], later: Origin) {
+proof fn clues_ignore_later_origins(notes: [Pinned], origins: [Origin], later: Origin) {
   require every pinned in notes { pinned.id < origins.size }
-  claim disguised(notes, origins + [later]) == disguised(notes, origins)
+  claim clues_among(notes, origins + [later]) == clues_among(notes, origins)
 }

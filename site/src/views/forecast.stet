@@ -1,7 +1,7 @@
 // How the residents would vote, by the same functions that count the real vote.
 import ../art/faces { Portrait }
 import ../game
-import ../rules/kettle { Taunt }
+import ../rules/kettle { Clue }
 import ../rules/meeting { ballots, follows, verdict, vote, votes_for }
 import ../rules/outlook { Outlook, outlook }
 import ../rules/people { Person, Resident }
@@ -72,7 +72,7 @@ pub view NoteForecast(move: Move) {
         <Swing voter={voter} line={outlook(game.week.board, game.deeds, move, game.night, voter)}/>
       }
     </ul>
-    if Taunt.all.any(taunt => taunt.night == game.night) {
+    if Clue.all.any(clue => clue.night == game.night) {
       <p class="caveat">
         "The kettle's owner will write tonight too. That note isn't counted here, and usually turns some of these votes."
       </p>

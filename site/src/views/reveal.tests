@@ -1,7 +1,7 @@
 import test_tabs { BrowserTab, css, open_tab, role }
 import ../drawn { expect_drawn, expect_sheet }
 import ../helpers { game_at, open_game, play_week }
-import ../rules/kettle { Kettle, Taunt }
+import ../rules/kettle { Clue, Kettle }
 import ../rules/messages { Message }
 import ../rules/people { Resident, phantom_style, your_style }
 import ../rules/plots {
@@ -307,7 +307,7 @@ test "a vote says what its notes are, tells two of one night apart, and opens th
 
 test "no two notes that a voter could hold against anyone begin with the same words" {
   openings = Message.all.filter(it => it.stance != :neutral).map(it => Text(it.first))
-    + Taunt.all.map(it => Text(it.first))
+    + Clue.all.map(it => Text(it.first))
   expect openings.size == 6 and Set.of(openings).size == 6
 }
 
