@@ -79,7 +79,7 @@ pub proof fn deeds_stay_done(earlier: Week, week: Week, id: Size) {
 
 // The morning never says that someone pins up an answer unless it's on the board, in their words.
 pub proof fn answers_go_up(earlier: Week, move: Move, week: Week, deed: Deed) {
-  require week.follows(earlier, move)
+  require week.is_night_after(earlier, move)
   require deeds_over(week, week.board.notes[earlier.origins.size]).has(deed)
   claim if deed.response is :answer(words) {
     any id in earlier.origins.size..week.origins.size {

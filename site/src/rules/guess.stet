@@ -18,18 +18,18 @@ pub fn points(reader: Resident, a: Style, b: Style, feature: Trait) -> Int {
 }
 
 // The scoring as README.md gives it. It shares no code with the game's, so a slip can't be in both.
-spec fn worth(reader: Resident, feature: Trait, is_in_common: Bool) -> Int {
+spec fn habit_points(reader: Resident, feature: Trait, is_in_common: Bool) -> Int {
   if not is_in_common or feature == reader.blind_to { return 0 }
   if feature == reader.keen_on { 2 } else { 1 }
 }
 
 pub fn resemblance(reader: Resident, a: Style, b: Style) -> Int {
   claim result
-    == worth(reader, :paper, a.paper == b.paper)
-      + worth(reader, :pen, a.pen == b.pen)
-      + worth(reader, :greeting, a.greeting == b.greeting)
-      + worth(reader, :phrasing, a.phrasing == b.phrasing)
-      + worth(reader, :punctuation, a.punctuation == b.punctuation)
+    == habit_points(reader, :paper, a.paper == b.paper)
+      + habit_points(reader, :pen, a.pen == b.pen)
+      + habit_points(reader, :greeting, a.greeting == b.greeting)
+      + habit_points(reader, :phrasing, a.phrasing == b.phrasing)
+      + habit_points(reader, :punctuation, a.punctuation == b.punctuation)
   claim 0 <= result <= full_marks
   claim if a == b { result == full_marks }
 

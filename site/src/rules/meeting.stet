@@ -20,7 +20,7 @@ pub fn case_against(board: Board, reader: Resident, accused: Person) -> List<Pin
 }
 
 // What a note counts for, by the terms that the voter is on with whoever they blame for it.
-pub table worth(stance: Stance, with_author: Terms) -> Int {
+pub table suspicion_from(stance: Stance, with_author: Terms) -> Int {
   :neutral    | _        => 0
   _           | :friends => 0
   _           | :neutral => 1
@@ -42,7 +42,8 @@ pub fn suspicion(board: Board, deeds: [Deed], reader: Resident, accused: Person)
   })
 
   with_author = terms(deeds, :neighbor(reader), accused)
-  case_against(board, reader, accused).sum(pinned => worth(pinned.note.stance, with_author))
+  case_against(board, reader, accused)
+    .sum(pinned => suspicion_from(pinned.note.stance, with_author))
 }
 
 // The friends whom a voter blames for a pro-kettle note, and holds nothing against.
@@ -121,7 +122,7 @@ proof fn last_is_latest(board: Board, reader: Resident, accused: Person) {
 }
 
 // A friend of the player's votes as they do, but not against themselves or a friend of their own.
-pub fn follows(deeds: [Deed], voter: Resident, accusation: Person) -> Bool {
+pub fn follows_you(deeds: [Deed], voter: Resident, accusation: Person) -> Bool {
   claim result
     == (standing(deeds, :neighbor(voter), :you) >= 2
       and accusation != :you
@@ -135,7 +136,7 @@ pub fn follows(deeds: [Deed], voter: Resident, accusation: Person) -> Bool {
 
 // With no accusation to follow, everyone goes by the notes.
 pub fn vote(board: Board, deeds: [Deed], voter: Resident, accusation: Person?) -> Person? {
-  claim if accusation is some(accused) and follows(deeds, voter, accused) {
+  claim if accusation is some(accused) and follows_you(deeds, voter, accused) {
     result == accused
   } else {
     result == vote_on_notes(board, deeds, voter)
@@ -148,11 +149,11 @@ pub fn vote(board: Board, deeds: [Deed], voter: Resident, accusation: Person?) -
 
   // Nobody is accused out of spite alone.
   claim if result is some(accused)
-      and not (accusation == accused and follows(deeds, voter, accused)) {
+      and not (accusation == accused and follows_you(deeds, voter, accused)) {
     not case_against(board, voter, accused).is_empty()
   }
 
-  if accusation is some(accused) and follows(deeds, voter, accused) { return accused }
+  if accusation is some(accused) and follows_you(deeds, voter, accused) { return accused }
   vote_on_notes(board, deeds, voter)
 }
 

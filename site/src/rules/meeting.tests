@@ -53,8 +53,8 @@ test "a friend is spared, even after a confession" {
 
 test "a friend of yours follows you, but not against you, themselves or another friend" {
   cakes = pym_leaves_two(:cake(""), :you) + pym_leaves_two(:cake(""), :tenant)
-  expect everyone.filter(it => not follows(cakes, :pym, it)) == [:you, :neighbor(:pym), :tenant]
-  expect not everyone.any(it => follows(cakes[1..], :pym, it))
+  expect everyone.filter(it => not follows_you(cakes, :pym, it)) == [:you, :neighbor(:pym), :tenant]
+  expect not everyone.any(it => follows_you(cakes[1..], :pym, it))
   expect ballots(board_with([]), cakes, :neighbor(:dex)) == [:neighbor(:dex), :neighbor(:dex)]
 }
 

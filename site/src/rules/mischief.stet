@@ -22,14 +22,15 @@ pub table Mischief | title: Str             | goal: Str {
   detective        | "Detective"            | "Accuse the kettle's real owner at the meeting."
 }
 
+// This is safe for the page, since the only accusation that it can be given is the final one.
 pub fn earned(week: Week, solution: Solution?) -> List<Mischief> {
   claim result.has(:detective) == (solution?.accusation == :neighbor(week.kettle.owner))
 
-  managed(week, solution?.accusation)
+  mischief_if_accusing(week, solution?.accusation)
 }
 
-// The page can't call this, since trying out accusations would show it whose kettle it is.
-internal fn managed(week: Week, accusation: Person?) -> List<Mischief> {
+// This is private, since a page that tried out accusations with it would learn whose kettle it is.
+fn mischief_if_accusing(week: Week, accusation: Person?) -> List<Mischief> {
   deeds = all_deeds(week)
   yours = week.board.notes.filter(pinned => week.origins[pinned.id] is :yours(_))
   Mischief.all.filter(mischief => match mischief {

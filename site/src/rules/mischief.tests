@@ -12,9 +12,9 @@ fn gains(
   style: Style,
   landing: Landing = :lobby,
 ) -> List<Mischief> {
-  before = managed(week, none)
+  before = earned(week, none)
   week.play(Move { message, style, landing })
-  managed(week, none).filter(mischief => not before.has(mischief))
+  earned(week, none).filter(mischief => not before.has(mischief))
 }
 
 test "each kind of mischief comes on the night that earns it, whoever owns the kettle" {
@@ -29,7 +29,7 @@ test "each kind of mischief comes on the night that earns it, whoever owns the k
   expect gains(edit week, :confess, phantom_style) == [:lodger]
 
   // A confession alone needn't convict the tenant.
-  expect managed(week, :neighbor(kettle.owner)).filter(it => it != :scapegoat)
+  expect mischief_if_accusing(week, :neighbor(kettle.owner)).filter(it => it != :scapegoat)
     == Mischief.all.filter(it => it != :scapegoat)
 }
 
@@ -38,7 +38,7 @@ test "near misses earn nothing" (kettle: Kettle) {
   var week = Week(kettle)
   expect gains(edit week, :complain, Resident.valeska.style(), landing: :middle).is_empty()
   expect gains(edit week, :praise, phantom_style, landing: :middle).is_empty()
-  expect not managed(week, :you).has(:detective)
+  expect not mischief_if_accusing(week, :you).has(:detective)
 }
 
 test "three suspects aren't utter confusion" (kettle: Kettle) {
@@ -73,5 +73,5 @@ test "a cake that's eaten doesn't return one that was left" (kettle: Kettle) {
 test "all the mischief can be managed in one week, whoever owns the kettle" {
   kettle = Kettle { owner: Resident.all[each(0..5)], tell: Trait.all[each(0..5)] }
   week = week_of(all_the_mischief, kettle: kettle)
-  expect managed(week, :neighbor(kettle.owner)) == Mischief.all
+  expect mischief_if_accusing(week, :neighbor(kettle.owner)) == Mischief.all
 }

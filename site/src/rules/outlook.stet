@@ -53,7 +53,7 @@ spec fn foreseen(earlier: Week, move: Move, voter: Resident) -> Outlook {
 // On every night, the marks go by the standings that the morning really brings, and nobody is shown
 // accusing someone who is their friend by then.
 pub proof fn friendships_come_true(earlier: Week, move: Move, week: Week, voter: Resident) {
-  require week.follows(earlier, move)
+  require week.is_night_after(earlier, move)
 
   spec line = foreseen(earlier, move, voter)
   spec was_friend = standing(all_deeds(earlier), :neighbor(voter), :you) >= 2
@@ -70,7 +70,7 @@ pub proof fn friendships_come_true(earlier: Week, move: Move, week: Week, voter:
 // A line is the morning's vote by the notes. On even nights a clue goes up last, and
 // `board` is the morning's without it.
 pub proof fn votes_come_true(earlier: Week, move: Move, week: Week, board: Board, voter: Resident) {
-  require week.follows(earlier, move)
+  require week.is_night_after(earlier, move)
   require board.notes
     == week.board.notes[..week.board.notes.size - if week.said.size % 2 == 0 { 1 } else { 0 }]
   claim foreseen(earlier, move, voter).accused == vote(board, all_deeds(week), voter, none)
@@ -84,7 +84,7 @@ pub proof fn votes_come_true(earlier: Week, move: Move, week: Week, board: Board
 }
 
 proof fn deeds_come_true(earlier: Week, move: Move, week: Week) {
-  require week.follows(earlier, move)
+  require week.is_night_after(earlier, move)
 
   spec next = if_pinned(earlier.board, all_deeds(earlier), move, week.said.size)
   claim next.board.notes == week.board.notes[..earlier.origins.size + 1]

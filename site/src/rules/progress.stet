@@ -1,7 +1,7 @@
 // How far a game has got. It holds only the player's choices, and the week is replayed from them.
 import json { Json }
 import ./kettle { Kettle }
-import ./mischief { Mischief, managed }
+import ./mischief { Mischief, earned }
 import ./people { Person }
 import ./solution { Solution }
 import ./week { Move, Week }
@@ -50,7 +50,7 @@ fn after(take week: Week, move: Move) -> Week {
   claim if old week.said.size == 7 or old week.said.has(move.message) {
     result == old week
   } else {
-    result.follows(old week, move)
+    result.is_night_after(old week, move)
   }
 
   _ = week.play(move) catch _ {}
@@ -77,7 +77,7 @@ pub fn Progress.stage(self) -> Stage {
 
 pub fn Progress.pin(edit self, move: Move) {
   claim if old @stage() == :night and not old @week().said.has(move.message) {
-    @week().follows(old @week(), move) and @stage() == :morning
+    @week().is_night_after(old @week(), move) and @stage() == :morning
   } else {
     identical(self, old self)
   }
@@ -89,7 +89,7 @@ pub fn Progress.pin(edit self, move: Move) {
   // The replay of the longer list is the old week with this move played on it.
   proof replay_ends_with_last_move(@kettle, @moves)
   prove @moves[..@moves.size - 1] == old @moves
-  prove if @week() returns week { week.follows(old @week(), move) }
+  prove if @week() returns week { week.is_night_after(old @week(), move) }
 }
 
 pub fn Progress.end_morning(edit self) {
@@ -126,6 +126,6 @@ pub fn Progress.solution(self) -> Solution? {
 // The mischief that the latest note brought about.
 pub fn Progress.new_mischief(self) -> List<Mischief> {
   earlier = Progress { kettle: @kettle, moves: @moves[..max(0, @moves.size - 1)] }
-  before = managed(earlier.week(), none)
-  managed(@week(), none).filter(mischief => not before.has(mischief))
+  before = earned(earlier.week(), none)
+  earned(@week(), none).filter(mischief => not before.has(mischief))
 }

@@ -60,7 +60,7 @@ pub spec fn Week.keeps(self, earlier: Week) -> Bool {
 }
 
 // This week is the earlier one and one more night, whose notes all come of the player's move.
-pub spec fn Week.follows(self, earlier: Week, move: Move) -> Bool {
+pub spec fn Week.is_night_after(self, earlier: Week, move: Move) -> Bool {
   @keeps(earlier)
     and @said == earlier.said + [move.message]
     and @origins == earlier.origins + turns(move, @said.size)
@@ -138,7 +138,7 @@ pub fn Week.is_over(self) -> Bool { @said.size == nights }
 pub fn Week.play(edit self, move: Move) {
   spec first_new = old @origins.size
   claim fails == (old @said.size == nights or old @said.has(move.message))
-  claim if fails { identical(self, old self) } else { @follows(old self, move) }
+  claim if fails { identical(self, old self) } else { @is_night_after(old self, move) }
   claim if succeeds { @latest_notes() == @board.notes[first_new..] }
 
   if @is_over() { fail Refusal.week_is_over }

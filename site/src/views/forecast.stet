@@ -2,7 +2,7 @@
 import ../art/faces { Portrait }
 import ../game
 import ../rules/kettle { Clue }
-import ../rules/meeting { ballots, follows, verdict, vote, votes_for }
+import ../rules/meeting { ballots, follows_you, verdict, vote, votes_for }
 import ../rules/outlook { Outlook, outlook }
 import ../rules/people { Person, Resident }
 import ../rules/standing { terms }
@@ -38,7 +38,7 @@ view Intention(voter: Resident, accusation: Person?) {
         <small>
           match accusation {
             none => "Your friend"
-            some(person) if follows(game.deeds, voter, person) => "Your friend, following you"
+            some(person) if follows_you(game.deeds, voter, person) => "Your friend, following you"
             some(_) => "Your friend, but going by the notes"
           }
         </small>

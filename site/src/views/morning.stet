@@ -34,7 +34,7 @@ pub view Morning() {
     <div class="yours"><NoteButton pinned={yours}/><Stamps earned={game.new_mischief}/></div>
     <ul class="reactions">
       for index, deed in deeds_over(game.week, yours) key deed.doer {
-        <Reaction pinned={yours} deed={deed} order={index}/>
+        <DeedRow pinned={yours} deed={deed} order={index}/>
       }
     </ul>
     <Gossip yours={yours}/>
@@ -51,7 +51,7 @@ fn who_read(landing: Landing) -> Text {
   "Your note was {landing.place}, so {listed(missed)} never saw it."
 }
 
-view Reaction(pinned: Pinned, deed: Deed, order: Int) {
+view DeedRow(pinned: Pinned, deed: Deed, order: Int) {
   <li class="reaction" style.animation-delay="{order * 220}ms">
     <Portrait person={:neighbor(deed.doer)} mood={mood_for(deed.response.reaction())}/>
     <div class="account">

@@ -4,7 +4,8 @@ import ../art/house { SingingKettle }
 import ../game
 import ../rules/board { Pinned }
 import ../rules/meeting {
-  ballots, case_against, follows, fooled_by, spared_by, verdict, vote, votes_for, worth,
+  ballots, case_against, follows_you, fooled_by, spared_by, suspicion_from, verdict, vote,
+  votes_for,
 }
 import ../rules/mischief { Mischief }
 import ../rules/people { Person, Resident }
@@ -37,7 +38,9 @@ pub view Reveal(solution: Solution) {
     <div class="findings">
       <Truth solution={solution}/>
       <ul class="votes">
-        for voter in Resident.all { <Vote voter={voter} accusation={solution.accusation}/> }
+        for voter in Resident.all {
+          <FinalVote voter={voter} accusation={solution.accusation}/>
+        }
         <li>
           <Portrait person={:you}/><span>"You accused {accused_name(solution.accusation)}"</span>
         </li>
@@ -85,8 +88,8 @@ view Truth(solution: Solution) {
   </div>
 }
 
-view Vote(voter: Resident, accusation: Person) {
-  live is_following = follows(game.deeds, voter, accusation)
+view FinalVote(voter: Resident, accusation: Person) {
+  live is_following = follows_you(game.deeds, voter, accusation)
   live spared = spared_by(game.week.board, game.deeds, voter)
 
   <li>
@@ -126,7 +129,7 @@ view Grounds(voter: Resident, accused: Person) {
       >
         "{day(pinned.note.night).first_chars(3)}: “{pinned.note.words.first}”"
       </button>
-      <small>"counted as {worth(pinned.note.stance, @with_author)}"</small>
+      <small>"counted as {suspicion_from(pinned.note.stance, @with_author)}"</small>
     }
   </div>
 }
