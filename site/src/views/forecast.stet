@@ -28,33 +28,17 @@ pub view Forecast(accusation: Person?) {
 }
 
 view Intention(voter: Resident, accusation: Person?) {
-  <li>
-    <Portrait person={:neighbor(voter)}/>
-    <div>
-      <span>
-        <Vote voter={voter} accused={vote(game.week.board, game.deeds, voter, accusation)}/>
-      </span>
-      if terms(game.deeds, :neighbor(voter), :you) == :friends {
-        <small>
-          match accusation {
-            none => "Your friend"
-            some(person) if follows_you(game.deeds, voter, person) => "Your friend, following you"
-            some(_) => "Your friend, but going by the notes"
-          }
-        </small>
-      }
-    </div>
-  </li>
-}
-
-view Vote(voter: Resident, accused: Person?) {
-  if accused is some(person) {
-    "{voter.title} would accuse "
-    <b>{name_of(person)}</b>
-  } else {
-    "{voter.title} would "
-    <b>"abstain"</b>
-  }
+  <VoteRow voter={voter} accused={vote(game.week.board, game.deeds, voter, accusation)}>
+    if terms(game.deeds, :neighbor(voter), :you) == :friends {
+      <small>
+        match accusation {
+          none => "Your friend"
+          some(person) if follows_you(game.deeds, voter, person) => "Your friend, following you"
+          some(_) => "Your friend, but going by the notes"
+        }
+      </small>
+    }
+  </VoteRow>
 }
 
 fn prospect(accusation: Person) -> Text {
@@ -81,23 +65,38 @@ pub view NoteForecast(move: Move) {
 }
 
 view Swing(voter: Resident, line: Outlook) {
+  <VoteRow voter={voter} accused={line.accused} instead_of={former_vote(line)}>
+    match line.friendship {
+      :friend => <small>"Would be your friend"</small>
+      :lost_friend => <small class="lost">"Would stop being your friend"</small>
+      :no_friend => {}
+    }
+  </VoteRow>
+}
+
+// This is none for a vote that the note wouldn't turn.
+fn former_vote(line: Outlook) -> Text? {
+  if line.accused == line.accused_now { return none }
+  person = line.accused_now else return "abstaining"
+  if line.accused is none { "accusing {name_of(person)}" } else { name_of(person) }
+}
+
+// One resident's row in either forecast. The children go under their vote.
+view VoteRow(voter: Resident, accused: Person?, children: view(), instead_of: Text? = none) {
   <li>
     <Portrait person={:neighbor(voter)}/>
     <div>
       <span>
-        <Vote voter={voter} accused={line.accused}/>
-        if line.accused != line.accused_now { ", " <em>"instead of {former_vote(line)}"</em> }
+        if accused is some(person) {
+          "{voter.title} would accuse "
+          <b>{name_of(person)}</b>
+        } else {
+          "{voter.title} would "
+          <b>"abstain"</b>
+        }
+        if instead_of is some(former) { ", " <em>"instead of {former}"</em> }
       </span>
-      match line.friendship {
-        :friend => <small>"Would be your friend"</small>
-        :lost_friend => <small class="lost">"Would stop being your friend"</small>
-        :no_friend => {}
-      }
+      children()
     </div>
   </li>
-}
-
-fn former_vote(line: Outlook) -> Text {
-  person = line.accused_now else return "abstaining"
-  if line.accused is none { "accusing {name_of(person)}" } else { name_of(person) }
 }
