@@ -3,8 +3,7 @@ import ../art/faces { Bust, slug }
 import ../game
 import ../rules/people { Person, everyone }
 import ../rules/standing { Terms, pairs, terms }
-import ../rules/wording { capitalized }
-import ./phrases { name_of, names_of }
+import ./phrases { capitalized_name, names_of }
 
 // Everyone is roughly where they live, with the odd-numbered flats on the left.
 table spot(person: Person) -> (Int, Int) {
@@ -29,7 +28,7 @@ pub view SocialCircle() {
 
   <figure class="circle">
     // The tenant's name can be long, so it's above the drawing, where it can wrap.
-    <p class="name">{capitalized(name_of(:tenant))}</p>
+    <p class="name">{capitalized_name(:tenant)}</p>
     <svg class="ring" viewBox="0 0 320 300" role="img" aria-label={@description}>
       <clipPath id="face-edge"><circle r="26"/></clipPath>
       for index, pair in @joined key index {

@@ -6,9 +6,8 @@ import ../rules/board { Pinned, memories }
 import ../rules/guess { Likeness, closest, convincing, full_marks, points, weight }
 import ../rules/people { Person, Resident, everyone }
 import ../rules/style { Style, Trait }
-import ../rules/wording { capitalized }
 import ./cast { character }
-import ./phrases { conclusion, name_of, title_of }
+import ./phrases { capitalized_name, conclusion, name_of, title_of }
 import ./pips { Pips }
 
 pub view Evidence(pinned: Pinned, reader: Resident, on.follow: Size) {
@@ -88,7 +87,7 @@ view LineUp(pinned: Pinned, reader: Resident, suspect: Person) {
         best = closest(reader, @seen.filter(memory => memory.blamed == person), pinned.note.style)
         <li class.chosen={person == suspect}>
           <Portrait person={person}/>
-          <span>{capitalized(name_of(person))}</span>
+          <span>{capitalized_name(person)}</span>
           if best is some(likeness) {
             <Pips score={likeness.score}/>
           } else {

@@ -3,6 +3,7 @@ import ../drawn { expect_sheet }
 import ../helpers { game_at, open_game, spend_night, write }
 import ../rules/guess { resemblance }
 import ../rules/plots { framing_rao, motley_week, pyms_kettle }
+import ../rules/wording { capitalized }
 
 with test_tabs
 

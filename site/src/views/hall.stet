@@ -3,10 +3,9 @@ import ../art/faces { Mood, Portrait, slug }
 import ../art/sheet { SheetArt, label_of }
 import ../game
 import ../rules/people { Person, everyone }
-import ../rules/wording { capitalized }
 import ./choice { Choice }
 import ./magnifier { inspect }
-import ./phrases { name_of }
+import ./phrases { capitalized_name }
 
 const width = 840
 const height = 270
@@ -70,7 +69,7 @@ pub view Hall(purpose: Str, chosen: Person?, on.choose: Person) {
     }
     <div class="seats" role="radiogroup" aria-label={purpose}>
       for index, person in everyone key index {
-        name = capitalized(name_of(person))
+        name = capitalized_name(person)
         <Choice
           class="seat"
           group="seat"

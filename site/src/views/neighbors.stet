@@ -7,11 +7,10 @@ import ../rules/guess { convincing, full_marks }
 import ../rules/messages { Reaction, Tone, temper }
 import ../rules/people { Person, Resident }
 import ../rules/tenant { believers, rumors }
-import ../rules/wording { capitalized }
 import ./cast { character }
 import ./circle { SocialCircle }
 import ./forecast { Forecast }
-import ./phrases { listed, name_of }
+import ./phrases { capitalized_name, listed }
 import ./standings { Standings }
 
 pub view Neighbors() {
@@ -86,7 +85,7 @@ view TenantsDossier() {
   <li class="dossier" data-person="tenant">
     <header>
       <Portrait person={:tenant}/>
-      <h3>{capitalized(name_of(:tenant))}<small>"Does not exist"</small></h3>
+      <h3>{capitalized_name(:tenant)}<small>"Does not exist"</small></h3>
     </header>
     <label>
       "Name on the doorbell"

@@ -3,10 +3,9 @@ import ../art/faces { Portrait }
 import ../game
 import ../rules/board { Pinned }
 import ../rules/people { Resident, everyone }
-import ../rules/wording { capitalized }
 import ./choice { Choice }
 import ./magnifier { NoteButton }
-import ./phrases { day, name_of }
+import ./phrases { capitalized_name, name_of, short_day }
 
 pub view Noticeboard() {
   var viewer: Resident? = none
@@ -55,9 +54,9 @@ view Label(pinned: Pinned, viewer: Resident?) {
       "Signed by {name_of(name)}"
     } else if viewer is some(reader) and pinned.blamed_by(reader) is some(suspect) {
       <Portrait person={suspect}/>
-      "{capitalized(name_of(suspect))}?"
+      "{capitalized_name(suspect)}?"
     } else {
-      "{day(pinned.note.night).first_chars(3)} "
+      "{short_day(pinned.note.night)} "
       <Suspects pinned={pinned}/>
     }
   </p>

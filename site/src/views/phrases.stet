@@ -14,6 +14,8 @@ const days: List<Text> = [
 // The first night is a Monday.
 pub fn day(night: Int) -> Text { days[(night - 1).floor_mod(days.size)] }
 
+pub fn short_day(night: Int) -> Text { day(night).first_chars(3) }
+
 pub fn title_of(note: Note) -> Text {
   if note.signature is some(name) { return "A signed note from {name_of(name)}" }
   "A note from {day(note.night)}, {note.landing.place}"
@@ -21,8 +23,11 @@ pub fn title_of(note: Note) -> Text {
 
 pub fn name_of(person: Person) -> Text { person.called(name_on_bell()) }
 
+// A name that stands alone, or begins a sentence.
+pub fn capitalized_name(person: Person) -> Text { capitalized(name_of(person)) }
+
 // This begins a sentence.
-pub fn names_of(pair: Pair) -> Text { "{capitalized(name_of(pair.one))} and {name_of(pair.other)}" }
+pub fn names_of(pair: Pair) -> Text { "{capitalized_name(pair.one)} and {name_of(pair.other)}" }
 
 // The name that the player has given the tenant, if any.
 pub fn name_on_bell() -> Text? {

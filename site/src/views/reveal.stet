@@ -11,12 +11,11 @@ import ../rules/mischief { Mischief }
 import ../rules/people { Person, Resident }
 import ../rules/solution { Solution }
 import ../rules/standing { terms }
-import ../rules/wording { capitalized }
 import ./cast { character }
 import ./hall { Hall }
 import ./magnifier { NoteButton, inspect_guess }
 import ./stamps { Stamps }
-import ./phrases { day, listed, name_of }
+import ./phrases { capitalized_name, day, listed, name_of, short_day }
 
 pub view Reveal(solution: Solution) {
   var author = Person.you
@@ -127,7 +126,7 @@ view Grounds(voter: Resident, accused: Person) {
         aria-label="{voter.title}'s evidence: {pinned.note.words.first}"
         on.click={inspect_guess(pinned.id, voter)}
       >
-        "{day(pinned.note.night).first_chars(3)}: “{pinned.note.words.first}”"
+        "{short_day(pinned.note.night)}: “{pinned.note.words.first}”"
       </button>
       <small>"counted as {suspicion_from(pinned.note.stance, @with_author)}"</small>
     }
@@ -136,7 +135,7 @@ view Grounds(voter: Resident, accused: Person) {
 
 view Works(solution: Solution, author: Person) {
   live notes = solution.written_by(author)
-  live name = capitalized(name_of(author))
+  live name = capitalized_name(author)
 
   <p class="credit" role="status">
     if @notes.is_empty() {

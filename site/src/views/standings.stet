@@ -5,10 +5,9 @@ import ../game
 import ../rules/deeds { Deed }
 import ../rules/people { Person, everyone }
 import ../rules/standing { goodwill, left_between, standing, terms }
-import ../rules/wording { capitalized }
 import ./cast { character }
 import ./magnifier { inspect_guess }
-import ./phrases { day, door_of, name_of }
+import ./phrases { capitalized_name, door_of, name_of, short_day }
 
 // A pair whose cakes and pranks cancel out is listed too.
 pub view Standings(person: Person) {
@@ -21,7 +20,7 @@ pub view Standings(person: Person) {
       <Standing one={person} other={other}>
         <Portrait person={other}/>
         <span>
-          {capitalized(name_of(other))}
+          {capitalized_name(other)}
           if relation != :neutral { <i>", {relation.name}"</i> }
         </span>
       </Standing>
@@ -50,10 +49,10 @@ pub view Standing(one: Person, other: Person, children: view()) {
 
 // A deed is done on the morning after its note.
 fn account(deed: Deed) -> Text {
-  morning = day(game.week.board.notes[deed.note].note.night + 1)
+  morning = short_day(game.week.board.notes[deed.note].note.night + 1)
   who = character(deed.doer)
   thing = if deed.response is :cake(_) { who.cake } else { who.prank }
-  "{morning.first_chars(3)} morning: {deed.doer.title} left {thing} at {door_of(deed.suspect)}"
+  "{morning} morning: {deed.doer.title} left {thing} at {door_of(deed.suspect)}"
 }
 
 fn with_sign(score: Int) -> Text {

@@ -7,6 +7,7 @@ import ../rules/plots {
   crossed_deeds, enemys_confession, framing_dex, lone_confession, popular_owner, two_allies,
   week_of, written,
 }
+import ../rules/wording { capitalized }
 
 with test_tabs
 
