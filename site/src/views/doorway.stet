@@ -4,7 +4,18 @@ import ../art/faces { Bust, Mood, slug }
 import ../art/gifts { Cake, Prank }
 import ../rules/people { Person, Resident }
 
+// A plate grows with its sign, but is never narrower than usual.
 const usual_plate_width = 66
+const plate_width_per_letter = 6
+
+// The player's name for the tenant may be in letters of any width. So unless it's short, it's
+// squeezed or stretched to be a little narrower than its plate.
+const most_letters_unfitted = 6
+const fitted_width_per_letter = 5
+
+// The height that a pile of cakes may take. A plate that's wider than usual reaches over the pile.
+const usual_headroom = 100.0
+const headroom_under_wide_plate = 67.0
 
 // It's drawn around the middle of its threshold. `side` is 1 if the stairs are to its right, or -1.
 pub view Doorway(
@@ -15,43 +26,57 @@ pub view Doorway(
   cakes: [Resident],
   pranks: [Resident],
 ) {
-  live plate_width = max(usual_plate_width, sign.char_count() * 6)
-
-  // The player's name for the tenant may be in letters of any width, so it's fitted to its plate.
-  live is_fitted = person == :tenant and sign.char_count() > 6
-
-  // A plate that's wider than usual reaches over the cakes, so they're piled to stay under it.
-  live headroom = if @plate_width > usual_plate_width { 67.0 } else { 100.0 }
+  live has_wide_plate = plate_width(sign) > usual_plate_width
+  live headroom = if @has_wide_plate { headroom_under_wide_plate } else { usual_headroom }
 
   <g class="doorway" data-person={slug(person)}>
     <path d="M-29 0v-86h58V0z" fill="#fbf5e6"/>
     <path d="M-25 0v-82h50V0z" fill="var(--tint)"/>
     children()
-
-    // However many there are, the cakes stay within their headroom and the pranks stay by the door.
-    for index, baker in cakes key index {
-      height = F64(index) * min(15.0, @headroom / F64(cakes.size))
-      <g transform="translate({side * (50 + index % 2 * 2)} {-height})">
-        <g class="cake"><Cake baker={baker}/></g>
-      </g>
-    }
-    for index, prankster in pranks key index {
-      along = F64(index) * min(17.0, 62.0 / F64(pranks.size))
-      <g transform="translate({F64(side) * (24.0 - along)} {2 + index % 2 * 3})">
-        <g class="prank"><Prank prankster={prankster}/></g>
-      </g>
-    }
+    <CakePile bakers={cakes} side={side} headroom={@headroom}/>
+    <PrankPile pranksters={pranks} side={side}/>
 
     // The plate comes last, so that not even a falling cake covers it.
-    <rect x={-@plate_width / 2} y="-101" width={@plate_width} height="14" rx="3" fill="#4a2c1c"/>
-    <text
-      y="-90.5"
-      textLength={if @is_fitted { some(sign.char_count() * 5) } else { none }}
-      lengthAdjust="spacingAndGlyphs"
-    >
-      {sign}
-    </text>
+    <Plate sign={sign} is_tenants={person == :tenant}/>
   </g>
+}
+
+// The cakes are stacked beside the door, and closer together once they'd outgrow their headroom.
+view CakePile(bakers: [Resident], side: Int, headroom: F64) {
+  for index, baker in bakers key index {
+    height = F64(index) * min(15.0, headroom / F64(bakers.size))
+    <g transform="translate({side * (50 + index % 2 * 2)} {-height})">
+      <g class="cake"><Cake baker={baker}/></g>
+    </g>
+  }
+}
+
+// The pranks line the threshold, and are closer together once they'd stray from the door.
+view PrankPile(pranksters: [Resident], side: Int) {
+  for index, prankster in pranksters key index {
+    along = F64(index) * min(17.0, 62.0 / F64(pranksters.size))
+    <g transform="translate({F64(side) * (24.0 - along)} {2 + index % 2 * 3})">
+      <g class="prank"><Prank prankster={prankster}/></g>
+    </g>
+  }
+}
+
+fn plate_width(sign: Str) -> Int {
+  max(usual_plate_width, sign.char_count() * plate_width_per_letter)
+}
+
+view Plate(sign: Str, is_tenants: Bool) {
+  live width = plate_width(sign)
+  live is_fitted = is_tenants and sign.char_count() > most_letters_unfitted
+
+  <rect x={-@width / 2} y="-101" width={@width} height="14" rx="3" fill="#4a2c1c"/>
+  <text
+    y="-90.5"
+    textLength={if @is_fitted { some(sign.char_count() * fitted_width_per_letter) } else { none }}
+    lengthAdjust="spacingAndGlyphs"
+  >
+    {sign}
+  </text>
 }
 
 pub view ShutDoor() {
