@@ -15,7 +15,8 @@ pub view Standings(person: Person) {
 
   if @others.is_empty() { return }
   <div class="standings" role="group" aria-label="Standings with {name_of(person)}">
-    for other in @others key other.called(none) {
+    // A row's key is its person, and not their name, so it stays open while the tenant is renamed.
+    for other in @others key other {
       relation = terms(game.deeds, person, other)
       <Standing one={person} other={other}>
         <Portrait person={other}/>

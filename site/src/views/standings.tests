@@ -97,6 +97,14 @@ test "the tenant's standings follow the name on the doorbell" {
   expect standings_of(tab, :neighbor(:valeska)).last() == "Captain Nobody (attic), enemies −3"
 }
 
+test "an open standing stays open while the tenant is renamed" {
+  tab = open_neighbors(game_at(:morning, lone_confession))
+  tab.click(css("{card(:neighbor(:rao))} summary", showing: "attic"))
+  deeds = tab.texts(css(".standing li"))
+  tab.type("Name on the doorbell", "Captain Nobody")
+  expect deeds.size == 3 and tab.texts(css(".standing li")) == deeds
+}
+
 fn number_ending(line: Str) -> Int {
   line.cut_last(' ').1?.replace("−", "-").to_int() else panic("the line ends with a number")
 }
