@@ -26,7 +26,21 @@
 
 body { background: var(--night) }
 
-/* In every sheet, the room for words is in rem, so larger text gets the layout of a narrower panel. */
+/* The layouts switch at these widths. A query can't use a variable, so each sheet repeats the number.
+
+   A switch that makes room for words is in rem, so that larger text gets a narrower layout.
+     panel < 42.5rem   The desk and the morning go to one column, and the habits leave their grid.
+     panel < 19rem     Rows of tiles, seats and news wrap. The panel is 20rem wide on a 360-pixel phone
+                       with 16-pixel text, so this is for larger text, or a still smaller screen.
+     window < 47.5rem  "Why?" puts its comparison under the two notes.
+     window < 40rem    An open note's Close keeps within its header.
+
+   A switch that makes the lettering smaller is in px. In rem, larger text would set it off, and
+   could come out smaller than it was.
+     window < 860px    The building goes above the panel, whose headings and tabs are smaller.
+     panel < 680px     The seats have smaller names.
+     window < 560px    An open note's tabs have smaller names, under their faces. */
+
 .page {
   display: grid;
   grid-template-columns: clamp(240px, 100vw - 850px, 370px) minmax(0, 56.25rem);

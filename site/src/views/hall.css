@@ -12,6 +12,7 @@ g:focus-visible { outline: 14px solid #0b57f0 }  /* This shrinks with the note. 
 
 @keyframes unspool { from { stroke-dashoffset: 1 } }
 
+/* This is in px, and not the other sheets' 42.5rem, since it makes the names smaller. See style.css. */
 @container panel (width < 680px) {
   .seats { --portrait: 2.2rem; gap: 3px }
   .seats .seat { padding-inline: 0; font-size: 0.62rem; font-weight: 400 }

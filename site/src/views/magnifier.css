@@ -14,6 +14,7 @@ h2 { margin: 0; color: var(--faded); font-size: 1.05rem }
   header button { margin-right: -0.5rem; margin-bottom: 0 }
 }
 
+/* This is in px, since it makes the names smaller. See style.css. */
 @media (width < 560px) {
   .magnifier { padding: 0.75rem }
   .magnifier :global([role="tab"]) { flex: 1; flex-direction: column; gap: 0; height: auto; padding: 0.2rem 0; font-size: 0.75rem }
