@@ -5,6 +5,8 @@
 :root {
   --font-heading: Georgia, "Iowan Old Style", "Times New Roman", serif;
   --night: #1c1f3a;
+  --day: #a9d3ea;
+  --ivory: #fffdf6;
   --cream: #fbf5e6;
   --parchment: #f1e7cf;
   --rule: #dccdaa;
@@ -13,6 +15,8 @@
   --red: #a8352b;
   --green: #1f6b45;
   --gold: #f2c14e;
+  --butter: #ffe9b0;  /* Behind a tile that's chosen, and mischief that's done. */
+  --honey: #ffe29a;   /* Behind what counts in "Why?". */
 }
 
 /* Each person has a color, which is behind their portrait wherever it appears. */
@@ -56,7 +60,7 @@ body { background: var(--night) }
   --title: var(--gold);
 }
 
-.page.daylight { background: #a9d3ea; --window: #a9d3ea; --title: var(--night) }
+.page.daylight { background: var(--day); --window: var(--day); --title: var(--night) }
 
 .masthead { position: sticky; top: 0.75rem; align-self: start }
 .masthead h1 { margin: 0 }
@@ -83,16 +87,6 @@ h2, h3 { font-family: var(--font-heading) }
 .panel [role="tablist"] { flex: 1; flex-wrap: wrap; min-width: 0; border: 0; box-shadow: none }
 .panel [role="tab"] { font-size: 0.95rem }
 .panel [role="tabpanel"] { padding-top: 0.7rem }
-
-.cork {
-  border: 9px solid #7c5136;
-  border-radius: 6px;
-  background:
-    radial-gradient(#a97743 1px, transparent 1.4px) 0 0 / 11px 13px,
-    radial-gradient(#d8ab77 1px, transparent 1.4px) 4px 6px / 7px 17px,
-    #c1905a;
-  box-shadow: inset 0 0 14px rgb(60 30 0 / 0.4);
-}
 
 @media (width < 860px) {
   .page { grid-template-columns: minmax(0, 1fr); padding-inline: 0.4rem }

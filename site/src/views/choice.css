@@ -8,7 +8,7 @@
   padding: 0.3rem 0.25rem;
   border: 1px solid var(--rule);
   border-radius: 7px;
-  background: #fffdf6;
+  background: var(--ivory);
   font-size: 0.8rem;
   font-weight: 400;
   line-height: 1.1;
@@ -17,7 +17,7 @@
   transition: background 0.12s, box-shadow 0.12s;
 
   &:hover { border-color: var(--faded) }
-  &:has(:checked) { border-color: var(--red); background: #ffe9b0; box-shadow: 0 0 0 1.5px var(--red) }
+  &:has(:checked) { border-color: var(--red); background: var(--butter); box-shadow: 0 0 0 1.5px var(--red) }
   &:has(:focus-visible) { outline: 2px solid var(--night); outline-offset: 3px }
   &:has(:disabled) { border: 1px dashed var(--rule); background: none; color: var(--faded); text-decoration: line-through }
 }

@@ -17,7 +17,7 @@ figcaption { margin-top: 0.3rem; color: var(--faded); font-size: 0.85rem; text-a
   font-size: 0.82rem;
   line-height: 1.3;
 }
-.comparison .scored { background: #ffe29a; color: var(--ink) }
+.comparison .scored { background: var(--honey); color: var(--ink) }
 .habit { grid-column: 1 / -1 }
 small { color: var(--faded); font-size: 0.75rem; font-style: italic; line-height: 1 }
 
@@ -25,7 +25,7 @@ small { color: var(--faded); font-size: 0.75rem; font-style: italic; line-height
 .line-up p { margin: 0 0 0.4rem; color: var(--faded); font-size: 0.85rem }
 .line-up ul { display: grid; grid-template-columns: repeat(auto-fit, minmax(4.6rem, 1fr)); gap: 4px }
 .line-up li { display: grid; place-items: center; gap: 3px; padding: 0.4rem 0.1rem; border-radius: 8px; font-size: 0.78rem; line-height: 1.15; text-align: center }
-.line-up .chosen { background: #ffe29a; font-weight: 700 }
+.line-up .chosen { background: var(--honey); font-weight: 700 }
 
 @media (width < 47.5rem) {
   .evidence { grid-template-columns: repeat(2, minmax(0, 1fr)); gap: 0.4rem 0.6rem }

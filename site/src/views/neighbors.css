@@ -10,7 +10,7 @@ ul, li { margin: 0; padding: 0; list-style: none }
   gap: 0.4rem;
   padding: 0.7rem 0.8rem;
   border-radius: 8px;
-  background: color-mix(in srgb, var(--tint) 35%, #fffdf6);
+  background: color-mix(in srgb, var(--tint) 35%, var(--ivory));
   font-size: 0.85rem;
   line-height: 1.3;
 }

@@ -1,6 +1,20 @@
 .viewers { --portrait: 1.6rem; display: grid; grid-template-columns: repeat(auto-fit, minmax(7.5rem, 1fr)); grid-auto-rows: 2.3rem; gap: 5px; margin: 0.8rem 0 }
 
-.cork { display: grid; grid-template-columns: repeat(auto-fill, minmax(clamp(7rem, 44%, 10.625rem), 1fr)); gap: 1rem 0.7rem; margin: 0; padding: 1.2rem 0.9rem; list-style: none }
+.cork {
+  display: grid;
+  grid-template-columns: repeat(auto-fill, minmax(clamp(7rem, 44%, 10.625rem), 1fr));
+  gap: 1rem 0.7rem;
+  margin: 0;
+  padding: 1.2rem 0.9rem;
+  list-style: none;
+  border: 9px solid #7c5136;
+  border-radius: 6px;
+  background:
+    radial-gradient(#a97743 1px, transparent 1.4px) 0 0 / 11px 13px,
+    radial-gradient(#d8ab77 1px, transparent 1.4px) 4px 6px / 7px 17px,
+    #c1905a;
+  box-shadow: inset 0 0 14px rgb(60 30 0 / 0.4);
+}
 li { position: relative; margin: 0 }
 li::before {
   content: "";

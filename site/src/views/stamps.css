@@ -3,7 +3,7 @@ ul, li { margin: 0; padding: 0; list-style: none }
 .goals li { display: flex; align-items: center; gap: 0.7rem; min-height: 5rem; padding: 0.6rem 0.9rem; border: 1px solid var(--rule); border-radius: 8px; color: var(--faded); font-size: 0.88rem; line-height: 1.3 }
 .goals li > :global(svg) { flex: none; width: 1.5rem; height: 1.5rem }
 .goals b { display: block; color: var(--ink); font: 700 1.1rem/1.4 var(--font-heading) }
-.goals .done { background: #ffe9b0 }
+.goals .done { background: var(--butter) }
 .goals .stamp { margin-left: auto }
 
 /* A stamp is oversized until it lands, and a phone would widen the page for good to take it in. */
