@@ -82,8 +82,7 @@ pub fn play_week(tab: BrowserTab, moves: [Move]) {
   }
 }
 
-// Each resident's vote in the forecast on show, whether at the desk, on Neighbors or at the
-// meeting.
+// Each resident's vote in the forecast on show: the desk's, the meeting's or the one on Neighbors.
 pub fn forecast_lines(tab: BrowserTab) -> List<Text> { tab.texts(css(".forecast span")) }
 
 // What's written under each of those lines.
@@ -91,8 +90,7 @@ pub fn forecast_marks(tab: BrowserTab) -> List<Text> {
   [1, 2, 3, 4, 5].map(row => tab.texts(css(".forecast li:nth-child({row}) small")).join(""))
 }
 
-// One tile's label from each group on the screen. It counts back from the last that's enabled,
-// at 1.
+// The label of one enabled tile in each group on the screen. The last of a group is 1 from its end.
 pub fn tile_of_each_group(tab: BrowserTab, from_end: Int) -> List<Text> {
   groups = ["message", "landing", "seat"] + Trait.all.map(feature => "habit-{feature.name}")
   expect groups.sum(name => tab.count(css("input[name={name}]"))) == tab.count(css("input"))

@@ -3,7 +3,7 @@ import ../rules/messages { Message }
 import ../rules/people { phantom_style }
 import ../rules/plots { week_of_allowed }
 import ../rules/style { Phrasing, Style }
-import ../rules/week { Move, Week }
+import ../rules/week { Move }
 import ../rules/wording
 
 test "every word of every note is on its paper, in order, and large enough to read" (

@@ -1,10 +1,8 @@
 import ./deeds { all_deeds, left_at }
 import ./people { seafarer_style, your_style }
-import ./plots { week_of_allowed }
+import ./plots { raos_kettle, week_of_allowed }
 import ./solution { Solution }
 import ./style { Trait }
-
-const raos_kettle = Kettle { owner: :rao, tell: :greeting }
 
 fn in_lobby(message: Message, style: Style) -> Move { Move { message, style, landing: :lobby } }
 

@@ -4,7 +4,7 @@ import ./notices { notices }
 import ./people { Resident, phantom_style, seafarer_style, your_style }
 import ./plots { week_of_allowed }
 import ./style { Style, Trait }
-import ./week { Move, Week }
+import ./week { Move }
 
 fn complaint(style: Style) -> Text {
   write(Move { message: Message.complain, style, landing: :lobby }.note(1)).text()
